@@ -1,0 +1,96 @@
+// The host's record: its files, how they were made, the tools that it still has, and its feeds.
+import json { Json }
+import time
+
+pub type Seconds = time.Seconds where it >= 0s, "can't be negative"
+
+// A file as it was when it was recorded.
+pub data Recorded { bytes: Size, keep: Bool = false }
+
+// One way to make a file. A file may have several, and they may form loops.
+pub data Recipe {
+  output: Text,
+  tool: Text,
+  settings: Text?,  // for whoever runs the tool, and never interpreted
+  inputs: List<Text>,
+  seconds: Seconds,
+}
+
+pub data Feed { name: Text, live: Bool, files: List<Text> }
+
+// No field has a default, since a record that forgot its feeds would leave them unprotected.
+pub data Record {
+  files: Map<Text, Recorded>,  // by their paths in the library
+  recipes: List<Recipe>,
+  available_tools: List<Text>,
+  feeds: List<Feed>,
+}
+
+pub Recipe is Json
+pub Record is Json
+
+pub type InvalidRecord = bad_path(Text) | unlisted_in_recipe(Text) | unlisted_in_feed(Text)
+
+pub InvalidRecord is Shown {
+  fn text(self) -> LogLine {
+    match self {
+      :bad_path(path) => "{path} isn't a plain path inside the library, such as ep1/mix.wav"
+      :unlisted_in_recipe(path) => "a recipe names {path}, which isn't among the files"
+      :unlisted_in_feed(path) => "a feed names {path}, which isn't among the files"
+    }
+  }
+}
+
+// Reads a record strictly, since a misspelled field or path could cost a file its protection.
+pub fn parse(text: Str) -> Record {
+  record = json.decode_strict<Record>(text)
+  for path, _ in record.files {
+    if not is_plain_path(path) { fail InvalidRecord.bad_path(path) }
+  }
+
+  for recipe in record.recipes {
+    for path in recipe.inputs + [recipe.output] {
+      if not record.files.has(path) { fail InvalidRecord.unlisted_in_recipe(path) }
+    }
+  }
+
+  for feed in record.feeds {
+    for path in feed.files {
+      if not record.files.has(path) { fail InvalidRecord.unlisted_in_feed(path) }
+    }
+  }
+
+  record
+}
+
+// A plain path can't leave the library, and is the only way to spell its file.
+fn is_plain_path(path: Str) -> Bool {
+  not path.has(0) and path.split('/').all(name => name != "" and name != "." and name != "..")
+}
+
+// A recipe with no inputs describes a recording or an upload, which can't be repeated.
+pub spec fn Record.can_run(self, recipe: Recipe) -> Bool {
+  @recipes.has(recipe) and @available_tools.has(recipe.tool) and recipe.inputs.size > 0
+}
+
+pub fn Record.runnable_recipes(self) -> Set<Recipe> {
+  claim every recipe: Recipe { result.has(recipe) == @can_run(recipe) }
+
+  tools = Set.of(@available_tools)
+  Set.of(@recipes.filter(recipe => tools.has(recipe.tool) and recipe.inputs.size > 0))
+}
+
+pub spec fn Record.is_live(self, path: Text) -> Bool {
+  any feed in @feeds { feed.live and feed.files.has(path) }
+}
+
+pub fn Record.live_files(self) -> Set<Text> {
+  claim every path: Text { result.has(path) == @is_live(path) }
+
+  var live = Set<Text>()
+  for feed in @feeds {
+    if feed.live { live.extend(feed.files) }
+  }
+
+  live
+}
