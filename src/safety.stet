@@ -1,0 +1,188 @@
+// Says what makes a plan safe, and checks plans against that. The planner only proposes, and a
+// saved plan may be stale or edited, so nothing is removed on the word of either.
+import ./library { Survey }
+import ./plan { Plan, Rebuild }
+import ./record { Recipe, Record }
+
+pub spec fn is_kept(survey: Survey, plan: Plan, path: Text) -> Bool {
+  survey.states.get(path) == :intact and not plan.remove.has(path)
+}
+
+// Nothing will be at this path once the plan is applied, so a step may write there.
+pub spec fn is_vacant(survey: Survey, plan: Plan, path: Text) -> Bool {
+  survey.states.get(path) == :missing
+    or (survey.states.get(path) == :intact and plan.remove.has(path))
+}
+
+// Each step needs only the sources and what earlier steps made.
+pub spec fn is_ordered(rebuild: Rebuild) -> Bool {
+  every at, step in rebuild.steps {
+    every input in step.inputs {
+      rebuild.sources.has(input) or any before in 0..at { rebuild.steps[before].output == input }
+    }
+  }
+}
+
+pub spec fn total_micros(steps: [Recipe]) -> Int { steps.sum(step => step.seconds.micros()) }
+
+// Once the plan is applied, following `rebuild` leads to `path` within the limit.
+pub spec fn leads_to(survey: Survey, plan: Plan, path: Text, rebuild: Rebuild) -> Bool {
+  (rebuild.steps.last() is some(last) and last.output == path)
+    and (every source in rebuild.sources { is_kept(survey, plan, source) })
+    and (every step in rebuild.steps { is_vacant(survey, plan, step.output) })
+    and is_ordered(rebuild)
+    and total_micros(rebuild.steps) <= plan.limit.micros()
+}
+
+pub spec fn remakes(
+  record: Record,
+  survey: Survey,
+  plan: Plan,
+  path: Text,
+  rebuild: Rebuild,
+) -> Bool {
+  leads_to(survey, plan, path, rebuild) and every step in rebuild.steps { record.can_run(step) }
+}
+
+pub spec fn may_go(record: Record, path: Text) -> Bool {
+  not record.is_live(path) and record.files.get(path) is some(file) and not file.keep
+}
+
+pub spec fn is_safe(record: Record, survey: Survey, plan: Plan) -> Bool {
+  every path, rebuild in plan.remove {
+    may_go(record, path) and remakes(record, survey, plan, path, rebuild)
+  }
+}
+
+// No loop of conversions loses all of its files. `group` is any set of files that can only be made
+// from one another, such as a WAV and its FLAC.
+pub proof fn one_of_a_loop_survives(
+  record: Record,
+  survey: Survey,
+  plan: Plan,
+  group: [Text],
+  removed: Text,
+) {
+  require is_safe(record, survey, plan), group.has(removed), plan.remove.has(removed)
+  require every recipe in record.recipes {
+    if group.has(recipe.output) {
+      any input in recipe.inputs { group.has(input) }
+    }
+  }
+
+  claim any path in group { is_kept(survey, plan, path) }
+
+  if plan.remove.get(removed) is some(rebuild) {
+    starts_inside(rebuild, group, rebuild.steps.size - 1)
+  }
+}
+
+// Walks back from a step that makes one of the group, until it reaches a source in the group.
+proof fn starts_inside(rebuild: Rebuild, group: [Text], at: Int) {
+  require 0 <= at < rebuild.steps.size, group.has(rebuild.steps[at].output), is_ordered(rebuild)
+  require every step in rebuild.steps {
+    if group.has(step.output) {
+      any input in step.inputs { group.has(input) }
+    }
+  }
+
+  claim any source in rebuild.sources { group.has(source) }
+  decreases at
+
+  if rebuild.steps[..at].find_where(step => group.has(step.output)) is some(before) {
+    starts_inside(rebuild, group, before)
+  }
+}
+
+pub type Flaw =
+  | live
+  | marked_keep
+  | unrecorded
+  | never_made
+  | source_not_kept(Text)
+  | cannot_run(Recipe)
+  | overwrites(Text)
+  | out_of_order
+  | too_slow
+
+pub Flaw is Shown {
+  fn text(self) -> LogLine {
+    match self {
+      :live => "it's in a live feed"
+      :marked_keep => "the record says to keep it"
+      :unrecorded => "it isn't in the record"
+      :never_made => "its steps don't end by making it"
+      :source_not_kept(path) => "it needs {path}, which is missing, changed or being removed"
+      :cannot_run(step) =>
+        "the record has no available recipe like its {step.tool} step for {step.output}"
+      :overwrites(path) => "{path} isn't as expected, and its steps would overwrite that file"
+      :out_of_order => "one of its steps needs a file that hasn't been made yet"
+      :too_slow => "remaking it would take longer than the limit"
+    }
+  }
+}
+
+pub data Unsafe { path: Text, flaw: Flaw }
+
+pub Unsafe is Shown {
+  fn text(self) -> LogLine { "{@path}: {@flaw}" }
+}
+
+pub fn check(record: Record, survey: Survey, plan: Plan) {
+  claim succeeds == is_safe(record, survey, plan)
+
+  live = record.live_files()
+  runnable = record.runnable_recipes()
+  for path, rebuild in plan.remove {
+    file = record.files.get(path) else fail Unsafe { path, flaw: :unrecorded }
+    if live.has(path) { fail Unsafe { path, flaw: :live } }
+    if file.keep { fail Unsafe { path, flaw: :marked_keep } }
+    if find_flaw(survey, plan, path, rebuild) is some(flaw) { fail Unsafe { path, flaw } }
+    if rebuild.steps.first_where(step => not runnable.has(step)) is some(step) {
+      fail Unsafe { path, flaw: :cannot_run(step) }
+    }
+  }
+}
+
+fn find_flaw(survey: Survey, plan: Plan, path: Text, rebuild: Rebuild) -> Flaw? {
+  claim (result is none) == leads_to(survey, plan, path, rebuild)
+
+  if rebuild.steps.last()?.output != path { return :never_made }
+  for source in rebuild.sources {
+    if not survey.is_intact(source) or plan.remove.has(source) { return :source_not_kept(source) }
+  }
+
+  for step in rebuild.steps {
+    is_removed = survey.is_intact(step.output) and plan.remove.has(step.output)
+    if not is_removed and not survey.is_missing(step.output) { return :overwrites(step.output) }
+  }
+
+  if not can_follow(rebuild) { return :out_of_order }
+  if not fits(rebuild.steps, plan.limit) { return :too_slow }
+  none
+}
+
+fn can_follow(rebuild: Rebuild) -> Bool {
+  claim result == is_ordered(rebuild)
+
+  var at_hand = Set.of(rebuild.sources)
+  for at, step in rebuild.steps {
+    invariant every path: Text {
+      at_hand.has(path)
+        == (rebuild.sources.has(path)
+          or any before in 0..at { rebuild.steps[before].output == path })
+    }
+
+    if not step.inputs.all(input => at_hand.has(input)) { return false }
+    at_hand.add(step.output)
+  }
+
+  true
+}
+
+// Adds up in an i128, since a sum of Durations stops at the largest one.
+fn fits(steps: [Recipe], limit: Duration) -> Bool {
+  claim result == (total_micros(steps) <= limit.micros())
+
+  steps.sum(step => i128(step.seconds.micros())) <= limit.micros()
+}
