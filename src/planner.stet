@@ -1,0 +1,68 @@
+// Chooses the files to remove. Nothing here is proved, since `safety.check` has the last word.
+import ./library { Survey }
+import ./plan { Plan, Rebuild }
+import ./record { Recipe, Record, Seconds }
+import ./routes { Routes, Rule }
+
+// Tries each file once, the largest first, and removes it if everything can still be remade.
+pub fn propose(record: Record, survey: Survey, limit: Seconds) -> Plan {
+  var planner = Planner.new(record, survey, limit)
+  live = record.live_files()
+  var candidates = record.files
+    .filter((path, file) => survey.is_intact(path) and not file.keep and not live.has(path))
+    .entry_list()
+  candidates.sort_by(entry => (-entry.value.bytes, entry.key[..]))
+
+  var removed = List<Text>()
+  for entry in candidates {
+    if planner.routes.try_remove(planner.number_of(entry.key)) { removed.push(entry.key) }
+  }
+
+  remove = Map.of(removed.sorted(), path => {
+    (path, planner.rebuild_of(path) else panic("a removed file keeps its route"))
+  })
+
+  Plan { limit, remove }
+}
+
+// Translates between the record's paths and recipes, and the numbers that Routes knows them by.
+type Planner { numbers: Map<Text, Size>, recipes: List<Recipe>, routes: Routes }
+
+fn Planner.new(record: Record, survey: Survey, limit: Seconds) -> Planner {
+  paths = record.files.keys()
+  var numbers = Map<Text, Size>(), missing = List<Size>()
+  for number, path in paths {
+    numbers[path] = number
+    if survey.is_missing(path) { missing.push(number) }
+  }
+
+  recipes = record.runnable_recipes().keys()
+  rules = recipes.map(recipe => Rule {
+    output: number_in(numbers, recipe.output),
+    inputs: recipe.inputs.map(input => number_in(numbers, input)),
+    time: recipe.seconds,
+  })
+
+  // A changed file is neither kept nor given a route, so nothing is made from it or over it.
+  var routes = Routes.new(paths.map(path => survey.is_intact(path)), rules, limit)
+  routes.find_routes(missing)
+  Planner { numbers, recipes, routes }
+}
+
+fn number_in(numbers: Map<Text, Size>, path: Str) -> Size {
+  numbers.get(path) else panic("a record's recipes only name its files")
+}
+
+fn Planner.number_of(self, path: Str) -> Size { number_in(@numbers, path) }
+
+fn Planner.rebuild_of(self, path: Str) -> Rebuild? {
+  steps = (try @routes.steps_to(@number_of(path))).map(rule => @recipes[rule])
+  var sources = Set<Text>()
+  for step in steps {
+    for input in step.inputs {
+      if @routes.is_kept(@number_of(input)) { sources.add(input) }
+    }
+  }
+
+  Rebuild { sources: sources.keys(), steps }
+}

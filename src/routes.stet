@@ -1,0 +1,137 @@
+// Keeps a route back from kept files for each file that isn't kept, as long as one fits the limit.
+// Files and recipes are numbered, since the planner tries a removal for nearly every file.
+
+pub data Rule { output: Size, inputs: List<Size>, time: Duration }
+
+// The last rule of a route, and the time of all its steps. The rule's inputs are kept or have
+// routes of their own, which never lead back to this one.
+data Route { rule: Size, time: Duration }
+
+type Node {
+  is_kept: Bool,
+  is_owed: Bool = false,     // It was removed, so it mustn't lose its route.
+  is_pending: Bool = false,  // `find_routes` is still looking for its route.
+  route: Route? = none,
+  made_by: List<Size> = [],
+  used_by: List<Size> = [],
+}
+
+pub type Routes { nodes: List<Node>, rules: List<Rule>, limit: Duration }
+
+pub fn Routes.new(is_kept: [Bool], take rules: List<Rule>, limit: Duration) -> Routes {
+  var nodes = is_kept.map(kept => Node { is_kept: kept })
+  for number, rule in rules {
+    nodes[rule.output].made_by.push(number)
+    for input in rule.inputs { nodes[input].used_by.push(number) }
+  }
+
+  Routes { nodes, rules, limit }
+}
+
+pub fn Routes.is_kept(self, file: Size) -> Bool { @nodes[file].is_kept }
+
+// Finds routes for these files, which aren't kept. No other file's route may pass through them.
+//
+// This is Dijkstra's search, in which a rule is on offer once all its inputs are at hand. So a loop
+// can only be entered from a kept file. Each file takes its quickest offer, which may miss a route
+// that would be quicker overall by sharing steps. Finding that one is NP-hard.
+pub fn Routes.find_routes(edit self, files: [Size]) {
+  for file in files {
+    @nodes[file].route = none
+    @nodes[file].is_pending = true
+  }
+
+  var offers = Heap<Route>()
+  for file in files { @add_offers(@nodes[file].made_by, edit offers) }
+  while offers.pop(is_quicker) is some(route) {
+    file = @rules[route.rule].output
+    if not @nodes[file].is_pending { continue }
+    @nodes[file].route = route
+    @nodes[file].is_pending = false
+    @add_offers(@nodes[file].used_by, edit offers)
+  }
+
+  for file in files { @nodes[file].is_pending = false }
+}
+
+fn is_quicker(a: Route, b: Route) -> Bool { (a.time, a.rule) < (b.time, b.rule) }
+
+fn Routes.add_offers(self, rules: [Size], edit offers: Heap<Route>) {
+  for rule in rules {
+    if @nodes[@rules[rule].output].is_pending and @route_by(rule) is some(route) {
+      offers.push(route, is_quicker)
+    }
+  }
+}
+
+// Returns none if an input isn't at hand, or if the route would take longer than the limit.
+fn Routes.route_by(self, rule: Size) -> Route? {
+  var needed = List<Route>()
+  for input in @rules[rule].inputs {
+    if not @nodes[input].is_kept { needed.push(try @nodes[input].route) }
+  }
+
+  var time_left = @limit - @rules[rule].time
+  if needed is [only] {
+    time_left -= only.time
+  } else if needed.size > 1 {
+    // The inputs' routes may share steps, which are run only once.
+    for step in @steps_of(rule) {
+      if step != rule { time_left -= @rules[step].time }
+    }
+  }
+
+  if time_left < 0s { none } else { Route { rule, time: @limit - time_left } }
+}
+
+// Lists the rules that have to run for this one, each once, and after those that make its inputs.
+fn Routes.steps_of(self, last: Size) -> List<Size> {
+  var steps = List<Size>(), seen = Set<Size>()
+  var stack: List<(Size, Size)> = [(last, 0)]  // A rule, and how many of its inputs are done.
+  while stack.pop() is some((rule, done)) {
+    input = @rules[rule].inputs.get(done) else {
+      steps.push(rule)
+      continue
+    }
+
+    stack.push((rule, done + 1))
+    if @nodes[input].route is some(route) and seen.add(input) { stack.push((route.rule, 0)) }
+  }
+
+  steps
+}
+
+// The rules that remake a file, in order, or none if it's kept or has no route.
+pub fn Routes.steps_to(self, file: Size) -> List<Size>? { @steps_of((try @nodes[file].route).rule) }
+
+// Stops keeping a file, unless that would leave it or an owed file without a route.
+pub fn Routes.try_remove(edit self, file: Size) -> ignorable Bool {
+  if @nodes[file].made_by.is_empty() { return false }
+
+  affected = @routed_through(file)
+  before = affected.map(each => @nodes[each].route)
+  @nodes[file].is_kept = false
+  @nodes[file].is_owed = true
+  @find_routes(affected)
+  if affected.all(each => not @nodes[each].is_owed or @nodes[each].route is not none) {
+    return true
+  }
+
+  @nodes[file].is_kept = true
+  @nodes[file].is_owed = false
+  for at, each in affected { @nodes[each].route = before[at] }
+  false
+}
+
+// Returns this file, and those whose routes use it.
+fn Routes.routed_through(self, file: Size) -> List<Size> {
+  var found = Set.of([file]), waiting: List<Size> = [file]
+  while waiting.pop() is some(input) {
+    for rule in @nodes[input].used_by {
+      output = @rules[rule].output
+      if @nodes[output].route?.rule == rule and found.add(output) { waiting.push(output) }
+    }
+  }
+
+  found.keys()
+}
