@@ -1,6 +1,6 @@
 import ./library { State }
 import ./safety
-import ./samples { all_intact, episode, pair, recipe, record_of }
+import ./samples { all_intact, episode, pair, recipe, record_of, tangle }
 
 fn checked_plan(record: Record, limit: Seconds, changes: [(Text, State)] = []) -> Plan {
   var survey = all_intact(record)
@@ -64,4 +64,49 @@ test "a missing file can be a step on the way, but a changed one can't" {
 
 test "an empty record has an empty plan" {
   expect checked_plan(record_of([], []), 0s).remove.is_empty()
+}
+
+// The model tries every order of every choice of recipes, and shares no code with the planner.
+fn can_make(record: Record, at_hand: [Text], goal: Text, time_left: Duration) -> Bool {
+  if time_left < 0s { return false }
+  at_hand.has(goal)
+    or record.recipes.any(
+      next => record.available_tools.has(next.tool)
+        and not at_hand.has(next.output)
+        and next.inputs.all(input => at_hand.has(input))
+        and can_make(record, at_hand + [next.output], goal, time_left - next.seconds)
+    )
+}
+
+fn can_all_go(record: Record, removed: [Text], limit: Duration) -> Bool {
+  kept = record.files.keys().filter(path => not removed.has(path))
+  removed.all(path => not record.feeds[0].files.has(path) and can_make(record, kept, path, limit))
+}
+
+type Limit = Int where 0 <= it <= 9
+
+test "whatever is removed, a full search can remake in time" (seed: Int, limit: Limit) {
+  record = tangle(seed, max_recipes_each: 3, max_inputs: 3)
+  expect can_all_go(record, checked_plan(record, 1s * limit).remove.keys(), 1s * limit)
+}
+
+// With several recipes of several inputs each, the planner may miss a route, and keep more.
+test "the planner removes just what a full search would, largest first" (seed: Int, limit: Limit) {
+  (max_recipes_each, max_inputs) = each((1, 3), (3, 1))
+  record = tangle(seed, max_recipes_each, max_inputs)
+  var removed = List<Text>()
+  for entry in record.files.entry_list().sorted_by(entry => -entry.value.bytes) {
+    if can_all_go(record, removed + [entry.key], 1s * limit) { removed.push(entry.key) }
+  }
+
+  expect checked_plan(record, 1s * limit).remove.keys() == removed.sorted()
+}
+
+test "plans are safe when files are missing or changed" (
+  seed: Int,
+  limit: Limit,
+  states: [State; 3],
+) {
+  changes: List<(Text, State)> = [("a", states[0]), ("b", states[1]), ("c", states[2])]
+  _ = checked_plan(tangle(seed, max_recipes_each: 3, max_inputs: 3), 1s * limit, changes)
 }

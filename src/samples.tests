@@ -1,4 +1,5 @@
 // Small libraries for the tests.
+import random
 import ./library { State, Survey }
 import ./record { Feed, Recipe, Record, Recorded }
 
@@ -36,4 +37,22 @@ pub fn episode() -> Record {
 // Two files that can only be made from each other.
 pub fn pair() -> Record {
   record_of([("wav", 20), ("flac", 10)], [recipe("wav", ["flac"], 5s), recipe("flac", ["wav"], 8s)])
+}
+
+// Makes up a library of seven files, whose recipes form chains, diamonds and loops. Sizes and times
+// come from small ranges, so that ties and exact fits are common.
+pub fn tangle(seed: Int, max_recipes_each: Int, max_inputs: Int) -> Record {
+  var rng = random.new(seed), recipes = List<Recipe>()
+  paths: List<Text> = ["a", "b", "c", "d", "e", "f", "g"]
+  for path in paths {
+    if rng.below(6) == 0 { continue }
+    for _ in 0..1 + rng.below(max_recipes_each) {
+      inputs = List.filled_by(1 + rng.below(max_inputs), _ => paths[rng.below(paths.size)])
+      tool = if rng.below(10) == 0 { "retired" } else { "sox" }
+      recipes.push(recipe(path, inputs, 1s * rng.below(4), tool))
+    }
+  }
+
+  sizes = paths.map(path => (path, 1 + rng.below(4)))
+  record_of(sizes, recipes, live: paths.filter(_ => rng.below(8) == 0))
 }
