@@ -1,15 +1,20 @@
 // Chooses the files to remove. Nothing here is proved, since `safety.check` has the last word.
+import ./instructions { Instructions }
 import ./library { Survey }
 import ./plan { Plan, Rebuild }
 import ./record { Recipe, Record, Seconds }
 import ./routes { Routes, Rule }
 
 // Tries each file once, the largest first, and removes it if everything can still be remade.
-pub fn propose(record: Record, survey: Survey, limit: Seconds) -> Plan {
+pub fn propose(record: Record, survey: Survey, earlier: Instructions, limit: Seconds) -> Plan {
   var planner = Planner.new(record, survey, limit)
-  live = record.live_files()
+  var protected = record.live_files()
+  for path, rebuild in earlier.files {
+    if not survey.is_intact(path) { protected.extend(rebuild.sources) }
+  }
+
   var candidates = record.files
-    .filter((path, file) => survey.is_intact(path) and not file.keep and not live.has(path))
+    .filter((path, file) => survey.is_intact(path) and not file.keep and not protected.has(path))
     .entry_list()
   candidates.sort_by(entry => (-entry.value.bytes, entry.key[..]))
 

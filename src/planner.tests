@@ -5,8 +5,9 @@ import ./samples { all_intact, episode, pair, recipe, record_of, tangle }
 fn checked_plan(record: Record, limit: Seconds, changes: [(Text, State)] = []) -> Plan {
   var survey = all_intact(record)
   for (path, state) in changes { survey.states[path] = state }
-  plan = propose(record, survey, limit)
-  safety.check(record, survey, plan)
+  earlier = Instructions { files: Map() }
+  plan = propose(record, survey, earlier, limit)
+  safety.check(record, survey, earlier, plan)
   plan
 }
 

@@ -2,6 +2,9 @@
 import json { Json }
 import time
 
+// The file at the top of the library where the rebuilding instructions are left.
+pub const instructions_name = "rebuild-instructions.json"
+
 pub type Seconds = time.Seconds where it >= 0s, "can't be negative"
 
 // A file as it was when it was recorded.
@@ -29,12 +32,17 @@ pub data Record {
 pub Recipe is Json
 pub Record is Json
 
-pub type InvalidRecord = bad_path(Text) | unlisted_in_recipe(Text) | unlisted_in_feed(Text)
+pub type InvalidRecord =
+  | bad_path(Text)
+  | reserved_path
+  | unlisted_in_recipe(Text)
+  | unlisted_in_feed(Text)
 
 pub InvalidRecord is Shown {
   fn text(self) -> LogLine {
     match self {
       :bad_path(path) => "{path} isn't a plain path inside the library, such as ep1/mix.wav"
+      :reserved_path => "it lists {instructions_name}, which is the pruner's own file"
       :unlisted_in_recipe(path) => "a recipe names {path}, which isn't among the files"
       :unlisted_in_feed(path) => "a feed names {path}, which isn't among the files"
     }
@@ -46,6 +54,7 @@ pub fn parse(text: Str) -> Record {
   record = json.decode_strict<Record>(text)
   for path, _ in record.files {
     if not is_plain_path(path) { fail InvalidRecord.bad_path(path) }
+    if path.equals_no_case_ascii(instructions_name) { fail InvalidRecord.reserved_path }
   }
 
   for recipe in record.recipes {

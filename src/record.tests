@@ -33,6 +33,12 @@ test "a path has to be plain" {
   expect parse(sample.replace("ep1/upload.wav", path)) fails InvalidRecord.bad_path(_)
 }
 
+test "the instructions can't be one of the record's files" {
+  expect parse(
+    sample.replace("ep1/upload.wav", instructions_name)
+  ) fails InvalidRecord.reserved_path
+}
+
 test "recipes and feeds may only name listed files" {
   expect parse(
     sample.replace(`["ep1/upload.wav"]`, `["x"]`)

@@ -1,5 +1,6 @@
 // Says what makes a plan safe, and checks plans against that. The planner only proposes, and a
 // saved plan may be stale or edited, so nothing is removed on the word of either.
+import ./instructions { Instructions }
 import ./library { Survey }
 import ./plan { Plan, Rebuild }
 import ./record { Recipe, Record }
@@ -48,8 +49,18 @@ pub spec fn may_go(record: Record, path: Text) -> Bool {
   not record.is_live(path) and record.files.get(path) is some(file) and not file.keep
 }
 
-pub spec fn is_safe(record: Record, survey: Survey, plan: Plan) -> Bool {
-  every path, rebuild in plan.remove {
+// A file that an earlier run removed, and that isn't back, loses none of its sources, unless the
+// plan has new steps for it.
+pub spec fn spares(earlier: Instructions, survey: Survey, plan: Plan) -> Bool {
+  every path, rebuild in earlier.files {
+    survey.states.get(path) == :intact
+      or plan.remove.has(path)
+      or every source in rebuild.sources { not plan.remove.has(source) }
+  }
+}
+
+pub spec fn is_safe(record: Record, survey: Survey, earlier: Instructions, plan: Plan) -> Bool {
+  spares(earlier, survey, plan) and every path, rebuild in plan.remove {
     may_go(record, path) and remakes(record, survey, plan, path, rebuild)
   }
 }
@@ -59,11 +70,12 @@ pub spec fn is_safe(record: Record, survey: Survey, plan: Plan) -> Bool {
 pub proof fn one_of_a_loop_survives(
   record: Record,
   survey: Survey,
+  earlier: Instructions,
   plan: Plan,
   group: [Text],
   removed: Text,
 ) {
-  require is_safe(record, survey, plan), group.has(removed), plan.remove.has(removed)
+  require is_safe(record, survey, earlier, plan), group.has(removed), plan.remove.has(removed)
   require every recipe in record.recipes {
     if group.has(recipe.output) {
       any input in recipe.inputs { group.has(input) }
@@ -104,6 +116,7 @@ pub type Flaw =
   | overwrites(Text)
   | out_of_order
   | too_slow
+  | needed_by(Text)
 
 pub Flaw is Shown {
   fn text(self) -> LogLine {
@@ -118,6 +131,7 @@ pub Flaw is Shown {
       :overwrites(path) => "{path} isn't as expected, and its steps would overwrite that file"
       :out_of_order => "one of its steps needs a file that hasn't been made yet"
       :too_slow => "remaking it would take longer than the limit"
+      :needed_by(path) => "the instructions for {path}, which was removed earlier, need it"
     }
   }
 }
@@ -125,11 +139,11 @@ pub Flaw is Shown {
 pub data Unsafe { path: Text, flaw: Flaw }
 
 pub Unsafe is Shown {
-  fn text(self) -> LogLine { "{@path}: {@flaw}" }
+  fn text(self) -> LogLine { "can't remove {@path}: {@flaw}" }
 }
 
-pub fn check(record: Record, survey: Survey, plan: Plan) {
-  claim succeeds == is_safe(record, survey, plan)
+pub fn check(record: Record, survey: Survey, earlier: Instructions, plan: Plan) {
+  claim succeeds == is_safe(record, survey, earlier, plan)
 
   live = record.live_files()
   runnable = record.runnable_recipes()
@@ -140,6 +154,13 @@ pub fn check(record: Record, survey: Survey, plan: Plan) {
     if find_flaw(survey, plan, path, rebuild) is some(flaw) { fail Unsafe { path, flaw } }
     if rebuild.steps.first_where(step => not runnable.has(step)) is some(step) {
       fail Unsafe { path, flaw: :cannot_run(step) }
+    }
+  }
+
+  for path, rebuild in earlier.files {
+    if survey.is_intact(path) or plan.remove.has(path) { continue }
+    for source in rebuild.sources {
+      if plan.remove.has(source) { fail Unsafe { path: source, flaw: :needed_by(path) } }
     }
   }
 }

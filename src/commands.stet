@@ -1,0 +1,79 @@
+// Each command reads its files, does its work, and returns what to print.
+import io
+import json
+import ./instructions
+import ./library
+import ./plan { Plan }
+import ./planner
+import ./record { Record, Seconds }
+import ./removal
+import ./report
+import ./safety
+
+pub fn make_plan(root: Path, record_file: Path, limit: Seconds, out: Path?) -> Text {
+  claim io.Folder.remove never called
+
+  folder = io.Folder.open_to_read(root)
+  _lock = folder.lock(shared: true)
+  host_record = read_record(record_file)
+  earlier = instructions.load(folder)
+  survey = library.take_survey(folder, host_record)
+  proposed = planner.propose(host_record, survey, earlier, limit)
+  safety.check(host_record, survey, earlier, proposed) catch e {
+    panic("the planner's plan is unsafe: {e}")
+  }
+
+  for warning in report.warnings(host_record, survey, earlier) {
+    Log.line("pruner: warning: {warning}")
+  }
+
+  if out is some(file) { save_plan(file, proposed) }
+  report.proposal(host_record, proposed)
+}
+
+// The plan is judged by the record and the library as they are now, and not as they were.
+pub fn apply_plan(root: Path, record_file: Path, plan_file: Path) -> Text {
+  folder = io.Folder.open_to_edit(root)
+  _lock = folder.lock()
+  proposed = read_plan(plan_file)
+  host_record = read_record(record_file)
+  earlier = instructions.load(folder)
+  survey = library.take_survey(folder, host_record)
+  removed = removal.carry_out(
+    folder, host_record, survey, earlier, proposed,
+  ) catch safety.Unsafe(e) {
+    fail Refusal { message: "{e}. Nothing was removed, so make a new plan" }
+  }
+
+  report.outcome(host_record, removed)
+}
+
+pub data Refusal { message: LogLine }
+
+pub Refusal is Shown {
+  fn text(self) -> LogLine { @message }
+}
+
+fn read_record(file: Path) -> Record {
+  text = io.read_text(file)
+  record.parse(text) catch e { fail Refusal { message: "the record is invalid: {e}" } }
+}
+
+fn read_plan(file: Path) -> Plan {
+  text = io.read_text(file)
+  json.decode_strict<Plan>(text) catch e { fail Refusal { message: "the plan is invalid: {e}" } }
+}
+
+// Only a plan may be replaced, so that a slip in --out can't destroy the record or a recording.
+fn save_plan(file: Path, proposed: Plan) {
+  if io.exists(file) and not holds_plan(file) {
+    fail Refusal { message: "--out names a file that isn't a plan, so it wasn't replaced" }
+  }
+
+  io.save(file, json.pretty(json.encode(proposed)) + "\n")
+}
+
+fn holds_plan(file: Path) -> Bool {
+  text = io.read_text(file) catch io.Error { reason: :not_utf8, .. } { return false }
+  json.try_decode<Plan>(text) is not none
+}

@@ -1,0 +1,50 @@
+// The rebuilding instructions that are left in the library, for all the files that any run removed.
+import io
+import json { Json }
+import ./library { Survey }
+import ./plan { Plan, Rebuild }
+import ./record { instructions_name }
+
+pub data Instructions { files: Map<Text, Rebuild> }
+
+pub Instructions is Json { is_saved = true }
+
+// The instructions to leave once this plan is applied. Those for a file that's back are dropped.
+pub fn Instructions.after(self, survey: Survey, plan: Plan) -> Instructions {
+  claim every path: Text {
+    result.files.get(path)
+      == if plan.remove.has(path) {
+        plan.remove.get(path)
+      } else if survey.states.get(path) == :intact {
+        none
+      } else {
+        @files.get(path)
+      }
+  }
+
+  var files = @files.filter((path, _) => not survey.is_intact(path))
+  for path, rebuild in plan.remove { files[path] = rebuild }
+  Instructions { files }
+}
+
+pub data Damaged { cause: json.Error }
+
+pub Damaged is Shown {
+  fn text(self) -> LogLine {
+    "{instructions_name} is damaged, and has to be restored: {@cause}"
+  }
+}
+
+pub fn load(folder: io.Folder) -> Instructions {
+  text = folder.read_text(instructions_name) catch io.Error { reason: :missing, .. } {
+    return Instructions { files: Map() }
+  }
+
+  json.decode_strict<Instructions>(text) catch cause { fail Damaged { cause } }
+}
+
+pub fn save(folder: io.Folder, instructions: Instructions) {
+  claim if succeeds { io.Folder.save(path: instructions_name) returned _ }
+
+  folder.save(instructions_name, json.pretty(json.encode(instructions)) + "\n")
+}

@@ -1,0 +1,61 @@
+// The only code that removes files.
+import io
+import ./instructions { Instructions }
+import ./library { Survey }
+import ./plan { Plan }
+import ./record { Record }
+import ./safety
+
+// Returns the files that it removed. Those that had already gone are skipped, so a run that was
+// interrupted can be repeated. The caller holds the library's lock.
+pub fn carry_out(
+  folder: io.Folder,
+  record: Record,
+  survey: Survey,
+  earlier: Instructions,
+  plan: Plan,
+) -> List<Text> {
+  // Only a safe plan's files are removed.
+  claim before io.Folder.remove(_, path, _) {
+    safety.is_safe(record, survey, earlier, plan) and plan.remove.has(path)
+  }
+
+  // A file's instructions are saved before it goes.
+  claim before io.Folder.remove(_, path, _) {
+    any instructions.save(_, saved) returned _ { saved.files.get(path) == plan.remove.get(path) }
+  }
+
+  safety.check(record, survey, earlier, plan)
+
+  // A source that was written a moment ago mustn't be lost to a power cut once its copy has gone.
+  var sources = Set<Text>()
+  for _, rebuild in plan.remove { sources.extend(rebuild.sources) }
+  sync_with_folders(folder, sources.keys())
+  instructions.save(folder, earlier.after(survey, plan))
+
+  var removed = List<Text>()
+  for path, _ in plan.remove {
+    if not survey.is_intact(path) { continue }
+    folder.remove(path, durable: false)
+    removed.push(path)
+  }
+
+  folder.sync_all(folders_above(removed))
+  removed
+}
+
+fn sync_with_folders(folder: io.Folder, files: [Text]) {
+  folder.sync_all(files + folders_above(files))
+}
+
+// The library itself is "".
+fn folders_above(files: [Text]) -> List<Text> {
+  var folders = Set.of<Text>([""])
+  for path in files {
+    for at, byte in path.bytes {
+      if byte == '/' { folders.add(path[..at]) }
+    }
+  }
+
+  folders.keys()
+}

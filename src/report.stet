@@ -1,0 +1,67 @@
+// The words that the commands print.
+import printf
+import unicode
+import ./instructions { Instructions }
+import ./library { Survey }
+import ./plan { Plan, Rebuild }
+import ./record { Record, instructions_name }
+
+// Writes a time as --limit reads it, as in 1h30m or 2m0.5s.
+pub fn time_text(time: Duration) -> Text {
+  hours = time / 1h
+  minutes = time / 1m % 60
+  rest = time - time.round_down(1m)
+  var text = ""
+  if hours > 0 { text += "{hours}h" }
+  if minutes > 0 { text += "{minutes}m" }
+  if rest > 0s or text.is_empty() { text += "{rest.float_seconds()}s" }
+  text
+}
+
+fn time_to_follow(rebuild: Rebuild) -> Text { time_text(rebuild.steps.sum(step => step.seconds)) }
+
+fn size_of(record: Record, path: Str) -> Size {
+  record.files.get(path)?.bytes else panic("a checked plan only removes recorded files")
+}
+
+// As in "3 files (1.2 GB)".
+fn amount(record: Record, paths: [Text]) -> Text {
+  bytes = paths.sum(path => size_of(record, path))
+  "{paths.size.with_noun("file", "files")} ({printf.format_size(bytes, :decimal)})"
+}
+
+pub fn proposal(record: Record, plan: Plan) -> Text {
+  limit = time_text(plan.limit)
+  if plan.remove.is_empty() { return "Nothing can be removed within a limit of {limit}.\n" }
+
+  var rows: List<List<Text>> = [["REMOVE", "SIZE", "REBUILD", "FROM"]]
+  for path, rebuild in plan.remove {
+    size = printf.format_size(size_of(record, path), :decimal)
+    rows.push([path, size, time_to_follow(rebuild), rebuild.sources.join(", ")])
+  }
+
+  listing = unicode.format_table(rows, [:left, :right, :right])
+  "{listing}\n{amount(record, plan.remove.keys())} can go, each remakeable within {limit}.\n"
+}
+
+pub fn outcome(record: Record, removed: [Text]) -> Text {
+  "Removed {amount(record, removed)}. The library's {instructions_name} has the way back.\n"
+}
+
+// What the host should look into, though it doesn't stop the pruning.
+pub fn warnings(record: Record, survey: Survey, earlier: Instructions) -> List<LogLine> {
+  live = record.live_files()
+  var lines = List<LogLine>()
+  for path, state in survey.states {
+    match state {
+      :intact => {}
+      :changed =>
+        lines.push("{path} doesn't match the record, so it's left alone and not relied on")
+      :missing if live.has(path) => lines.push("{path} is in a live feed, but is missing")
+      :missing if earlier.files.has(path) => {}
+      :missing => lines.push("{path} is missing")
+    }
+  }
+
+  lines
+}
