@@ -23,7 +23,7 @@ pub fn make_plan(root: Path, record_file: Path, limit: Seconds, out: Path?) -> T
     panic("the planner's plan is unsafe: {e}")
   }
 
-  for warning in report.warnings(host_record, survey, earlier) {
+  for warning in report.warnings(host_record, survey, earlier, proposed) {
     Log.line("pruner: warning: {warning}")
   }
 

@@ -15,6 +15,8 @@ pub fn Instructions.after(self, survey: Survey, plan: Plan) -> Instructions {
     result.files.get(path)
       == if plan.remove.has(path) {
         plan.remove.get(path)
+      } else if plan.revise.has(path) {
+        plan.revise.get(path)
       } else if survey.states.get(path) == :intact {
         none
       } else {
@@ -23,6 +25,7 @@ pub fn Instructions.after(self, survey: Survey, plan: Plan) -> Instructions {
   }
 
   var files = @files.filter((path, _) => not survey.is_intact(path))
+  for path, rebuild in plan.revise { files[path] = rebuild }
   for path, rebuild in plan.remove { files[path] = rebuild }
   Instructions { files }
 }

@@ -4,7 +4,7 @@ import server/scenarios { CommandResult, read_file, remove_file, run_command, wr
 import ./instructions { Instructions }
 import ./plan { Plan }
 import ./record { Record }
-import ./samples { episode, pair }
+import ./samples { episode, pair, record_of }
 
 // Runs a test on a machine that has this record, and all of its files in the folder audio.
 fn with_library(record: Record, scene: fn()) {
@@ -38,7 +38,7 @@ fn saved_steps(path: Str) -> List<Text>? {
 }
 
 fn unsafe_plan(why: Str) -> CommandResult {
-  refused("can't remove {why}. Nothing was removed, so make a new plan")
+  refused("the plan isn't safe for {why}. Nothing was removed, so make a new plan")
 }
 
 fn planned() -> List<Text> {
@@ -143,6 +143,50 @@ test "a second run doesn't take the survivor of a pair" with scenarios {
   with_library(pair(), () => {
     for _ in 0..2 { prune("1h") }
     expect remaining(pair()) == ["flac"] and saved_steps("wav") == ["wav"]
+  })
+}
+
+test "a longer limit removes an earlier run's source, and revises its steps" with scenarios {
+  with_library(episode(), () => {
+    prune("1m")
+    prune("1m")
+    expect remaining(episode()).has("clean") and saved_steps("mix") == ["mix"]
+
+    expect run_plan("90s").stdout.ends_with("The steps change for 1 file removed earlier.\n")
+    expect run_command(apply_command).exit_code == 0
+    expect remaining(episode()) == ["upload", "listen"] and saved_steps("mix") == ["clean", "mix"]
+  })
+}
+
+test "a removed file whose tool has gone keeps its sources, and is reported" with scenarios {
+  with_library(episode(), () => {
+    prune("1m")
+    var record = episode()
+    record.recipes[1].tool = "retired"
+    write_record(record)
+    expect run_plan("1h").stderr
+      == "pruner: warning: \"mix\" was removed earlier, and now the record "
+        + "has no available recipe like its sox step for mix\n"
+    prune("1h")
+    expect remaining(episode()).has("clean") and saved_steps("mix") == ["mix"]
+  })
+}
+
+test "a removed file that the record no longer lists keeps its sources" with scenarios {
+  with_library(episode(), () => {
+    prune("1m")
+    write_record(record_of([("upload", 50), ("clean", 30)], episode().recipes[..1]))
+    prune("1h")
+    expect remaining(episode()).has("clean") and saved_steps("mix") == ["mix"]
+  })
+}
+
+test "a file that has been remade loses its instructions" with scenarios {
+  with_library(episode(), () => {
+    prune("1m")
+    write_file("audio/mix", "x".repeat(40))
+    prune("0s")
+    expect saved_instructions().files.is_empty()
   })
 }
 

@@ -9,8 +9,15 @@ import ./routes { Routes, Rule }
 pub fn propose(record: Record, survey: Survey, earlier: Instructions, limit: Seconds) -> Plan {
   var planner = Planner.new(record, survey, limit)
   var protected = record.live_files()
+  var owed = List<Text>()
   for path, rebuild in earlier.files {
-    if not survey.is_intact(path) { protected.extend(rebuild.sources) }
+    if survey.is_intact(path) { continue }
+    if planner.numbers.get(path) is some(file) and planner.routes.try_owe(file) {
+      owed.push(path)
+    } else {
+      // There are no new steps to give it, so its old ones have to stay as good as they are.
+      protected.extend(rebuild.sources)
+    }
   }
 
   var candidates = record.files
@@ -23,11 +30,8 @@ pub fn propose(record: Record, survey: Survey, earlier: Instructions, limit: Sec
     if planner.routes.try_remove(planner.number_of(entry.key)) { removed.push(entry.key) }
   }
 
-  remove = Map.of(removed.sorted(), path => {
-    (path, planner.rebuild_of(path) else panic("a removed file keeps its route"))
-  })
-
-  Plan { limit, remove }
+  revise = planner.rebuilds_of(owed).filter((path, rebuild) => earlier.files.get(path) != rebuild)
+  Plan { limit, remove: planner.rebuilds_of(removed.sorted()), revise }
 }
 
 // Translates between the record's paths and recipes, and the numbers that Routes knows them by.
@@ -60,8 +64,13 @@ fn number_in(numbers: Map<Text, Size>, path: Str) -> Size {
 
 fn Planner.number_of(self, path: Str) -> Size { number_in(@numbers, path) }
 
-fn Planner.rebuild_of(self, path: Str) -> Rebuild? {
-  steps = (try @routes.steps_to(@number_of(path))).map(rule => @recipes[rule])
+fn Planner.rebuilds_of(self, paths: [Text]) -> Map<Text, Rebuild> {
+  Map.of(paths, path => (path, @rebuild_of(path)))
+}
+
+fn Planner.rebuild_of(self, path: Str) -> Rebuild {
+  rules = @routes.steps_to(@number_of(path)) else panic("a removed file keeps its route")
+  steps = rules.map(rule => @recipes[rule])
   var sources = Set<Text>()
   for step in steps {
     for input in step.inputs {

@@ -111,3 +111,23 @@ test "plans are safe when files are missing or changed" (
   changes: List<(Text, State)> = [("a", states[0]), ("b", states[1]), ("c", states[2])]
   _ = checked_plan(tangle(seed, max_recipes_each: 3, max_inputs: 3), 1s * limit, changes)
 }
+
+test "after any number of runs, every removed file can be remade in time" (
+  seed: Int,
+  limits: [Limit; 3],
+) {
+  record = tangle(seed, max_recipes_each: 3, max_inputs: 3)
+  var survey = all_intact(record), saved = Instructions { files: Map() }, longest = 0
+  for limit in limits {
+    plan = propose(record, survey, saved, 1s * limit)
+    safety.check(record, survey, saved, plan)
+    saved = saved.after(survey, plan)
+    for path, _ in plan.remove { survey.states[path] = :missing }
+
+    longest = max(longest, limit)
+    gone = record.files.keys().filter(path => survey.is_missing(path))
+    expect can_all_go(record, gone, 1s * longest)
+    expect saved.files.keys().sorted() == gone
+    expect saved.files.all((_, rebuild) => not rebuild.sources.any(source => gone.has(source)))
+  }
+}

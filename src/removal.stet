@@ -30,6 +30,7 @@ pub fn carry_out(
   // A source that was written a moment ago mustn't be lost to a power cut once its copy has gone.
   var sources = Set<Text>()
   for _, rebuild in plan.remove { sources.extend(rebuild.sources) }
+  for _, rebuild in plan.revise { sources.extend(rebuild.sources) }
   sync_with_folders(folder, sources.keys())
   instructions.save(folder, earlier.after(survey, plan))
 

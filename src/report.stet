@@ -5,6 +5,7 @@ import ./instructions { Instructions }
 import ./library { Survey }
 import ./plan { Plan, Rebuild }
 import ./record { Record, instructions_name }
+import ./safety
 
 // Writes a time as --limit reads it, as in 1h30m or 2m0.5s.
 pub fn time_text(time: Duration) -> Text {
@@ -31,6 +32,15 @@ fn amount(record: Record, paths: [Text]) -> Text {
 }
 
 pub fn proposal(record: Record, plan: Plan) -> Text {
+  var text = removals(record, plan)
+  if not plan.revise.is_empty() {
+    text += "The steps change for {plan.revise.size.with_noun("file", "files")} removed earlier.\n"
+  }
+
+  text
+}
+
+fn removals(record: Record, plan: Plan) -> Text {
   limit = time_text(plan.limit)
   if plan.remove.is_empty() { return "Nothing can be removed within a limit of {limit}.\n" }
 
@@ -49,7 +59,12 @@ pub fn outcome(record: Record, removed: [Text]) -> Text {
 }
 
 // What the host should look into, though it doesn't stop the pruning.
-pub fn warnings(record: Record, survey: Survey, earlier: Instructions) -> List<LogLine> {
+pub fn warnings(
+  record: Record,
+  survey: Survey,
+  earlier: Instructions,
+  plan: Plan,
+) -> List<LogLine> {
   live = record.live_files()
   var lines = List<LogLine>()
   for path, state in survey.states {
@@ -60,6 +75,14 @@ pub fn warnings(record: Record, survey: Survey, earlier: Instructions) -> List<L
       :missing if live.has(path) => lines.push("{path} is in a live feed, but is missing")
       :missing if earlier.files.has(path) => {}
       :missing => lines.push("{path} is missing")
+    }
+  }
+
+  runnable = record.runnable_recipes()
+  for path, rebuild in earlier.files {
+    if not survey.is_missing(path) or plan.revise.has(path) { continue }
+    if safety.find_flaw(runnable, survey, plan, path, rebuild) is some(flaw) {
+      lines.push("{path} was removed earlier, and now {flaw}")
     }
   }
 

@@ -104,8 +104,14 @@ fn Routes.steps_of(self, last: Size) -> List<Size> {
 // The rules that remake a file, in order, or none if it's kept or has no route.
 pub fn Routes.steps_to(self, file: Size) -> List<Size>? { @steps_of((try @nodes[file].route).rule) }
 
+// Holds on to the route of a file that was removed earlier. Returns false if it has none.
+pub fn Routes.try_owe(edit self, file: Size) -> Bool {
+  @nodes[file].is_owed = @nodes[file].route is not none
+  @nodes[file].is_owed
+}
+
 // Stops keeping a file, unless that would leave it or an owed file without a route.
-pub fn Routes.try_remove(edit self, file: Size) -> ignorable Bool {
+pub fn Routes.try_remove(edit self, file: Size) -> Bool {
   if @nodes[file].made_by.is_empty() { return false }
 
   affected = @routed_through(file)

@@ -35,18 +35,21 @@ pub spec fn leads_to(survey: Survey, plan: Plan, path: Text, rebuild: Rebuild) -
     and total_micros(rebuild.steps) <= plan.limit.micros()
 }
 
-pub spec fn remakes(
+pub spec fn all_remade(
   record: Record,
   survey: Survey,
   plan: Plan,
-  path: Text,
-  rebuild: Rebuild,
+  files: Map<Text, Rebuild>,
 ) -> Bool {
-  leads_to(survey, plan, path, rebuild) and every step in rebuild.steps { record.can_run(step) }
+  every path, rebuild in files {
+    leads_to(survey, plan, path, rebuild) and every step in rebuild.steps { record.can_run(step) }
+  }
 }
 
-pub spec fn may_go(record: Record, path: Text) -> Bool {
-  not record.is_live(path) and record.files.get(path) is some(file) and not file.keep
+pub spec fn all_may_go(record: Record, plan: Plan) -> Bool {
+  every path, _ in plan.remove {
+    not record.is_live(path) and record.files.get(path) is some(file) and not file.keep
+  }
 }
 
 // A file that an earlier run removed, and that isn't back, loses none of its sources, unless the
@@ -55,14 +58,16 @@ pub spec fn spares(earlier: Instructions, survey: Survey, plan: Plan) -> Bool {
   every path, rebuild in earlier.files {
     survey.states.get(path) == :intact
       or plan.remove.has(path)
+      or plan.revise.has(path)
       or every source in rebuild.sources { not plan.remove.has(source) }
   }
 }
 
 pub spec fn is_safe(record: Record, survey: Survey, earlier: Instructions, plan: Plan) -> Bool {
-  spares(earlier, survey, plan) and every path, rebuild in plan.remove {
-    may_go(record, path) and remakes(record, survey, plan, path, rebuild)
-  }
+  all_may_go(record, plan)
+    and all_remade(record, survey, plan, plan.remove)
+    and all_remade(record, survey, plan, plan.revise)
+    and spares(earlier, survey, plan)
 }
 
 // No loop of conversions loses all of its files. `group` is any set of files that can only be made
@@ -139,34 +144,59 @@ pub Flaw is Shown {
 pub data Unsafe { path: Text, flaw: Flaw }
 
 pub Unsafe is Shown {
-  fn text(self) -> LogLine { "can't remove {@path}: {@flaw}" }
+  fn text(self) -> LogLine { "the plan isn't safe for {@path}: {@flaw}" }
 }
 
 pub fn check(record: Record, survey: Survey, earlier: Instructions, plan: Plan) {
   claim succeeds == is_safe(record, survey, earlier, plan)
 
+  check_removals(record, plan)
+  check_rebuilds(record, survey, plan, plan.remove)
+  check_rebuilds(record, survey, plan, plan.revise)
+  check_earlier(earlier, survey, plan)
+}
+
+fn check_removals(record: Record, plan: Plan) {
+  claim succeeds == all_may_go(record, plan)
+
   live = record.live_files()
-  runnable = record.runnable_recipes()
-  for path, rebuild in plan.remove {
+  for path, _ in plan.remove {
     file = record.files.get(path) else fail Unsafe { path, flaw: :unrecorded }
     if live.has(path) { fail Unsafe { path, flaw: :live } }
     if file.keep { fail Unsafe { path, flaw: :marked_keep } }
-    if find_flaw(survey, plan, path, rebuild) is some(flaw) { fail Unsafe { path, flaw } }
-    if rebuild.steps.first_where(step => not runnable.has(step)) is some(step) {
-      fail Unsafe { path, flaw: :cannot_run(step) }
-    }
   }
+}
+
+fn check_earlier(earlier: Instructions, survey: Survey, plan: Plan) {
+  claim succeeds == spares(earlier, survey, plan)
 
   for path, rebuild in earlier.files {
-    if survey.is_intact(path) or plan.remove.has(path) { continue }
+    if survey.is_intact(path) or plan.remove.has(path) or plan.revise.has(path) { continue }
     for source in rebuild.sources {
       if plan.remove.has(source) { fail Unsafe { path: source, flaw: :needed_by(path) } }
     }
   }
 }
 
-fn find_flaw(survey: Survey, plan: Plan, path: Text, rebuild: Rebuild) -> Flaw? {
-  claim (result is none) == leads_to(survey, plan, path, rebuild)
+fn check_rebuilds(record: Record, survey: Survey, plan: Plan, files: Map<Text, Rebuild>) {
+  claim succeeds == all_remade(record, survey, plan, files)
+
+  runnable = record.runnable_recipes()
+  for path, rebuild in files {
+    if find_flaw(runnable, survey, plan, path, rebuild) is some(flaw) { fail Unsafe { path, flaw } }
+  }
+}
+
+// Says why these steps wouldn't remake `path` once the plan is applied, if they wouldn't.
+pub fn find_flaw(
+  runnable: Set<Recipe>,
+  survey: Survey,
+  plan: Plan,
+  path: Text,
+  rebuild: Rebuild,
+) -> Flaw? {
+  claim (result is none)
+    == (leads_to(survey, plan, path, rebuild) and rebuild.steps.all(step => runnable.has(step)))
 
   if rebuild.steps.last()?.output != path { return :never_made }
   for source in rebuild.sources {
@@ -174,6 +204,7 @@ fn find_flaw(survey: Survey, plan: Plan, path: Text, rebuild: Rebuild) -> Flaw? 
   }
 
   for step in rebuild.steps {
+    if not runnable.has(step) { return :cannot_run(step) }
     is_removed = survey.is_intact(step.output) and plan.remove.has(step.output)
     if not is_removed and not survey.is_missing(step.output) { return :overwrites(step.output) }
   }
