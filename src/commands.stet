@@ -17,7 +17,7 @@ pub fn make_plan(root: Path, record_file: Path, limit: Seconds, out: Path?) -> T
   _lock = folder.lock(shared: true)
   host_record = read_record(record_file)
   earlier = instructions.load(folder)
-  survey = library.take_survey(folder, host_record)
+  survey = library.take_survey(root, folder, host_record)
   proposed = planner.propose(host_record, survey, earlier, limit)
   safety.check(host_record, survey, earlier, proposed) catch e {
     panic("the planner's plan is unsafe: {e}")
@@ -38,7 +38,7 @@ pub fn apply_plan(root: Path, record_file: Path, plan_file: Path) -> Text {
   proposed = read_plan(plan_file)
   host_record = read_record(record_file)
   earlier = instructions.load(folder)
-  survey = library.take_survey(folder, host_record)
+  survey = library.take_survey(root, folder, host_record)
   removed = removal.carry_out(
     folder, host_record, survey, earlier, proposed,
   ) catch safety.Unsafe(e) {

@@ -6,6 +6,7 @@ pub type State =
   | intact   // It's there, and matches the record.
   | missing  // Nothing is at its path.
   | changed  // Something else is at its path.
+  | linked   // Its path goes through a symbolic link, or it has another name in the record.
 
 // The state of each recorded file.
 pub data Survey { states: Map<Text, State> }
@@ -13,13 +14,47 @@ pub data Survey { states: Map<Text, State> }
 pub fn Survey.is_intact(self, path: Str) -> Bool { @states.get(path) == :intact }
 pub fn Survey.is_missing(self, path: Str) -> Bool { @states.get(path) == :missing }
 
-pub fn take_survey(folder: io.Folder, record: Record) -> Survey {
-  var states = Map<Text, State>()
-  for path, recorded in record.files { states[path] = state_of(folder, path, recorded) }
+// `folder` is `root`, opened. It follows no link, so only `root` can show where one leads.
+pub fn take_survey(root: Path, folder: io.Folder, record: Record) -> Survey {
+  var states = Map<Text, State>(), first_names = Map<(Int, Int), Text>()
+  for path, recorded in record.files {
+    is_link = goes_through_link(folder, path)
+    stat = if is_link { follow_link(root, path) } else { folder.stat(path) }
+    states[path] = if is_link { :linked } else { state_of(stat, recorded) }
+
+    // Removing one name of a file may take away the other, which could be live or a source.
+    if stat is some(found) {
+      first = copy first_names.get_or_insert((found.device, found.inode), path)
+      if first != path {
+        states[first] = :linked
+        states[path] = :linked
+      }
+    }
+  }
+
   Survey { states }
 }
 
-fn state_of(folder: io.Folder, path: Str, recorded: Recorded) -> State {
-  stat = folder.stat(path) else return :missing
+fn state_of(found: io.Stat?, recorded: Recorded) -> State {
+  stat = found else return :missing
   if stat.kind is :file and stat.size == recorded.bytes { :intact } else { :changed }
+}
+
+fn goes_through_link(folder: io.Folder, path: Str) -> Bool {
+  stat = folder.stat(path) catch io.Error { reason: :link, .. } { return true }
+  stat?.kind == :link
+}
+
+// A link that can't be followed might lead to any of the files, so none of them is safe to remove.
+pub data StrayLink { path: Text, cause: io.Error }
+
+pub StrayLink is Shown {
+  fn text(self) -> LogLine {
+    "the link {@path} can't be followed within the library: {@cause}"
+  }
+}
+
+fn follow_link(root: Path, path: Str) -> io.Stat? {
+  link = root.inside(path) else panic("a record's paths are plain")
+  io.stat(link) catch cause { fail StrayLink { path, cause } }
 }

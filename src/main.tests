@@ -134,7 +134,7 @@ test "a plan that has gone stale removes nothing" with scenarios {
     write_record(episode())
     write_file("audio/upload", "a new take")
     expect run_command(apply_command)
-      == unsafe_plan("clean: it needs upload, which is missing, changed or being removed")
+      == unsafe_plan("clean: it needs upload, which is missing, changed, linked or being removed")
     expect remaining(episode()).size == 4 and saved_instructions().files.is_empty()
   })
 }

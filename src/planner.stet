@@ -52,7 +52,8 @@ fn Planner.new(record: Record, survey: Survey, limit: Seconds) -> Planner {
     time: recipe.seconds,
   })
 
-  // A changed file is neither kept nor given a route, so nothing is made from it or over it.
+  // A changed or linked file is neither kept nor given a route, so nothing is made from it or over
+  // it.
   var routes = Routes.new(paths.map(path => survey.is_intact(path)), rules, limit)
   routes.find_routes(missing)
   Planner { numbers, recipes, routes }

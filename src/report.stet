@@ -72,6 +72,7 @@ pub fn warnings(
       :intact => {}
       :changed =>
         lines.push("{path} doesn't match the record, so it's left alone and not relied on")
+      :linked => lines.push("{path} is or has a link, so it's left alone and not relied on")
       :missing if live.has(path) => lines.push("{path} is in a live feed, but is missing")
       :missing if earlier.files.has(path) => {}
       :missing => lines.push("{path} is missing")

@@ -130,7 +130,8 @@ pub Flaw is Shown {
       :marked_keep => "the record says to keep it"
       :unrecorded => "it isn't in the record"
       :never_made => "its steps don't end by making it"
-      :source_not_kept(path) => "it needs {path}, which is missing, changed or being removed"
+      :source_not_kept(path) =>
+        "it needs {path}, which is missing, changed, linked or being removed"
       :cannot_run(step) =>
         "the record has no available recipe like its {step.tool} step for {step.output}"
       :overwrites(path) => "{path} isn't as expected, and its steps would overwrite that file"

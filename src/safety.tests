@@ -41,8 +41,9 @@ test "a file that's live, marked or unrecorded stays" {
 }
 
 test "a source has to be intact" {
-  expect flaw_in(episode(), deep_plan(), [("upload", each(State.missing, State.changed))])
-    == :source_not_kept("upload")
+  expect flaw_in(episode(), deep_plan(), [
+    ("upload", each(State.missing, State.changed, State.linked)),
+  ]) == :source_not_kept("upload")
 }
 
 test "a changed file can't go, but one that has already gone is no obstacle" {
