@@ -1,5 +1,7 @@
 // What the library folder really holds, set against the record.
+import codec
 import io
+import sha256
 import ./record { Record, Recorded }
 
 pub type State =
@@ -20,7 +22,7 @@ pub fn take_survey(root: Path, folder: io.Folder, record: Record) -> Survey {
   for path, recorded in record.files {
     is_link = goes_through_link(folder, path)
     stat = if is_link { follow_link(root, path) } else { folder.stat(path) }
-    states[path] = if is_link { :linked } else { state_of(stat, recorded) }
+    states[path] = if is_link { :linked } else { state_of(folder, path, stat, recorded) }
 
     // Removing one name of a file may take away the other, which could be live or a source.
     if stat is some(found) {
@@ -35,9 +37,17 @@ pub fn take_survey(root: Path, folder: io.Folder, record: Record) -> Survey {
   Survey { states }
 }
 
-fn state_of(found: io.Stat?, recorded: Recorded) -> State {
+fn state_of(folder: io.Folder, path: Str, found: io.Stat?, recorded: Recorded) -> State {
   stat = found else return :missing
-  if stat.kind is :file and stat.size == recorded.bytes { :intact } else { :changed }
+  if stat.kind is not :file or stat.size != recorded.bytes { return :changed }
+  if recorded.sha256 is some(digest) and digest_of(folder.open(path)) != digest { return :changed }
+  :intact
+}
+
+fn digest_of(file: io.File) -> Text {
+  var hash = sha256.Sha256.new()
+  file.read_with(chunk => hash.add(chunk))
+  codec.hex(hash.digest())
 }
 
 fn goes_through_link(folder: io.Folder, path: Str) -> Bool {

@@ -213,3 +213,19 @@ test "damaged instructions are never replaced" with scenarios {
     expect read_file("audio/rebuild-instructions.json") == "\{" and remaining(episode()).size == 4
   })
 }
+
+test "a digest catches an edit that keeps the size" with scenarios {
+  var record = episode()
+  digest = "bd913ff68243d41b9611b2690dfbf2b0f6e42ea14536a98232af60e9f64ffdaa"  // of 40 x's
+  if edit record.files.get("mix") is some(file) { file.sha256 = digest }
+  with_library(record, () => {
+    _ = run_plan("2m")
+    expect planned() == ["clean", "mix"]
+
+    write_file("audio/mix", "y".repeat(40))
+    expect run_command(apply_command)
+      == unsafe_plan("mix: what's at its path isn't what the plan expects")
+    prune("2m")
+    expect remaining(record) == ["upload", "mix", "listen"]
+  })
+}

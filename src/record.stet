@@ -7,8 +7,12 @@ pub const instructions_name = "rebuild-instructions.json"
 
 pub type Seconds = time.Seconds where it >= 0s, "can't be negative"
 
+pub type Digest = Text
+  where it.size == 64 and it.bytes.all(digit => digit is '0'..='9' | 'a'..='f'),
+    "has to be 64 lower-case hex digits"
+
 // A file as it was when it was recorded.
-pub data Recorded { bytes: Size, keep: Bool = false }
+pub data Recorded { bytes: Size, sha256: Digest? = none, keep: Bool = false }
 
 // One way to make a file. A file may have several, and they may form loops.
 pub data Recipe {

@@ -56,6 +56,7 @@ test "a slip in the record is refused, and not guessed at" {
     (`"keep"`, `"kept"`),
     (`"live": true, `, ""),
     ("1.5", "-1"),
+    (`"keep": true`, `"sha256": "abc"`),
     (`"bytes": 2`, `"bytes": -2`),
     (`"ep1/listen.mp3": {`, `"ep1/upload.wav": {`),
   )

@@ -115,6 +115,7 @@ pub type Flaw =
   | live
   | marked_keep
   | unrecorded
+  | not_as_recorded
   | never_made
   | source_not_kept(Text)
   | cannot_run(Recipe)
@@ -129,12 +130,13 @@ pub Flaw is Shown {
       :live => "it's in a live feed"
       :marked_keep => "the record says to keep it"
       :unrecorded => "it isn't in the record"
+      :not_as_recorded => "what's at its path isn't what the plan expects"
       :never_made => "its steps don't end by making it"
       :source_not_kept(path) =>
         "it needs {path}, which is missing, changed, linked or being removed"
       :cannot_run(step) =>
         "the record has no available recipe like its {step.tool} step for {step.output}"
-      :overwrites(path) => "{path} isn't as expected, and its steps would overwrite that file"
+      :overwrites(path) => "its steps would overwrite {path}, which has to stay"
       :out_of_order => "one of its steps needs a file that hasn't been made yet"
       :too_slow => "remaking it would take longer than the limit"
       :needed_by(path) => "the instructions for {path}, which was removed earlier, need it"
@@ -207,7 +209,9 @@ pub fn find_flaw(
   for step in rebuild.steps {
     if not runnable.has(step) { return :cannot_run(step) }
     is_removed = survey.is_intact(step.output) and plan.remove.has(step.output)
-    if not is_removed and not survey.is_missing(step.output) { return :overwrites(step.output) }
+    if not is_removed and not survey.is_missing(step.output) {
+      return if step.output == path { :not_as_recorded } else { :overwrites(step.output) }
+    }
   }
 
   if not can_follow(rebuild) { return :out_of_order }

@@ -47,7 +47,8 @@ test "a source has to be intact" {
 }
 
 test "a changed file can't go, but one that has already gone is no obstacle" {
-  expect flaw_in(episode(), deep_plan(), [("mix", :changed)]) == :overwrites("mix")
+  expect flaw_in(episode(), deep_plan(), [("mix", :changed)]) == :not_as_recorded
+  expect flaw_in(episode(), deep_plan(), [("clean", :changed)]) == :overwrites("clean")
   expect flaw_in(episode(), deep_plan(), [("mix", :missing)]) is none
 }
 
