@@ -36,9 +36,16 @@ pub fn apply_plan(root: Path, record_file: Path, plan_file: Path) -> Text {
   folder = io.Folder.open_to_edit(root)
   _lock = folder.lock()
   proposed = read_plan(plan_file)
+  record_stat = io.stat(record_file)
   host_record = read_record(record_file)
   earlier = instructions.load(folder)
   survey = library.take_survey(root, folder, host_record)
+
+  // A feed may have gone live while the library was being read. A pipe's times say nothing of that.
+  if record_stat?.kind == :file and io.stat(record_file) != record_stat {
+    fail Refusal { message: "the record changed during the run, so nothing was removed" }
+  }
+
   removed = removal.carry_out(
     folder, host_record, survey, earlier, proposed,
   ) catch safety.Unsafe(e) {

@@ -10,22 +10,38 @@ pub type State =
   | changed  // Something else is at its path.
   | linked   // Its path goes through a symbolic link, or it has another name in the record.
 
-// The state of each recorded file.
-pub data Survey { states: Map<Text, State> }
+pub data Survey {
+  states: Map<Text, State>,           // of each recorded file
+  stats: Map<Text, io.Stat> = Map(),  // of those that were found, taken before they were read
+}
 
 pub fn Survey.is_intact(self, path: Str) -> Bool { @states.get(path) == :intact }
 pub fn Survey.is_missing(self, path: Str) -> Bool { @states.get(path) == :missing }
 
+pub data Disturbed { path: Text }
+
+pub Disturbed is Shown {
+  fn text(self) -> LogLine { "stopped early, because {@path} changed during the run" }
+}
+
+// Reading a large library takes hours, so look again just before relying on a file.
+pub fn Survey.confirm(self, folder: io.Folder, path: Str) {
+  if folder.stat(path) != @stats.get(path) { fail Disturbed { path } }
+}
+
 // `folder` is `root`, opened. It follows no link, so only `root` can show where one leads.
 pub fn take_survey(root: Path, folder: io.Folder, record: Record) -> Survey {
-  var states = Map<Text, State>(), first_names = Map<(Int, Int), Text>()
+  var states = Map<Text, State>(), stats = Map<Text, io.Stat>()
+  var first_names = Map<(Int, Int), Text>()
   for path, recorded in record.files {
     is_link = goes_through_link(folder, path)
     stat = if is_link { follow_link(root, path) } else { folder.stat(path) }
     states[path] = if is_link { :linked } else { state_of(folder, path, stat, recorded) }
 
-    // Removing one name of a file may take away the other, which could be live or a source.
     if stat is some(found) {
+      stats[path] = found
+
+      // Removing one name of a file may take away the other, which could be live or a source.
       first = copy first_names.get_or_insert((found.device, found.inode), path)
       if first != path {
         states[first] = :linked
@@ -34,7 +50,7 @@ pub fn take_survey(root: Path, folder: io.Folder, record: Record) -> Survey {
     }
   }
 
-  Survey { states }
+  Survey { states, stats }
 }
 
 fn state_of(folder: io.Folder, path: Str, found: io.Stat?, recorded: Recorded) -> State {

@@ -1,6 +1,9 @@
 // These tests run the real main on a simulated machine.
 import json
-import server/scenarios { CommandResult, read_file, remove_file, run_command, write_file }
+import server/scenarios {
+  CommandResult, read_file, remove_file, run_command, set_disk_fault, start_command, wait,
+  write_file,
+}
 import ./instructions { Instructions }
 import ./plan { Plan }
 import ./record { Record }
@@ -227,5 +230,41 @@ test "a digest catches an edit that keeps the size" with scenarios {
       == unsafe_plan("mix: what's at its path isn't what the plan expects")
     prune("2m")
     expect remaining(record) == ["upload", "mix", "listen"]
+  })
+}
+
+// Holds apply up as it reads the last file of its survey, and lets the host do something meanwhile.
+fn apply_while(host_acts: fn()) -> CommandResult {
+  var record = episode()
+  digest = "eaf16bc07968e013f3f94ab1342472434a39fc3475f11cf341a6c3965974f8e9"  // of 5 x's
+  if edit record.files.get("listen") is some(file) { file.sha256 = digest }
+  write_record(record)
+  _ = run_plan("2m")
+  set_disk_fault(:stalled("audio/listen"))
+  process = start_command(apply_command)
+  wait(1s)
+  expect process.exit_code() is none
+  host_acts()
+  set_disk_fault(:ok)
+  exit_code = process.wait_for_exit(1m) else panic("apply should have ended")
+  CommandResult { exit_code, stdout: process.stdout(), stderr: process.stderr() }
+}
+
+test "apply stops if a file or its source is written while it runs" with scenarios {
+  with_library(episode(), () => {
+    (path, bytes) = each(("upload", 50), ("clean", 30))
+    expect apply_while(() => write_file("audio/{path}", "y".repeat(bytes)))
+      == refused("stopped early, because {path} changed during the run")
+    expect remaining(episode()).size == 4
+  })
+}
+
+test "apply stops if a feed goes live while it reads the library" with scenarios {
+  with_library(episode(), () => {
+    var published = episode()
+    published.feeds[0].files.push("mix")
+    expect apply_while(() => write_record(published))
+      == refused("the record changed during the run, so nothing was removed")
+    expect remaining(episode()).size == 4
   })
 }

@@ -35,8 +35,10 @@ pub fn carry_out(
   instructions.save(folder, earlier.after(survey, plan))
 
   var removed = List<Text>()
-  for path, _ in plan.remove {
+  for path, rebuild in plan.remove {
     if not survey.is_intact(path) { continue }
+    for source in rebuild.sources { survey.confirm(folder, source) }
+    survey.confirm(folder, path)
     folder.remove(path, durable: false)
     removed.push(path)
   }
