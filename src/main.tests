@@ -1,8 +1,8 @@
 // These tests run the real main on a simulated machine.
 import json
 import server/scenarios {
-  CommandResult, read_file, remove_file, run_command, set_disk_fault, start_command, wait,
-  write_file,
+  CommandResult, check_concurrent, power_loss, read_file, remove_file, run_command, set_disk_fault,
+  start_command, wait, write_file,
 }
 import ./instructions { Instructions }
 import ./plan { Plan }
@@ -266,5 +266,77 @@ test "apply stops if a feed goes live while it reads the library" with scenarios
     expect apply_while(() => write_record(published))
       == refused("the record changed during the run, so nothing was removed")
     expect remaining(episode()).size == 4
+  })
+}
+
+// Follows the saved instructions for each file that has gone, as the host would.
+fn expect_all_can_come_back(record: Record) {
+  present = remaining(record)
+  for path, _ in record.files {
+    if present.has(path) { continue }
+    var at_hand = copy present
+    for step in saved_instructions().files.get(path)?.steps else [] {
+      expect record.recipes.has(step) and step.inputs.all(input => at_hand.has(input))
+      at_hand.push(step.output)
+    }
+
+    expect at_hand.has(path)
+  }
+}
+
+test "whatever interrupts apply, all can come back, and a second try finishes" with scenarios {
+  with_library(episode(), () => {
+    prune(each("0s", "1m"))  // With 1m the mix goes first, so its steps have to be revised.
+    _ = run_plan("2m")
+    simulate(() => { _ = run_command(apply_command) })
+    expect_all_can_come_back(episode())
+
+    expect run_command(apply_command).exit_code == 0
+    power_loss()
+    expect_all_can_come_back(episode())
+    expect remaining(episode()).has("upload") and remaining(episode()).has("listen")
+  })
+}
+
+// Saves wav.json and flac.json, which each remove that file in favor of the other.
+fn save_rival_plans() {
+  for (kept, out) in [("flac", "wav.json"), ("wav", "flac.json")] {
+    var record = pair()
+    if edit record.files.get(kept) is some(file) { file.keep = true }
+    write_record(record)
+    expect run_plan("1h", out).stdout.contains("1 file")
+  }
+
+  write_record(pair())
+}
+
+table Concurrent | arguments: Str {
+  remove_wav     | "apply audio --record record.json --plan wav.json"
+  remove_flac    | "apply audio --record record.json --plan flac.json"
+  plan           | "plan audio --record record.json --limit 1h"
+}
+
+test "two commands at once act as if one ran after the other" (
+  first: Concurrent,
+  second: Concurrent,
+) with scenarios {
+  with_library(pair(), () => {
+    save_rival_plans()
+    check_concurrent(first.arguments, second.arguments)
+  })
+}
+
+test "rival plans that run at once leave one of a pair" with scenarios {
+  with_library(pair(), () => {
+    save_rival_plans()
+    simulate(() => {
+      rivals = [Concurrent.remove_wav, Concurrent.remove_flac]
+      for process in rivals.map(rival => start_command(rival.arguments)) {
+        _ = process.wait_for_exit(1h)
+      }
+    })
+
+    expect not remaining(pair()).is_empty()
+    expect_all_can_come_back(pair())
   })
 }
