@@ -55,6 +55,20 @@ pub fn apply_plan(root: Path, record_file: Path, plan_file: Path) -> Text {
   report.outcome(host_record, removed)
 }
 
+// Needs no record, since the instructions stand by themselves.
+pub fn show_steps(root: Path, files: [Text]) -> Text {
+  saved = instructions.load(io.Folder.open_to_read(root))
+  if files.is_empty() and saved.files.is_empty() { return "There are no removed files.\n" }
+
+  var sections = List<Text>()
+  for path in if files.is_empty() { saved.files.keys() } else { copy files } {
+    rebuild = saved.files.get(path) else fail Refusal { message: "there are no steps for {path}" }
+    sections.push(report.steps(path, rebuild))
+  }
+
+  sections.join("\n")
+}
+
 pub data Refusal { message: LogLine }
 
 pub Refusal is Shown {

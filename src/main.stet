@@ -20,6 +20,7 @@ type Command =
   | plan(library: cli.File, PlanOptions)  // propose removals, and remove nothing
   // check a plan again, save its instructions, and remove its files
   | apply(library: cli.File, ApplyOptions)
+  | steps(library: cli.File, files: List<Text>)  // print how to remake these removed files, or all
 
 type Limit = Duration where it >= 0s, "can't be negative"
 
@@ -43,6 +44,7 @@ fn run(command: Command) -> Text {
       commands.make_plan(library.path(), options.record.path(), options.limit, options.out?.path())
     :apply(library, options) =>
       commands.apply_plan(library.path(), options.record.path(), options.plan.path())
+    :steps(library, files) => commands.show_steps(library.path(), files)
   }
 }
 

@@ -122,6 +122,20 @@ test "apply removes the plan's files, leaves their steps, and can be repeated" w
   })
 }
 
+test "steps prints the saved instructions in order" with scenarios {
+  var record = episode()
+  record.recipes[0].settings = "highpass 80"
+  with_library(record, () => {
+    expect run_command("steps audio") == CommandResult { stdout: "There are no removed files.\n" }
+    prune("2m")
+    clean = "  1. sox [highpass 80]: upload -> clean (1m)\n"
+    mix = "To remake mix (1m30s):\n{clean}  2. sox: clean -> mix (30s)\n"
+    expect run_command("steps audio mix") == CommandResult { stdout: mix }
+    expect run_command("steps audio").stdout == "To remake clean (1m):\n{clean}\n{mix}"
+    expect run_command("steps audio upload") == refused("there are no steps for upload")
+  })
+}
+
 test "a plan that has gone stale removes nothing" with scenarios {
   with_library(episode(), () => {
     _ = run_plan("2m")

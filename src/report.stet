@@ -58,6 +58,17 @@ pub fn outcome(record: Record, removed: [Text]) -> Text {
   "Removed {amount(record, removed)}. The library's {instructions_name} has the way back.\n"
 }
 
+pub fn steps(path: Str, rebuild: Rebuild) -> Text {
+  var lines: List<Text> = ["To remake {path} ({time_to_follow(rebuild)}):"]
+  for at, step in rebuild.steps {
+    tool = if step.settings is some(settings) { "{step.tool} [{settings}]" } else { step.tool }
+    time = time_text(step.seconds)
+    lines.push("  {at + 1}. {tool}: {step.inputs.join(", ")} -> {step.output} ({time})")
+  }
+
+  lines.map(line => printf.replace_control_chars(line) + "\n").join("")
+}
+
 // What the host should look into, though it doesn't stop the pruning.
 pub fn warnings(
   record: Record,
