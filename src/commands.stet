@@ -87,14 +87,17 @@ fn read_plan(file: Path) -> Plan {
 
 // Only a plan may be replaced, so that a slip in --out can't destroy the record or a recording.
 fn save_plan(file: Path, proposed: Plan) {
-  if io.exists(file) and not holds_plan(file) {
+  if not may_replace(file) {
     fail Refusal { message: "--out names a file that isn't a plan, so it wasn't replaced" }
   }
 
   io.save(file, json.pretty(json.encode(proposed)) + "\n")
 }
 
-fn holds_plan(file: Path) -> Bool {
+fn may_replace(file: Path) -> Bool {
+  stat = io.stat(file) else return true
+  if stat.kind is not :file { return false }
+  if stat.size == 0 { return true }  // as mktemp leaves it
   text = io.read_text(file) catch io.Error { reason: :not_utf8, .. } { return false }
   json.try_decode<Plan>(text) is not none
 }

@@ -91,8 +91,15 @@ test "plan goes by what's really in the library, and says what's amiss" with sce
 test "--out can't replace the record or a recording" with scenarios {
   with_library(episode(), () => {
     write_file("take.wav", [0xff, 0xfe])
-    expect run_plan("1h", out: each("record.json", "audio/upload", "take.wav"))
+    expect run_plan("1h", out: each("record.json", "audio/upload", "take.wav", "audio"))
       == refused("--out names a file that isn't a plan, so it wasn't replaced")
+  })
+}
+
+test "--out may name an empty file" with scenarios {
+  with_library(episode(), () => {
+    write_file("plan.json", "")
+    expect run_plan("1m").exit_code == 0 and planned() == ["mix"]
   })
 }
 
