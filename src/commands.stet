@@ -87,6 +87,8 @@ fn read_plan(file: Path) -> Plan {
 
 // Only a plan may be replaced, so that a slip in --out can't destroy the record or a recording.
 fn save_plan(file: Path, proposed: Plan) {
+  claim never uses files except [files.read, io.save]
+
   if not may_replace(file) {
     fail Refusal { message: "--out names a file that isn't a plan, so it wasn't replaced" }
   }

@@ -47,7 +47,15 @@ pub fn load(folder: io.Folder) -> Instructions {
 }
 
 pub fn save(folder: io.Folder, instructions: Instructions) {
-  claim if succeeds { io.Folder.save(path: instructions_name) returned _ }
+  claim if succeeds {
+    any io.Folder.save(_, path, contents, _, durable) returned _ {
+      path == instructions_name and contents == instructions.file_text().bytes and durable
+    }
+  }
 
-  folder.save(instructions_name, json.pretty(json.encode(instructions)) + "\n")
+  claim never uses files except [io.Folder.save]
+
+  folder.save(instructions_name, instructions.file_text())
 }
+
+fn Instructions.file_text(self) -> Text { json.pretty(json.encode(self)) + "\n" }

@@ -25,6 +25,21 @@ pub fn carry_out(
     any instructions.save(_, saved) returned _ { saved.files.get(path) == plan.remove.get(path) }
   }
 
+  // The instructions of earlier runs are saved again, unless a safe plan has new ones.
+  claim before instructions.save(_, saved) {
+    safety.is_safe(record, survey, earlier, plan) and every path, rebuild in earlier.files {
+      survey.states.get(path) == :intact
+        or saved.files.get(path) == (plan.remove.get(path) else plan.revise.get(path) else rebuild)
+    }
+  }
+
+  claim never uses files except [
+    files.read,
+    io.Folder.sync_all,
+    instructions.save,
+    io.Folder.remove,
+  ]
+
   safety.check(record, survey, earlier, plan)
 
   // A source that was written a moment ago mustn't be lost to a power cut once its copy has gone.
