@@ -19,3 +19,26 @@
 6. A later run never takes away what an earlier run's instructions need, unless it replaces them
    with instructions that work.
 7. A file that no longer matches the record is neither removed nor relied on.
+
+## Other rules that a user would notice
+- A file with no recipe is never removed. A recipe with no inputs doesn't count, since it describes a
+  recording or an upload.
+- Files that the record doesn't list are never touched. Nor are folders, even once they're empty.
+- A record is refused if it has an unknown field, a path that isn't plain (`..`, `./`, a leading or
+  doubled slash), or a recipe or a feed that names an unlisted file.
+- Among files of one size, the one whose path sorts first is tried first.
+- A listed file that's missing can be a step on the way to another. It gets a warning, unless an
+  earlier run removed it and it isn't live.
+- A listed path that goes through a symbolic link is neither removed nor relied on, and nor is a file
+  that two listed paths lead to. A listed link that leads out of the library stops the run.
+- A later run may give a file that was removed earlier new steps, within that run's limit, which may
+  be longer than the first. If it finds none, as when a tool has gone or the record has dropped the
+  file, the old steps and their sources stay. `plan` warns if the file is listed and those steps no
+  longer work within the limit.
+- Once a removed file is back and matches the record, the next `apply` drops its instructions.
+- Damaged instructions stop every command, and are never overwritten.
+- `--out` only replaces an earlier plan or an empty file.
+- `apply` stops if the record changes while it reads the library, or if a file or one of its sources
+  has changed when its turn comes. It doesn't notice a feed that goes live after that reading.
+- `apply` holds an exclusive `flock` on the library's folder, and `plan` a shared one. They wait
+  their turn, so a host can rule out such races by taking the lock while it publishes.
