@@ -52,6 +52,13 @@ start
 ln audio/ep1/mix.wav audio/feed/mix.wav
 expect_feed_survives
 
+echo 'a symbolic link that the record lists before its file'
+start
+ln -s ../ep1/mix.wav audio/feed/mix.wav
+sed -i.bak 's|{\("ep1/upload.*\), \("feed/mix.wav": {"bytes": 3}\)}|{\2, \1}|' record.json
+grep -q '"files": {"feed/mix.wav"' record.json
+expect_feed_survives
+
 echo 'a link that leaves the library, and comes back'
 start
 ln -s "$PWD/audio/ep1/mix.wav" outside
