@@ -1,13 +1,14 @@
 // These tests run the real main on a simulated machine.
+import io
 import json
 import server/scenarios {
-  CommandResult, check_concurrent, power_loss, read_file, remove_file, run_command, set_disk_fault,
-  start_command, wait, write_file,
+  CommandResult, check_concurrent, main_host, power_loss, read_file, remove_file, run_command,
+  set_disk_fault, start_command, wait, write_file,
 }
 import ./instructions { Instructions }
 import ./plan { Plan }
-import ./record { Record }
-import ./samples { episode, pair, record_of }
+import ./record { Record, Recorded }
+import ./samples { episode, pair, recipe, record_of }
 
 // Runs a test on a machine that has this record, and all of its files in the folder audio.
 fn with_library(record: Record, scene: fn()) {
@@ -316,6 +317,60 @@ test "whatever interrupts apply, all can come back, and a second try finishes" w
     power_loss()
     expect_all_can_come_back(episode())
     expect remaining(episode()).has("upload") and remaining(episode()).has("listen")
+  })
+}
+
+// Writes a file as most tools do, without waiting for its bytes or its name to reach the disk.
+fn write_unsynced(record: Record, path: Str) {
+  library = io.Folder.open_to_edit("audio")
+  if path.cut_last('/') is (folder, some(_)) { library.make_folders(folder, durable: false) }
+  bytes = record.files.get(path)?.bytes else panic("it's recorded")
+  library.open_to_write(path, durable: false).add("x".repeat(bytes))
+}
+
+fn lose_all_unsynced() { main_host().edit_disk(disk => disk.restart(0)) }
+
+test "a source that was just written outlasts a power cut once its copy has gone" with scenarios {
+  flac: Text = each("flac", "archive/2027/flac")
+  record =
+    record_of([("wav", 20), (flac, 10)], [recipe("wav", [flac], 5s), recipe(flac, ["wav"], 8s)])
+  with_library(record_of([("wav", 20)], []), () => {
+    write_record(record)
+    write_unsynced(record, flac)
+    prune("1h")
+    lose_all_unsynced()
+    expect remaining(record) == [flac] and read_file("audio/{flac}") == "x".repeat(10)
+  })
+}
+
+// The episode gains stems, which are a quicker way to the mix than the upload is.
+fn episode_with_stems() -> Record {
+  var record = episode()
+  record.files["stems"] = Recorded { bytes: 60 }
+  record.recipes.push(recipe("mix", ["stems"], 40s))
+  record
+}
+
+test "so does a source that only an earlier file's new steps need" with scenarios {
+  with_library(episode(), () => {
+    prune("1m")
+    write_record(episode_with_stems())
+    write_unsynced(episode_with_stems(), "stems")
+    prune("1m")
+    lose_all_unsynced()
+    expect remaining(episode_with_stems()) == ["upload", "listen", "stems"]
+    expect read_file("audio/stems") == "x".repeat(60)
+    expect_all_can_come_back(episode_with_stems())
+  })
+}
+
+test "removals in folders outlast a power cut once apply has reported them" with scenarios {
+  record = record_of([("upload", 5), ("2027/ep1/mix", 4)], [recipe("2027/ep1/mix", ["upload"], 1s)])
+  with_library(record, () => {
+    prune("1h")
+    lose_all_unsynced()
+    expect remaining(record) == ["upload"]
+    expect_all_can_come_back(record)
   })
 }
 
