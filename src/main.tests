@@ -364,6 +364,16 @@ test "so does a source that only an earlier file's new steps need" with scenario
   })
 }
 
+test "a file that was just remade outlasts a power cut once its steps are dropped" with scenarios {
+  with_library(episode(), () => {
+    prune("1m")
+    write_unsynced(episode(), "mix")
+    prune("0s")
+    lose_all_unsynced()
+    expect saved_instructions().files.is_empty() and read_file("audio/mix") == "x".repeat(40)
+  })
+}
+
 test "removals in folders outlast a power cut once apply has reported them" with scenarios {
   record = record_of([("upload", 5), ("2027/ep1/mix", 4)], [recipe("2027/ep1/mix", ["upload"], 1s)])
   with_library(record, () => {

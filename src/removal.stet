@@ -42,11 +42,9 @@ pub fn carry_out(
 
   safety.check(record, survey, earlier, plan)
 
-  // A source that was written a moment ago mustn't be lost to a power cut once its copy has gone.
-  var sources = Set<Text>()
-  for _, rebuild in plan.remove { sources.extend(rebuild.sources) }
-  for _, rebuild in plan.revise { sources.extend(rebuild.sources) }
-  sync_with_folders(folder, sources.keys())
+  // A file that was written a moment ago mustn't be lost to a power cut once its copy has gone, or
+  // its steps have.
+  sync_with_folders(folder, relied_on(survey, earlier, plan))
   instructions.save(folder, earlier.after(survey, plan))
 
   var removed = List<Text>()
@@ -60,6 +58,14 @@ pub fn carry_out(
 
   folder.sync_all(folders_above(removed))
   removed
+}
+
+// The plan's sources, and the files that are back and so lose their instructions.
+fn relied_on(survey: Survey, earlier: Instructions, plan: Plan) -> List<Text> {
+  var files = Set.of(earlier.files.keys().filter(path => survey.is_intact(path)))
+  for _, rebuild in plan.remove { files.extend(rebuild.sources) }
+  for _, rebuild in plan.revise { files.extend(rebuild.sources) }
+  files.keys()
 }
 
 fn sync_with_folders(folder: io.Folder, files: [Text]) {
