@@ -7,8 +7,8 @@ import server/scenarios {
 }
 import ./instructions { Instructions }
 import ./plan { Plan }
-import ./record { Record, Recorded }
-import ./samples { episode, pair, recipe, record_of }
+import ./record { Record }
+import ./samples { episode, episode_with_stems, pair, recipe, record_of }
 
 // Runs a test on a machine that has this record, and all of its files in the folder audio.
 fn with_library(record: Record, scene: fn()) {
@@ -256,12 +256,11 @@ test "a digest catches an edit that keeps the size" with scenarios {
 }
 
 // Holds apply up as it reads the last file of its survey, and lets the host do something meanwhile.
-fn apply_while(host_acts: fn()) -> CommandResult {
-  var record = episode()
+fn apply_while(take record: Record, limit: Str, host_acts: fn()) -> CommandResult {
   digest = "eaf16bc07968e013f3f94ab1342472434a39fc3475f11cf341a6c3965974f8e9"  // of 5 x's
   if edit record.files.get("listen") is some(file) { file.sha256 = digest }
   write_record(record)
-  _ = run_plan("2m")
+  _ = run_plan(limit)
   set_disk_fault(:stalled("audio/listen"))
   process = start_command(apply_command)
   wait(1s)
@@ -275,9 +274,30 @@ fn apply_while(host_acts: fn()) -> CommandResult {
 test "apply stops if a file or its source is written while it runs" with scenarios {
   with_library(episode(), () => {
     (path, bytes) = each(("upload", 50), ("clean", 30))
-    expect apply_while(() => write_file("audio/{path}", "y".repeat(bytes)))
+    expect apply_while(episode(), "2m", () => write_file("audio/{path}", "y".repeat(bytes)))
       == refused("stopped early, because {path} changed during the run")
     expect remaining(episode()).size == 4
+  })
+}
+
+test "steps that work aren't replaced by ones whose source is written meanwhile" with scenarios {
+  with_library(episode_with_stems(), () => {
+    prune("30s")
+    before = saved_instructions()
+    source = each("stems", "upload")
+    expect apply_while(episode_with_stems(), "1m", () => write_file("audio/{source}", "cut short"))
+      == refused("stopped early, because {source} changed during the run")
+    expect saved_instructions() == before and remaining(episode()).has("clean")
+  })
+}
+
+test "a file that's back keeps its steps if it's written again meanwhile" with scenarios {
+  with_library(episode(), () => {
+    prune("1m")
+    write_file("audio/mix", "x".repeat(40))
+    expect apply_while(episode(), "0s", () => write_file("audio/mix", "cut short"))
+      == refused("stopped early, because mix changed during the run")
+    expect saved_steps("mix") == ["mix"]
   })
 }
 
@@ -285,7 +305,7 @@ test "apply stops if a feed goes live while it reads the library" with scenarios
   with_library(episode(), () => {
     var published = episode()
     published.feeds[0].files.push("mix")
-    expect apply_while(() => write_record(published))
+    expect apply_while(episode(), "2m", () => write_record(published))
       == refused("the record changed during the run, so nothing was removed")
     expect remaining(episode()).size == 4
   })
@@ -343,14 +363,6 @@ test "a source that was just written outlasts a power cut once its copy has gone
   })
 }
 
-// The episode gains stems, which are a quicker way to the mix than the upload is.
-fn episode_with_stems() -> Record {
-  var record = episode()
-  record.files["stems"] = Recorded { bytes: 60 }
-  record.recipes.push(recipe("mix", ["stems"], 40s))
-  record
-}
-
 test "so does a source that only an earlier file's new steps need" with scenarios {
   with_library(episode(), () => {
     prune("1m")
@@ -358,7 +370,7 @@ test "so does a source that only an earlier file's new steps need" with scenario
     write_unsynced(episode_with_stems(), "stems")
     prune("1m")
     lose_all_unsynced()
-    expect remaining(episode_with_stems()) == ["upload", "listen", "stems"]
+    expect remaining(episode_with_stems()) == ["upload", "stems", "listen"]
     expect read_file("audio/stems") == "x".repeat(60)
     expect_all_can_come_back(episode_with_stems())
   })

@@ -44,7 +44,11 @@ pub fn carry_out(
 
   // A file that was written a moment ago mustn't be lost to a power cut once its copy has gone, or
   // its steps have.
-  sync_with_folders(folder, relied_on(survey, earlier, plan))
+  needed = relied_on(survey, earlier, plan)
+  sync_with_folders(folder, needed)
+
+  // Saving gives up earlier steps, so what takes their place has to be there still.
+  for path in needed { survey.confirm(folder, path) }
   instructions.save(folder, earlier.after(survey, plan))
 
   var removed = List<Text>()

@@ -34,6 +34,15 @@ pub fn episode() -> Record {
   )
 }
 
+// The episode with its stems, which are a quicker way to the mix than the upload is.
+pub fn episode_with_stems() -> Record {
+  record_of(
+    [("upload", 50), ("stems", 60), ("clean", 30), ("mix", 40), ("listen", 5)],
+    episode().recipes + [recipe("mix", ["stems"], 40s)],
+    live: ["listen"],
+  )
+}
+
 // Two files that can only be made from each other.
 pub fn pair() -> Record {
   record_of([("wav", 20), ("flac", 10)], [recipe("wav", ["flac"], 5s), recipe("flac", ["wav"], 8s)])
