@@ -30,7 +30,8 @@
 - A listed file that's missing can be a step on the way to another. It gets a warning, unless an
   earlier run removed it and it isn't live.
 - A listed path that goes through a symbolic link is neither removed nor relied on, and nor is a file
-  that two listed paths lead to. A listed link that leads out of the library stops the run.
+  that two listed paths lead to. A listed link that leads out of the library stops the run. A source
+  in earlier instructions counts as listed for both, even once the record has dropped it.
 - A later run may give a file that was removed earlier new steps, within that run's limit, which may
   be longer than the first. If it finds none, as when a tool has gone or the record has dropped the
   file, the old steps and their sources stay. `plan` warns if the file is listed and those steps no

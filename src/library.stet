@@ -8,7 +8,7 @@ pub type State =
   | intact   // It's there, and matches the record.
   | missing  // Nothing is at its path.
   | changed  // Something else is at its path.
-  | linked   // Its path goes through a symbolic link, or it has another name in the record.
+  | linked   // Its path goes through a symbolic link, or it has another name that's in use.
 
 pub data Survey {
   states: Map<Text, State>,           // of each recorded file
@@ -29,16 +29,20 @@ pub fn Survey.confirm(self, folder: io.Folder, path: Str) {
   if folder.stat(path) != @stats.get(path) { fail Disturbed { path } }
 }
 
-// `folder` is `root`, opened. It follows no link, so only `root` can show where one leads.
-pub fn take_survey(root: Path, folder: io.Folder, record: Record) -> Survey {
+// `folder` is `root`, opened. `old_sources` are the paths that earlier runs' instructions need.
+pub fn take_survey(
+  root: Path,
+  folder: io.Folder,
+  record: Record,
+  old_sources: Set<Text>,
+) -> Survey {
   var states = Map<Text, State>(), stats = Map<Text, io.Stat>()
   var first_names = Map<(Int, Int), Text>()
   for path, recorded in record.files {
-    is_link = goes_through_link(folder, path)
-    stat = if is_link { follow_link(root, path) } else { folder.stat(path) }
-    states[path] = if is_link { :linked } else { state_of(folder, path, stat, recorded) }
+    seen = look_at(root, folder, path)
+    states[path] = if seen.is_link { :linked } else { state_of(folder, path, seen.stat, recorded) }
 
-    if stat is some(found) {
+    if seen.stat is some(found) {
       stats[path] = found
 
       // Removing one name of a file may take away the other, which could be live or a source.
@@ -50,7 +54,23 @@ pub fn take_survey(root: Path, folder: io.Folder, record: Record) -> Survey {
     }
   }
 
+  // A source that the record has dropped may have moved to a listed path, and left a link behind.
+  for path in old_sources {
+    if record.files.has(path) { continue }
+    found = look_at(root, folder, path).stat else continue
+    if first_names.get((found.device, found.inode)) is some(first) { states[first] = :linked }
+  }
+
   Survey { states, stats }
+}
+
+// Whether a path goes through a symbolic link, and what it leads to.
+data Sight { is_link: Bool, stat: io.Stat? }
+
+// `folder` follows no link, so only `root` can show where one leads.
+fn look_at(root: Path, folder: io.Folder, path: Str) -> Sight {
+  is_link = goes_through_link(folder, path)
+  Sight { is_link, stat: if is_link { follow_link(root, path) } else { folder.stat(path) } }
 }
 
 fn state_of(folder: io.Folder, path: Str, found: io.Stat?, recorded: Recorded) -> State {
@@ -81,6 +101,6 @@ pub StrayLink is Shown {
 }
 
 fn follow_link(root: Path, path: Str) -> io.Stat? {
-  link = root.inside(path) else panic("a record's paths are plain")
+  link = root.inside(path) else panic("a Folder refuses a path that isn't plain")
   io.stat(link) catch cause { fail StrayLink { path, cause } }
 }

@@ -11,8 +11,8 @@ fn disk_with_library() -> FakeDisk {
 // Each test starts with a library that holds just ep1/mix, of three bytes.
 with Fs, Disk, FileInfo, FileControl = disk_with_library()
 
-fn states_in(record: Record) -> Map<Text, State> {
-  take_survey("audio", io.Folder.open_to_read("audio"), record).states
+fn states_in(record: Record, old_sources: [Text] = []) -> Map<Text, State> {
+  take_survey("audio", io.Folder.open_to_read("audio"), record, Set.of(old_sources)).states
 }
 
 fn state_for(path: Str, recorded: Recorded) -> State? {
@@ -74,7 +74,21 @@ test "a link is linked even if no other listed name leads to its file, or it has
   expect state_for(path, Recorded { bytes: 3 }) == :linked
 }
 
+test "an old source only counts as another name if it leads to the file by another path" {
+  make_symlink("ep1", "audio/old")
+  (source, state): (Text, State) =
+    each(("old/mix", :linked), ("ep1/mix", :intact), ("old/clean", :intact), ("ep1", :intact))
+  expect states_in(record_of([("ep1/mix", 3)], []), [source]) == Map.of_pairs([("ep1/mix", state)])
+}
+
+test "an old source that was edited to lead out of the library is refused" {
+  make_symlink("ep1", "audio/old")
+  source: Text = each("../mix", "old/../../mix", "/old/mix", "old//mix", "old/./mix", "old/\u{0}")
+  expect states_in(record_of([], []), [source]) fails io.Error { reason: :invalid, .. }
+}
+
 test "a link that can't be followed stops the survey" {
   make_symlink("loop", "audio/loop")
   expect state_for("loop", Recorded { bytes: 3 }) fails StrayLink { path: "loop", .. }
+  expect states_in(record_of([], []), ["loop"]) fails StrayLink { path: "loop", .. }
 }

@@ -1,4 +1,5 @@
 // These tests run the real main on a simulated machine.
+import file_details { make_symlink }
 import io
 import json
 import server/scenarios {
@@ -203,6 +204,19 @@ test "a removed file that the record no longer lists keeps its sources" with sce
     write_record(record_of([("upload", 50), ("clean", 30)], episode().recipes[..1]))
     prune("1h")
     expect remaining(episode()).has("clean") and saved_steps("mix") == ["mix"]
+  })
+}
+
+test "a source that has moved, and left a link behind, stays" with scenarios {
+  with_library(episode(), () => {
+    prune("1m")
+    io.rename("audio/clean", "audio/moved")
+    make_symlink("moved", "audio/clean")
+    write_record(record_of([("upload", 50), ("moved", 30)], [recipe("moved", ["upload"], 60s)]))
+    prune("1h")
+    expect read_file("audio/moved") is not none and saved_steps("mix") == ["mix"]
+    expect run_plan("1h").stderr
+      == "pruner: warning: \"moved\" is or has a link, so it's left alone and not relied on\n"
   })
 }
 
