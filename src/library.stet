@@ -18,6 +18,13 @@ pub data Survey {
 pub fn Survey.is_intact(self, path: Str) -> Bool { @states.get(path) == :intact }
 pub fn Survey.is_missing(self, path: Str) -> Bool { @states.get(path) == :missing }
 
+// The disk gave this answer for the path. It fails to give one through a linked folder.
+pub spec fn was_seen_as(folder: io.Folder, path: Text, stat: io.Stat?) -> Bool {
+  any io.Folder.stat(looked_in, name) returned found {
+    looked_in.name == folder.name and name == path and found == stat
+  }
+}
+
 pub data Disturbed { path: Text }
 
 pub Disturbed is Shown {
@@ -26,6 +33,8 @@ pub Disturbed is Shown {
 
 // Reading a large library takes hours, so look again just before relying on a file.
 pub fn Survey.confirm(self, folder: io.Folder, path: Str) {
+  claim if succeeds { was_seen_as(folder, path, @stats.get(path)) }
+
   if folder.stat(path) != @stats.get(path) { fail Disturbed { path } }
 }
 
@@ -36,9 +45,46 @@ pub fn take_survey(
   record: Record,
   old_sources: Set<Text>,
 ) -> Survey {
+  // Every listed path and every old source is looked at.
+  claim if succeeds {
+    (every path, _ in record.files { look_at(path: path) returned _ })
+      and every path in old_sources { look_at(path: path) returned _ }
+  }
+
+  // An intact file was reached without a link, and matches the record.
+  claim if succeeds {
+    every path, state in result.states {
+      if state == :intact {
+        record.files.get(path) is some(recorded)
+          and matches_record(path, result.stats.get(path), recorded)
+          and was_seen_as(folder, path, result.stats.get(path))
+      }
+    }
+  }
+
+  // None of the other paths leads to an intact file.
+  claim if succeeds { are_unshared(result.states, result.stats) }
+
+  // Nothing was at a missing file's path, so a step that writes there destroys nothing.
+  claim if succeeds {
+    every path, state in result.states {
+      if state == :missing { was_seen_as(folder, path, none) }
+    }
+  }
+
   var states = Map<Text, State>(), stats = Map<Text, io.Stat>()
   var first_names = Map<(Int, Int), Text>()
   for path, recorded in record.files {
+    invariant every name, _ in states { record.files.has(name) and not _rest.has(name) }
+    invariant are_first_names(states, stats, first_names)
+    invariant every _, name in first_names { states.has(name) }
+    invariant every look_at(_, _, name) returned sight {
+      states.has(name)
+        and if sight.stat is some(stat) { first_names.has((stat.device, stat.inode)) }
+    }
+
+    invariant are_unshared(states, stats)
+
     seen = look_at(root, folder, path)
     states[path] = if seen.is_link { :linked } else { state_of(folder, path, seen.stat, recorded) }
 
@@ -56,6 +102,9 @@ pub fn take_survey(
 
   // A source that the record has dropped may have moved to a listed path, and left a link behind.
   for path in old_sources {
+    invariant are_first_names(states, stats, first_names)
+    invariant are_unshared(states, stats)
+
     if record.files.has(path) { continue }
     found = look_at(root, folder, path).stat else continue
     if first_names.get((found.device, found.inode)) is some(first) { states[first] = :linked }
@@ -64,31 +113,78 @@ pub fn take_survey(
   Survey { states, stats }
 }
 
+spec fn matches_record(path: Text, found: io.Stat?, recorded: Recorded) -> Bool {
+  (found is some(stat) and stat.kind == :file and stat.size == recorded.bytes)
+    and if recorded.sha256 is some(digest) {
+      any digest_of(_, name) returned actual { name == path and actual == digest }
+    }
+}
+
+spec fn are_one_file(a: io.Stat?, b: io.Stat?) -> Bool {
+  a is some(one) and b is some(other) and one.device == other.device and one.inode == other.inode
+}
+
+// No path that has been looked at leads to an intact file, apart from that file's own.
+spec fn are_unshared(states: Map<Text, State>, stats: Map<Text, io.Stat>) -> Bool {
+  every look_at(_, _, name) returned seen {
+    every path, state in states {
+      if state == :intact and path != name { not are_one_file(seen.stat, stats.get(path)) }
+    }
+  }
+}
+
+// An intact file's path is the first that led to it, so a second path will find it.
+spec fn are_first_names(
+  states: Map<Text, State>,
+  stats: Map<Text, io.Stat>,
+  first_names: Map<(Int, Int), Text>,
+) -> Bool {
+  every path, state in states {
+    if state == :intact {
+      stats.get(path) is some(stat) and first_names.get((stat.device, stat.inode)) == path
+    }
+  }
+}
+
 // Whether a path goes through a symbolic link, and what it leads to.
 data Sight { is_link: Bool, stat: io.Stat? }
 
 // `folder` follows no link, so only `root` can show where one leads.
 fn look_at(root: Path, folder: io.Folder, path: Str) -> Sight {
-  is_link = goes_through_link(folder, path)
-  Sight { is_link, stat: if is_link { follow_link(root, path) } else { folder.stat(path) } }
+  claim if succeeds {
+    if result.is_link {
+      any io.stat(link) returned found { root.inside(path) == link and found == result.stat }
+    } else {
+      was_seen_as(folder, path, result.stat) and result.stat?.kind != :link
+    }
+  }
+
+  stat = folder.stat(path) catch io.Error { reason: :link, .. } { return follow_link(root, path) }
+  if stat?.kind == :link { follow_link(root, path) } else { Sight { is_link: false, stat } }
 }
 
 fn state_of(folder: io.Folder, path: Str, found: io.Stat?, recorded: Recorded) -> State {
+  claim if succeeds {
+    result
+      == if found is none {
+        State.missing
+      } else if matches_record(path, found, recorded) {
+        :intact
+      } else {
+        :changed
+      }
+  }
+
   stat = found else return :missing
   if stat.kind is not :file or stat.size != recorded.bytes { return :changed }
-  if recorded.sha256 is some(digest) and digest_of(folder.open(path)) != digest { return :changed }
+  if recorded.sha256 is some(digest) and digest_of(folder, path) != digest { return :changed }
   :intact
 }
 
-fn digest_of(file: io.File) -> Text {
+fn digest_of(folder: io.Folder, path: Str) -> Text {
   var hash = sha256.Sha256.new()
-  file.read_with(chunk => hash.add(chunk))
+  folder.open(path).read_with(chunk => hash.add(chunk))
   codec.hex(hash.digest())
-}
-
-fn goes_through_link(folder: io.Folder, path: Str) -> Bool {
-  stat = folder.stat(path) catch io.Error { reason: :link, .. } { return true }
-  stat?.kind == :link
 }
 
 // A link that can't be followed might lead to any of the files, so none of them is safe to remove.
@@ -100,7 +196,8 @@ pub StrayLink is Shown {
   }
 }
 
-fn follow_link(root: Path, path: Str) -> io.Stat? {
+fn follow_link(root: Path, path: Str) -> Sight {
   link = root.inside(path) else panic("a Folder refuses a path that isn't plain")
-  io.stat(link) catch cause { fail StrayLink { path, cause } }
+  stat = io.stat(link) catch cause { fail StrayLink { path, cause } }
+  Sight { is_link: true, stat }
 }
