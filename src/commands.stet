@@ -3,7 +3,7 @@ import io
 import json
 import ./instructions
 import ./library
-import ./plan { Plan }
+import ./plan { Plan, sources_in }
 import ./planner
 import ./record { Record, Seconds }
 import ./removal
@@ -17,7 +17,7 @@ pub fn make_plan(root: Path, record_file: Path, limit: Seconds, out: Path?) -> T
   _lock = folder.lock(shared: true)
   host_record = read_record(record_file)
   earlier = instructions.load(folder)
-  survey = library.take_survey(root, folder, host_record, earlier.sources())
+  survey = library.take_survey(root, folder, host_record, sources_in(earlier.files))
   proposed = planner.propose(host_record, survey, earlier, limit)
   safety.check(host_record, survey, earlier, proposed) catch e {
     panic("the planner's plan is unsafe: {e}")
@@ -39,7 +39,7 @@ pub fn apply_plan(root: Path, record_file: Path, plan_file: Path) -> Text {
   record_stat = io.stat(record_file)
   host_record = read_record(record_file)
   earlier = instructions.load(folder)
-  survey = library.take_survey(root, folder, host_record, earlier.sources())
+  survey = library.take_survey(root, folder, host_record, sources_in(earlier.files))
 
   // A feed may have gone live while the library was being read. A pipe's times say nothing of that.
   if record_stat?.kind == :file and io.stat(record_file) != record_stat {

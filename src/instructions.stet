@@ -9,12 +9,6 @@ pub data Instructions { files: Map<Text, Rebuild> }
 
 pub Instructions is Json { is_saved = true }
 
-pub fn Instructions.sources(self) -> Set<Text> {
-  var sources = Set<Text>()
-  for _, rebuild in @files { sources.extend(rebuild.sources) }
-  sources
-}
-
 // The instructions to leave once this plan is applied. Those for a file that's back are dropped.
 pub fn Instructions.after(self, survey: Survey, plan: Plan) -> Instructions {
   claim every path: Text {

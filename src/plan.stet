@@ -13,3 +13,24 @@ pub data Plan {
 
 pub Rebuild is Json
 pub Plan is Json { limit as "limit_seconds" }
+
+pub spec fn is_source_in(files: Map<Text, Rebuild>, path: Text) -> Bool {
+  any _, rebuild in files { rebuild.sources.has(path) }
+}
+
+pub fn sources_in(files: Map<Text, Rebuild>) -> Set<Text> {
+  claim every path: Text {
+    if is_source_in(files, path) { result.has(path) }
+  }
+
+  var sources = Set<Text>()
+  for _, rebuild in files {
+    invariant every done, earlier in files {
+      _rest.has(done) or every path in earlier.sources { sources.has(path) }
+    }
+
+    sources.extend(rebuild.sources)
+  }
+
+  sources
+}

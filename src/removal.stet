@@ -1,8 +1,8 @@
 // The only code that removes files.
 import io
 import ./instructions { Instructions }
-import ./library { Survey }
-import ./plan { Plan }
+import ./library { Survey, was_seen_as }
+import ./plan { Plan, is_source_in, sources_in }
 import ./record { Record }
 import ./safety
 
@@ -20,7 +20,8 @@ pub fn carry_out(
     safety.is_safe(record, survey, earlier, plan) and plan.remove.has(path)
   }
 
-  // A file's instructions are saved before it goes.
+  // A file's instructions are saved before it goes, and no second save takes them away.
+  claim instructions.save.calls.size <= 1
   claim before io.Folder.remove(_, path, _) {
     any instructions.save(_, saved) returned _ { saved.files.get(path) == plan.remove.get(path) }
   }
@@ -30,6 +31,34 @@ pub fn carry_out(
     safety.is_safe(record, survey, earlier, plan) and every path, rebuild in earlier.files {
       survey.states.get(path) == :intact
         or saved.files.get(path) == (plan.remove.get(path) else plan.revise.get(path) else rebuild)
+    }
+  }
+
+  // A file only goes if it was intact, and only by `remove_file`, which takes a last look.
+  claim never uses io.Folder.remove except [remove_file]
+  claim before remove_file(from, surveyed, path, sources) {
+    from.name == folder.name
+      and identical(surveyed, survey)
+      and survey.states.get(path) == :intact
+      and plan.remove.get(path) is some(rebuild)
+      and sources == rebuild.sources
+      and instructions.save returned _
+  }
+
+  // What the new instructions rely on is on the disk, and unchanged, before they replace the old.
+  claim before instructions.save(into, _) {
+    into.name == folder.name and every path: Text {
+      if is_relied_on(survey, earlier, plan, path) {
+        was_synced(folder, path) and was_seen_as(folder, path, survey.stats.get(path))
+      }
+    }
+  }
+
+  // It does its job: a plan is only called unsafe if it is, and success leaves none of its files.
+  claim (fails safety.Unsafe) == not safety.is_safe(record, survey, earlier, plan)
+  claim if succeeds {
+    every path, _ in plan.remove {
+      survey.states.get(path) == :missing or io.Folder.remove(path: path) returned _
     }
   }
 
@@ -54,9 +83,7 @@ pub fn carry_out(
   var removed = List<Text>()
   for path, rebuild in plan.remove {
     if not survey.is_intact(path) { continue }
-    for source in rebuild.sources { survey.confirm(folder, source) }
-    survey.confirm(folder, path)
-    folder.remove(path, durable: false)
+    remove_file(folder, survey, path, rebuild.sources)
     removed.push(path)
   }
 
@@ -64,23 +91,80 @@ pub fn carry_out(
   removed
 }
 
-// The plan's sources, and the files that are back and so lose their instructions.
+fn remove_file(folder: io.Folder, survey: Survey, path: Str, sources: [Text]) {
+  // The file and its sources are looked at again, and have to be as the survey found them.
+  claim before io.Folder.remove(from, removed, _) {
+    from.name == folder.name
+      and removed == path
+      and was_seen_as(folder, path, survey.stats.get(path))
+      and every source in sources { was_seen_as(folder, source, survey.stats.get(source)) }
+  }
+
+  for source in sources { survey.confirm(folder, source) }
+  survey.confirm(folder, path)
+  folder.remove(path, durable: false)
+}
+
+// It's one of the plan's sources, or it's back and so loses its instructions.
+spec fn is_relied_on(survey: Survey, earlier: Instructions, plan: Plan, path: Text) -> Bool {
+  is_source_in(plan.remove, path)
+    or is_source_in(plan.revise, path)
+    or (earlier.files.has(path) and survey.states.get(path) == :intact)
+}
+
 fn relied_on(survey: Survey, earlier: Instructions, plan: Plan) -> List<Text> {
+  claim every path: Text {
+    if is_relied_on(survey, earlier, plan, path) { result.has(path) }
+  }
+
   var files = Set.of(earlier.files.keys().filter(path => survey.is_intact(path)))
-  for _, rebuild in plan.remove { files.extend(rebuild.sources) }
-  for _, rebuild in plan.revise { files.extend(rebuild.sources) }
+  files.add_all(sources_in(plan.remove))
+  files.add_all(sources_in(plan.revise))
   files.keys()
 }
 
+// A file only outlasts a power cut if its bytes do, and each name on the way to it.
+spec fn was_synced(folder: io.Folder, path: Text) -> Bool {
+  any io.Folder.sync_all(synced_in, paths) returned _ {
+    synced_in.name == folder.name and paths.has(path) and has_folders_above(paths, path)
+  }
+}
+
+spec fn has_folders_above(paths: [Text], path: Text) -> Bool {
+  paths.has("") and has_folders_up_to(paths, path, path.size)
+}
+
+spec fn has_folders_up_to(paths: [Text], path: Text, end: Int) -> Bool {
+  every at, byte in path.bytes {
+    if at < end and byte == '/' { paths.has(path[..at]) }
+  }
+}
+
 fn sync_with_folders(folder: io.Folder, files: [Text]) {
+  claim if succeeds {
+    every path in files { was_synced(folder, path) }
+  }
+
   folder.sync_all(files + folders_above(files))
 }
 
 // The library itself is "".
 fn folders_above(files: [Text]) -> List<Text> {
+  claim every path in files { has_folders_above(result, path) }
+
   var folders = Set.of<Text>([""])
-  for path in files {
+  for done, path in files {
+    invariant folders.has("")
+    invariant every other in files[..done] { has_folders_up_to(folders.keys(), other, other.size) }
+
     for at, byte in path.bytes {
+      invariant folders.has("")
+      invariant every other in files[..done] {
+        has_folders_up_to(folders.keys(), other, other.size)
+      }
+
+      invariant has_folders_up_to(folders.keys(), path, at)
+
       if byte == '/' { folders.add(path[..at]) }
     }
   }
