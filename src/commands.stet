@@ -3,7 +3,7 @@ import io
 import json
 import ./instructions
 import ./library
-import ./plan { Plan, sources_in }
+import ./plan { Plan, is_source_in, sources_in }
 import ./planner
 import ./record { Record, Seconds }
 import ./removal
@@ -33,6 +33,40 @@ pub fn make_plan(root: Path, record_file: Path, limit: Seconds, out: Path?) -> T
 
 // The plan is judged by the record and the library as they are now, and not as they were.
 pub fn apply_plan(root: Path, record_file: Path, plan_file: Path) -> Text {
+  // It carries out the plan in the file, by the record and the instructions that it has just read.
+  claim before removal.carry_out(folder, host_record, _, earlier, proposed) {
+    (any io.Folder.open_to_edit(top) returned opened { top == root and opened.name == folder.name })
+      and (last read_plan(plan_file) returned saved and identical(saved, proposed))
+      and (last read_record(record_file) returned current and identical(current, host_record))
+      and (last instructions.load(from) returned loaded
+        and from.name == folder.name
+        and identical(loaded, earlier))
+  }
+
+  // The survey is the one that it has just taken, of that record and those instructions' sources.
+  claim before removal.carry_out(folder, host_record, survey, earlier, _) {
+    last library.take_survey(top, surveyed, listed, old_sources) returned taken
+      and identical(taken, survey)
+      and top == root
+      and surveyed.name == folder.name
+      and identical(listed, host_record)
+      and every path: Text {
+        if is_source_in(earlier.files, path) { old_sources.has(path) }
+      }
+  }
+
+  // It takes the library's lock before it reads anything that another run or the host may change.
+  claim before read_record(_) { io.Folder.lock(shared: false) returned _ }
+  claim before instructions.load(_) { io.Folder.lock(shared: false) returned _ }
+  claim before library.take_survey(_, _, _, _) { io.Folder.lock(shared: false) returned _ }
+
+  // The record's time is noted before it's read, so that a change in between isn't missed.
+  claim before read_record(_) { io.stat(record_file) returned _ }
+
+  // Success means that the plan was carried out, and that was tried only once.
+  claim if succeeds { removal.carry_out returned _ }
+  claim removal.carry_out.calls.size <= 1
+
   folder = io.Folder.open_to_edit(root)
   _lock = folder.lock()
   proposed = read_plan(plan_file)
@@ -76,11 +110,26 @@ pub Refusal is Shown {
 }
 
 fn read_record(file: Path) -> Record {
+  claim if succeeds {
+    any io.read_text(from, _) returned text {
+      from == file
+        and any record.parse(given) returned parsed { given == text and identical(parsed, result) }
+    }
+  }
+
   text = io.read_text(file)
   record.parse(text) catch e { fail Refusal { message: "the record is invalid: {e}" } }
 }
 
 fn read_plan(file: Path) -> Plan {
+  claim if succeeds {
+    any io.read_text(from, _) returned text {
+      from == file and any json.decode_strict<Plan>(given, _, _) returned decoded {
+        given == text.bytes and identical(decoded, result)
+      }
+    }
+  }
+
   text = io.read_text(file)
   json.decode_strict<Plan>(text) catch e { fail Refusal { message: "the plan is invalid: {e}" } }
 }

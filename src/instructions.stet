@@ -39,6 +39,24 @@ pub Damaged is Shown {
 }
 
 pub fn load(folder: io.Folder) -> Instructions {
+  // It gives what the file says. Only a missing file counts as no instructions, since one that's
+  // damaged or can't be read may be the only way back for files that have gone.
+  claim if succeeds {
+    (any io.Folder.read_text(from, name, _) returned text {
+      from.name == folder.name
+        and name == instructions_name
+        and any json.decode_strict<Instructions>(given, _, _) returned decoded {
+          given == text.bytes and identical(decoded, result)
+        }
+    })
+      or any io.Folder.read_text(from, name, _) failed problem {
+        from.name == folder.name
+          and name == instructions_name
+          and problem.reason == :missing
+          and result.files.is_empty()
+      }
+  }
+
   text = folder.read_text(instructions_name) catch io.Error { reason: :missing, .. } {
     return Instructions { files: Map() }
   }
@@ -48,8 +66,11 @@ pub fn load(folder: io.Folder) -> Instructions {
 
 pub fn save(folder: io.Folder, instructions: Instructions) {
   claim if succeeds {
-    any io.Folder.save(_, path, contents, _, durable) returned _ {
-      path == instructions_name and contents == instructions.file_text().bytes and durable
+    any io.Folder.save(into, path, contents, _, durable) returned _ {
+      into.name == folder.name
+        and path == instructions_name
+        and contents == instructions.file_text().bytes
+        and durable
     }
   }
 

@@ -13,6 +13,9 @@ claim never uses files except [
   removal.carry_out,
 ]
 
+// `apply_plan` has claims about what `carry_out` is given.
+claim never uses removal.carry_out except [commands.apply_plan]
+
 // Clears a podcast library's derived files, where recorded recipes can make them again.
 data Options { command: Command }
 
@@ -39,6 +42,8 @@ Options is cli.Cli { command as "COMMAND" }
 PlanOptions is cli.Cli { limit as "--limit TIME" }
 
 fn run(command: Command) -> Text {
+  claim before commands.apply_plan(_, _, _) { command is :apply(_, _) }
+
   match command {
     :plan(library, options) =>
       commands.make_plan(library.path(), options.record.path(), options.limit, options.out?.path())

@@ -55,6 +55,23 @@ pub InvalidRecord is Shown {
 
 // Reads a record strictly, since a misspelled field or path could cost a file its protection.
 pub fn parse(text: Str) -> Record {
+  // It's what the text says, with no feed or mark left out.
+  claim if succeeds {
+    any json.decode_strict<Record>(given, _, _) returned decoded {
+      given == text.bytes and identical(decoded, result)
+    }
+  }
+
+  // Every file in a feed is listed, so the survey will find out what it leads to.
+  claim if succeeds {
+    every feed in result.feeds {
+      every path in feed.files { result.files.has(path) }
+    }
+  }
+
+  // No plan can remove the instructions themselves.
+  claim if succeeds { not result.files.has(instructions_name) }
+
   record = json.decode_strict<Record>(text)
   for path, _ in record.files {
     if not is_plain_path(path) { fail InvalidRecord.bad_path(path) }
