@@ -33,6 +33,13 @@ test "of a reversible pair, the smaller file survives" {
   expect checked_plan(pair(), 1h).remove.keys() == ["wav"]
 }
 
+test "a recording or a retired tool is no way into a loop" {
+  var record = pair()
+  record.files["upload"] = episode().files.get("upload") else panic("it has one")
+  record.recipes.push(each(recipe("wav", [], 1s), recipe("wav", ["upload"], 1s, "retired")))
+  expect checked_plan(record, 1h).remove.keys() == ["wav"]
+}
+
 test "a whole loop can go if a kept file leads into it" {
   var record = pair()
   record.files["upload"] = episode().files.get("upload") else panic("it has one")

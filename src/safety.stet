@@ -71,7 +71,8 @@ pub spec fn is_safe(record: Record, survey: Survey, earlier: Instructions, plan:
 }
 
 // No loop of conversions loses all of its files. `group` is any set of files that can only be made
-// from one another, such as a WAV and its FLAC.
+// from one another, such as a WAV and its FLAC. It may have other recipes that can't be run, such
+// as the WAV's recording.
 pub proof fn one_of_a_loop_survives(
   record: Record,
   survey: Survey,
@@ -82,7 +83,7 @@ pub proof fn one_of_a_loop_survives(
 ) {
   require is_safe(record, survey, earlier, plan), group.has(removed), plan.remove.has(removed)
   require every recipe in record.recipes {
-    if group.has(recipe.output) {
+    if group.has(recipe.output) and record.can_run(recipe) {
       any input in recipe.inputs { group.has(input) }
     }
   }
