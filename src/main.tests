@@ -1,7 +1,10 @@
 // These tests run the real main on a simulated machine.
+import codec
 import file_details { make_symlink }
 import io
 import json
+import sha256
+import sim
 import server/scenarios {
   CommandResult, check_concurrent, main_host, power_loss, read_file, remove_file, run_command,
   set_disk_fault, start_command, wait, write_file,
@@ -322,6 +325,38 @@ test "apply stops if a feed goes live while it reads the library" with scenarios
     expect apply_while(episode(), "2m", () => write_record(published))
       == refused("the record changed during the run, so nothing was removed")
     expect remaining(episode()).size == 4
+  })
+}
+
+const last_operation = 100
+
+test "whenever a source is written during apply, at most the file in hand still goes"
+    with scenarios {
+  outputs: List<Text> = ["a", "b", "c"]
+  var record = record_of(
+    [("upload", 5), ("a", 1), ("b", 1), ("c", 1)],
+    outputs.map(path => recipe(path, ["upload"], 1s)),
+  )
+  digest = codec.hex(sha256.sha256("xxxxx"))
+  if edit record.files.get("upload") is some(file) { file.sha256 = digest }
+  with_library(record, () => {
+    _ = run_plan("1h")
+    operation = each(1..=last_operation)
+    (outcome, present_then) = sim.pause_at_file_operation(
+      operation,
+      1m,
+      () => run_command(apply_command),
+      _ => {
+        write_file("audio/upload", "yyyyy")
+        remaining(record).size
+      },
+    )
+
+    if operation == last_operation { expect present_then is none }  // So none was left out.
+    if present_then is some(count) {
+      expect remaining(record).size >= count - 1
+      expect outcome.exit_code == if remaining(record) == ["upload"] { 0 } else { 1 }
+    }
   })
 }
 
