@@ -1,8 +1,9 @@
 // These tests run the real main on a simulated machine.
 import codec
-import file_details { make_symlink }
+import file_details { make_symlink, make_symlink_below }
 import io
 import json
+import random
 import sha256
 import sim
 import server/scenarios {
@@ -11,8 +12,8 @@ import server/scenarios {
 }
 import ./instructions { Instructions }
 import ./plan { Plan }
-import ./record { Record }
-import ./samples { episode, episode_with_stems, pair, recipe, record_of }
+import ./record { Recipe, Record, Recorded }
+import ./samples { episode, episode_with_stems, pair, recipe, record_of, tangle }
 
 // Runs a test on a machine that has this record, and all of its files in the folder audio.
 fn with_library(record: Record, scene: fn()) {
@@ -485,5 +486,93 @@ test "rival plans that run at once leave one of a pair" with scenarios {
 
     expect not remaining(pair()).is_empty()
     expect_all_can_come_back(pair())
+  })
+}
+
+// What a host may do to a file between two commands.
+type HostAction = publish | mark_keep | retire_recipes | grow | delete | restore | link_from_feed
+
+fn host_does(edit record: Record, action: HostAction, path: Str) {
+  bytes = record.files.get(path)?.bytes else panic("it's recorded")
+  match action {
+    :publish => record.feeds[0].files.push(path)
+    :mark_keep => if edit record.files.get(path) is some(file) { file.keep = true }
+    :retire_recipes => for edit way in record.recipes {
+      if way.output == path { way.tool = "retired" }
+    }
+    :grow => write_file("audio/{path}", "x".repeat(bytes + 1))
+    :delete => remove_file("audio/{path}")
+    :restore => write_file("audio/{path}", "x".repeat(bytes))
+    :link_from_feed => if not record.files.has("live-{path}") {
+      make_symlink_below(io.Folder.open_to_edit("audio"), "live-{path}", path)
+      record.files = Map.of_pairs(
+        [("live-{path}", Recorded { bytes })] + record.files.map((name, file) => (name, file))
+      )
+      record.feeds[0].files.push("live-{path}")
+    }
+  }
+
+  write_record(record)
+}
+
+// The files that can be read, by any link too, and have their recorded size.
+fn sound_files(record: Record) -> List<Text> {
+  record.files.filter((path, file) => io.stat("audio/{path}")?.size == file.bytes).keys()
+}
+
+// The saved steps for a file, if they'd make it from the sound files without overwriting any file.
+fn working_steps(record: Record, path: Str) -> List<Recipe>? {
+  steps = try saved_instructions().files.get(path)?.steps
+  var at_hand = sound_files(record)
+  for step in steps {
+    if not step.inputs.all(input => at_hand.has(input)) or io.exists("audio/{step.output}") {
+      return none
+    }
+
+    at_hand.push(step.output)
+  }
+
+  if at_hand.has(path) { steps } else { none }
+}
+
+// Applies the saved plan, and judges what happened by the disk alone.
+fn apply_and_judge(record: Record, limit: Duration) -> CommandResult {
+  present = remaining(record)
+  sound = sound_files(record)
+  owed = record.files.keys().filter(path => working_steps(record, path) is not none)
+  outcome = run_command(apply_command)
+
+  for path in present.filter(path => not remaining(record).has(path)) {
+    expect outcome.exit_code == 0 and planned().has(path)
+    expect sound.has(path) and record.files.get(path)?.keep == false
+    steps = working_steps(record, path) else panic("{path} can't be remade")
+    expect steps.all(step => record.recipes.has(step) and record.available_tools.has(step.tool))
+    expect steps.sum(step => step.seconds) <= limit
+  }
+
+  for path in record.feeds[0].files { expect sound_files(record).has(path) == sound.has(path) }
+  for path in owed { expect working_steps(record, path) is not none }
+  outcome
+}
+
+test "whatever the host does between commands, no run loses a file for good" (seed: Int)
+    with scenarios {
+  start = tangle(seed, max_recipes_each: 3, max_inputs: 2)
+  paths = start.files.keys()
+  with_library(start, () => {
+    var record = copy start, rng = random.new(seed +% 1)
+    for _ in 0..5 {
+      limit = 1s * rng.below(8)
+      expect run_plan("{limit.seconds()}s").exit_code == 0
+      is_stale = rng.below(2) == 0
+      if not is_stale {
+        expect apply_and_judge(record, limit).exit_code == 0
+        expect not planned().any(path => remaining(record).has(path))
+      }
+
+      action = HostAction.all[rng.below(HostAction.all.size)]
+      host_does(edit record, action, paths[rng.below(paths.size)])
+      if is_stale { _ = apply_and_judge(record, limit) }
+    }
   })
 }
