@@ -12,7 +12,7 @@ import server/scenarios {
 }
 import ./instructions { Instructions }
 import ./plan { Plan }
-import ./record { Recipe, Record, Recorded }
+import ./record { Feed, Recipe, Record, Recorded }
 import ./samples { episode, episode_with_stems, pair, recipe, record_of, tangle }
 
 // Runs a test on a machine that has this record, and all of its files in the folder audio.
@@ -102,6 +102,15 @@ test "--out can't replace the record or a recording" with scenarios {
   })
 }
 
+test "--out can't replace the instructions" with scenarios {
+  with_library(episode(), () => {
+    prune("1m")
+    expect run_plan("1h", out: "audio/rebuild-instructions.json")
+      == refused("--out names a file that isn't a plan, so it wasn't replaced")
+    expect saved_steps("mix") == ["mix"]
+  })
+}
+
 test "--out may name an empty file" with scenarios {
   with_library(episode(), () => {
     write_file("plan.json", "")
@@ -146,6 +155,50 @@ test "steps prints the saved instructions in order" with scenarios {
     expect run_command("steps audio mix") == CommandResult { stdout: mix }
     expect run_command("steps audio").stdout == "To remake clean (1m):\n{clean}\n{mix}"
     expect run_command("steps audio upload") == refused("there are no steps for upload")
+  })
+}
+
+test "the plan and the steps name every input, and a missing one is reported" with scenarios {
+  sizes: List<(Text, Int)> = [("host", 5), ("guest", 5), ("mix", 9)]
+  with_library(record_of(sizes, [recipe("mix", ["host", "guest"], 2s)]), () => {
+    expect run_plan("1m").stdout.lines()[1] == "mix      9 B       2s  host, guest"
+    prune("1m")
+    expect run_command("steps audio").stdout
+      == "To remake mix (2s):\n  1. sox: host, guest -> mix (2s)\n"
+
+    remove_file("audio/guest")
+    expect run_plan("1m").stderr.lines() == [
+      `pruner: warning: "guest" is missing`,
+      `pruner: warning: "mix" was removed earlier, and now it needs guest, `
+        + "which is missing, changed, linked or being removed",
+    ]
+  })
+}
+
+test "a plan that has been edited removes nothing" with scenarios {
+  with_library(episode(), () => {
+    _ = run_plan("2m")
+    (right, wrong, why) = each(
+      (
+        `"limit_seconds": 120`,
+        `"limit_seconds": 89`,
+        "mix: remaking it would take longer than the limit",
+      ),
+      (`"mix": {`, `"listen": {`, "listen: it's in a live feed"),
+      (
+        `"mix": {`,
+        `"upload": {`,
+        "clean: it needs upload, which is missing, changed, linked or being removed",
+      ),
+      (`"mix": {`, `"notes": {`, "notes: it isn't in the record"),
+    )
+    write_file(
+      "plan.json",
+      (read_file("plan.json") else panic("it was saved")).replace(right, wrong),
+    )
+    result = run_command(apply_command)
+    expect result == unsafe_plan(why)
+    expect remaining(episode()).size == 4 and saved_instructions().files.is_empty()
   })
 }
 
@@ -326,6 +379,40 @@ test "apply stops if a feed goes live while it reads the library" with scenarios
     expect apply_while(episode(), "2m", () => write_record(published))
       == refused("the record changed during the run, so nothing was removed")
     expect remaining(episode()).size == 4
+  })
+}
+
+test "so it does if the edit leaves the record's size as it was" with scenarios {
+  var record = episode()
+  record.feeds.push(Feed { name: "new", live: false, files: ["mix"] })
+  with_library(record, () => {
+    expect apply_while(record, "2m", () => {
+      text = read_file("record.json") else panic("it was written")
+      write_file("record.json", text.replace(`"new","live":false`, `"news","live":true`))
+    }) == refused("the record changed during the run, so nothing was removed")
+
+    expect remaining(record).size == 4
+  })
+}
+
+test "plan and apply wait for a host that publishes under the lock" with scenarios {
+  with_library(episode(), () => {
+    _ = run_plan("2m")
+    var lock: io.Lock? = io.Folder.open_to_edit("audio").lock()
+    applying = start_command(apply_command)
+    planning = start_command("plan audio --record record.json --limit 2m")
+    wait(1m)
+    expect applying.exit_code() is none and planning.exit_code() is none
+
+    var published = episode()
+    published.feeds[0].files.push("mix")
+    write_record(published)
+    _ = lock.take()
+    expect applying.wait_for_exit(1m) == 1 and planning.wait_for_exit(1m) == 0
+
+    // A line that says it's waiting comes first.
+    expect applying.stderr().cut('\n').1 == unsafe_plan("mix: it's in a live feed").stderr
+    expect not planning.stdout().contains("mix") and remaining(episode()).size == 4
   })
 }
 

@@ -33,6 +33,11 @@ test "of a reversible pair, the smaller file survives" {
   expect checked_plan(pair(), 1h).remove.keys() == ["wav"]
 }
 
+test "of a pair of one size, the path that sorts first goes, however they're listed" {
+  record = record_of([("wav", 10), ("flac", 10)], pair().recipes)
+  expect checked_plan(record, 1h).remove.keys() == ["flac"]
+}
+
 test "a recording or a retired tool is no way into a loop" {
   var record = pair()
   record.files["upload"] = episode().files.get("upload") else panic("it has one")

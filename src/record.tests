@@ -34,9 +34,8 @@ test "a path has to be plain" {
 }
 
 test "the instructions can't be one of the record's files" {
-  expect parse(
-    sample.replace("ep1/upload.wav", instructions_name)
-  ) fails InvalidRecord.reserved_path
+  name = each(instructions_name, "Rebuild-Instructions.JSON")  // Some disks ignore case.
+  expect parse(sample.replace("ep1/upload.wav", name)) fails InvalidRecord.reserved_path
 }
 
 test "recipes and feeds may only name listed files" {
@@ -61,4 +60,16 @@ test "a slip in the record is refused, and not guessed at" {
     (`"ep1/listen.mp3": {`, `"ep1/upload.wav": {`),
   )
   expect parse(sample.replace(right, wrong)) fails json.Error { .. }
+}
+
+test "a record that leaves out its feeds, a feed's files, a time or a size is refused" {
+  omitted: Text = each(
+    ",\n  " + `"feeds": [{"name": "main", "live": true, "files": ["ep1/listen.mp3"]}]`,
+    `, "files": ["ep1/listen.mp3"]`,
+    `, "seconds": 1.5`,
+    `"bytes": 2`,
+  )
+  text = sample.replace(omitted, "")
+  expect json.parse(text) succeeds
+  expect parse(text) fails json.Error { .. }
 }

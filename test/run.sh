@@ -29,3 +29,18 @@ test -e audio/ep1/mix.wav
 "$PROGRAM" apply audio --record record.json --plan plan.json
 test "$(ls audio/ep1 | tr '\n' ' ')" = 'listen.mp3 upload.wav '
 grep -q '"ep1/mix.wav"' audio/rebuild-instructions.json
+
+echo 'the record may come through a pipe, whose time changes as it is written'
+printf 'mix' > audio/ep1/mix.wav
+mkfifo pipe
+touch -t 202001010000 pipe
+cat record.json > pipe &
+"$PROGRAM" apply audio --record pipe --plan plan.json
+test ! -e audio/ep1/mix.wav
+
+if [ -e /dev/full ]; then
+  echo 'steps that could not be printed are a failure'
+  "$PROGRAM" steps audio > /dev/full 2> err && code=0 || code=$?
+  test "$code" = 1
+  grep -q 'output was lost' err
+fi
