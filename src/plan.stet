@@ -24,13 +24,7 @@ pub fn sources_in(files: Map<Text, Rebuild>) -> Set<Text> {
   }
 
   var sources = Set<Text>()
-  for _, rebuild in files {
-    invariant every done, earlier in files {
-      _rest.has(done) or every path in earlier.sources { sources.has(path) }
-    }
-
-    sources.extend(rebuild.sources)
-  }
+  for _, rebuild in files { sources.extend(rebuild.sources) }
 
   sources
 }
