@@ -332,7 +332,12 @@ fn apply_while(take record: Record, limit: Str, host_acts: fn()) -> CommandResul
   if edit record.files.get("listen") is some(file) { file.sha256 = digest }
   write_record(record)
   _ = run_plan(limit)
-  set_disk_fault(:stalled("audio/listen"))
+  apply_held_at("listen", host_acts)
+}
+
+// Holds apply up as it reads or syncs this file, and lets the host do something meanwhile.
+fn apply_held_at(path: Str, host_acts: fn()) -> CommandResult {
+  set_disk_fault(:stalled("audio/{path}"))
   process = start_command(apply_command)
   wait(1s)
   expect process.exit_code() is none
@@ -392,6 +397,17 @@ test "so it does if the edit leaves the record's size as it was" with scenarios 
     }) == refused("the record changed during the run, so nothing was removed")
 
     expect remaining(record).size == 4
+  })
+}
+
+test "a file stays if it goes live while apply syncs the sources" with scenarios {
+  with_library(episode(), () => {
+    _ = run_plan("2m")
+    var published = episode()
+    published.feeds[0].files.push("mix")
+    outcome = apply_held_at("upload", () => write_record(published))
+    expect remaining(episode()).size == 4 and saved_instructions().files.is_empty()
+    expect outcome == refused("stopped early, because the record changed during the run")
   })
 }
 
