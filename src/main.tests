@@ -679,3 +679,34 @@ test "whatever the host does between commands, no run loses a file for good" (se
     }
   })
 }
+
+test "whenever the record comes to protect files during apply, at most the file in hand still goes"
+    with scenarios {
+  outputs: List<Text> = ["a", "b", "c"]
+  start = record_of(
+    [("upload", 5), ("a", 1), ("b", 1), ("c", 1)],
+    outputs.map(path => recipe(path, ["upload"], 1s)),
+  )
+  with_library(start, () => {
+    _ = run_plan("1h")
+    action = each(HostAction.publish, HostAction.mark_keep, HostAction.retire_recipes)
+    operation = each(1..=last_operation)
+    (outcome, present_then) = sim.pause_at_file_operation(
+      operation,
+      1m,
+      () => run_command(apply_command),
+      _ => {
+        var record = copy start
+        for path in outputs { host_does(edit record, action, path) }
+        remaining(start).size
+      },
+    )
+
+    if operation == last_operation { expect present_then is none }  // So none was left out.
+    if present_then is some(count) {
+      expect remaining(start).size >= count - 1
+      expect outcome.exit_code == if remaining(start) == ["upload"] { 0 } else { 1 }
+      expect_all_can_come_back(start)
+    }
+  })
+}
