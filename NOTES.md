@@ -39,8 +39,8 @@
 - Once a removed file is back and matches the record, the next `apply` drops its instructions.
 - Damaged instructions stop every command, and are never overwritten.
 - `--out` only replaces an earlier plan or an empty file.
-- `apply` stops if the record changes while it reads the library. It doesn't notice a feed that goes
-  live after that reading.
+- `apply` stops if the record has changed by the time it would save the instructions, or when a
+  file's turn comes.
 - `apply` also stops if a source, or a file that's back, has changed by the time it would save the
   instructions, or if a file or one of its sources has changed when its turn comes.
 - `apply` holds an exclusive `flock` on the library's folder, and `plan` a shared one. They wait

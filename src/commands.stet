@@ -6,16 +6,17 @@ import ./library
 import ./plan { Plan, is_source_in, sources_in }
 import ./planner
 import ./record { Record, Seconds }
+import ./record_file { RecordFile }
 import ./removal
 import ./report
 import ./safety
 
-pub fn make_plan(root: Path, record_file: Path, limit: Seconds, out: Path?) -> Text {
+pub fn make_plan(root: Path, record_path: Path, limit: Seconds, out: Path?) -> Text {
   claim io.Folder.remove never called
 
   folder = io.Folder.open_to_read(root)
   _lock = folder.lock(shared: true)
-  host_record = read_record(record_file)
+  host_record = read_record(record_path)
   earlier = instructions.load(folder)
   survey = library.take_survey(root, folder, host_record, sources_in(earlier.files))
   proposed = planner.propose(host_record, survey, earlier, limit)
@@ -32,19 +33,19 @@ pub fn make_plan(root: Path, record_file: Path, limit: Seconds, out: Path?) -> T
 }
 
 // The plan is judged by the record and the library as they are now, and not as they were.
-pub fn apply_plan(root: Path, record_file: Path, plan_file: Path) -> Text {
+pub fn apply_plan(root: Path, record_path: Path, plan_file: Path) -> Text {
   // It carries out the plan in the file, by the record and the instructions that it has just read.
-  claim before removal.carry_out(folder, host_record, _, earlier, proposed) {
+  claim before removal.carry_out(folder, _, host_record, _, earlier, proposed) {
     (any io.Folder.open_to_edit(top) returned opened { top == root and opened.name == folder.name })
       and (last read_plan(plan_file) returned saved and identical(saved, proposed))
-      and (last read_record(record_file) returned current and identical(current, host_record))
+      and (last read_record(record_path) returned current and identical(current, host_record))
       and (last instructions.load(from) returned loaded
         and from.name == folder.name
         and identical(loaded, earlier))
   }
 
   // The survey is the one that it has just taken, of that record and those instructions' sources.
-  claim before removal.carry_out(folder, host_record, survey, earlier, _) {
+  claim before removal.carry_out(folder, _, host_record, survey, earlier, _) {
     last library.take_survey(top, surveyed, listed, old_sources) returned taken
       and identical(taken, survey)
       and top == root
@@ -61,7 +62,11 @@ pub fn apply_plan(root: Path, record_file: Path, plan_file: Path) -> Text {
   claim before library.take_survey(_, _, _, _) { io.Folder.lock(shared: false) returned _ }
 
   // The record's time is noted before it's read, so that a change in between isn't missed.
-  claim before read_record(_) { io.stat(record_file) returned _ }
+  claim before read_record(_) { io.stat(record_path) returned _ }
+  claim before removal.carry_out(_, record_file, _, _, _, _) {
+    record_file.path == record_path
+      and any io.stat(path) returned found { path == record_path and found == record_file.stat }
+  }
 
   // Success means that the plan was carried out, and that was tried only once.
   claim if succeeds { removal.carry_out returned _ }
@@ -70,18 +75,12 @@ pub fn apply_plan(root: Path, record_file: Path, plan_file: Path) -> Text {
   folder = io.Folder.open_to_edit(root)
   _lock = folder.lock()
   proposed = read_plan(plan_file)
-  record_stat = io.stat(record_file)
-  host_record = read_record(record_file)
+  record_file = RecordFile { path: record_path, stat: io.stat(record_path) }
+  host_record = read_record(record_path)
   earlier = instructions.load(folder)
   survey = library.take_survey(root, folder, host_record, sources_in(earlier.files))
-
-  // A feed may have gone live while the library was being read. A pipe's times say nothing of that.
-  if record_stat?.kind == :file and io.stat(record_file) != record_stat {
-    fail Refusal { message: "the record changed during the run, so nothing was removed" }
-  }
-
   removed = removal.carry_out(
-    folder, host_record, survey, earlier, proposed,
+    folder, record_file, host_record, survey, earlier, proposed,
   ) catch safety.Unsafe(e) {
     fail Refusal { message: "{e}. Nothing was removed, so make a new plan" }
   }

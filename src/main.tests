@@ -382,7 +382,7 @@ test "apply stops if a feed goes live while it reads the library" with scenarios
     var published = episode()
     published.feeds[0].files.push("mix")
     expect apply_while(episode(), "2m", () => write_record(published))
-      == refused("the record changed during the run, so nothing was removed")
+      == refused("stopped early, because the record changed during the run")
     expect remaining(episode()).size == 4
   })
 }
@@ -394,7 +394,7 @@ test "so it does if the edit leaves the record's size as it was" with scenarios 
     expect apply_while(record, "2m", () => {
       text = read_file("record.json") else panic("it was written")
       write_file("record.json", text.replace(`"new","live":false`, `"news","live":true`))
-    }) == refused("the record changed during the run, so nothing was removed")
+    }) == refused("stopped early, because the record changed during the run")
 
     expect remaining(record).size == 4
   })

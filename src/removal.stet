@@ -4,12 +4,14 @@ import ./instructions { Instructions }
 import ./library { Survey, was_seen_as }
 import ./plan { Plan, is_source_in, sources_in }
 import ./record { Record }
+import ./record_file { RecordFile }
 import ./safety
 
 // Returns the files that it removed. Those that had already gone are skipped, so a run that was
 // interrupted can be repeated. The caller holds the library's lock.
 pub fn carry_out(
   folder: io.Folder,
+  record_file: RecordFile,
   record: Record,
   survey: Survey,
   earlier: Instructions,
@@ -36,8 +38,9 @@ pub fn carry_out(
 
   // A file only goes if it was intact, and only by `remove_file`, which takes a last look.
   claim never uses io.Folder.remove except [remove_file]
-  claim before remove_file(from, surveyed, path, sources) {
+  claim before remove_file(from, watched, surveyed, path, sources) {
     from.name == folder.name
+      and identical(watched, record_file)
       and identical(surveyed, survey)
       and survey.states.get(path) == :intact
       and plan.remove.get(path) is some(rebuild)
@@ -53,6 +56,9 @@ pub fn carry_out(
       }
     }
   }
+
+  // So is the record, which says that their tools are available.
+  claim before instructions.save(_, _) { record_file.was_seen_unchanged() }
 
   // It does its job: a plan is only called unsafe if it is, and success leaves none of its files.
   claim (fails safety.Unsafe) == not safety.is_safe(record, survey, earlier, plan)
@@ -78,12 +84,13 @@ pub fn carry_out(
 
   // Saving gives up earlier steps, so what takes their place has to be there still.
   for path in needed { survey.confirm(folder, path) }
+  record_file.confirm()
   instructions.save(folder, earlier.after(survey, plan))
 
   var removed = List<Text>()
   for path, rebuild in plan.remove {
     if not survey.is_intact(path) { continue }
-    remove_file(folder, survey, path, rebuild.sources)
+    remove_file(folder, record_file, survey, path, rebuild.sources)
     removed.push(path)
   }
 
@@ -91,7 +98,13 @@ pub fn carry_out(
   removed
 }
 
-fn remove_file(folder: io.Folder, survey: Survey, path: Str, sources: [Text]) {
+fn remove_file(
+  folder: io.Folder,
+  record_file: RecordFile,
+  survey: Survey,
+  path: Str,
+  sources: [Text],
+) {
   // The file and its sources are looked at again, and have to be as the survey found them.
   claim before io.Folder.remove(from, removed, _) {
     from.name == folder.name
@@ -100,7 +113,11 @@ fn remove_file(folder: io.Folder, survey: Survey, path: Str, sources: [Text]) {
       and every source in sources { was_seen_as(folder, source, survey.stats.get(source)) }
   }
 
+  // So is the record, in which the file may have gone live since the last one was removed.
+  claim before io.Folder.remove(_, _, _) { record_file.was_seen_unchanged() }
+
   for source in sources { survey.confirm(folder, source) }
+  record_file.confirm()
   survey.confirm(folder, path)
   folder.remove(path, durable: false)
 }
