@@ -411,6 +411,20 @@ test "a file stays if it goes live while apply syncs the sources" with scenarios
   })
 }
 
+test "a file stays if a live path is linked to it while apply runs" with scenarios {
+  with_library(episode(), () => {
+    // The host lists the live file first, and links it to the mix afterward.
+    var record = episode()
+    record.files["latest"] = Recorded { bytes: 40 }
+    record.feeds[0].files.push("latest")
+    write_record(record)
+    _ = run_plan("2m")
+    outcome = apply_held_at("upload", () => make_symlink("mix", "audio/latest"))
+    expect read_file("audio/mix") is not none
+    expect outcome == refused("stopped early, because latest changed during the run")
+  })
+}
+
 test "plan and apply wait for a host that publishes under the lock" with scenarios {
   with_library(episode(), () => {
     _ = run_plan("2m")
