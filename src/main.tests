@@ -1,6 +1,6 @@
 // These tests run the real main on a simulated machine.
 import codec
-import file_details { make_symlink, make_symlink_below }
+import file_details { make_hard_link, make_symlink, make_symlink_below }
 import io
 import json
 import random
@@ -11,7 +11,7 @@ import server/scenarios {
   set_disk_fault, start_command, wait, write_file,
 }
 import ./instructions { Instructions }
-import ./plan { Plan }
+import ./plan { Plan, Rebuild }
 import ./record { Feed, Recipe, Record, Recorded }
 import ./samples { episode, episode_with_stems, pair, recipe, record_of, tangle }
 
@@ -422,6 +422,53 @@ test "a file stays if a live path is linked to it while apply runs" with scenari
     outcome = apply_held_at("upload", () => make_symlink("mix", "audio/latest"))
     expect read_file("audio/mix") is not none
     expect outcome == refused("stopped early, because latest changed during the run")
+  })
+}
+
+// Why the path feed/mix is needed, and how it comes to lead to another file.
+type Need = live | marked_keep | old_source
+type Link = symbolic | hard | folder
+
+test "a path that's needed keeps its file, however it's linked while apply runs" with scenarios {
+  var record = record_of(
+    [("upload", 5), ("planned/mix", 3), ("spare/mix", 3)],
+    [recipe("planned/mix", ["upload"], 1s)],
+  )
+  with_library(copy record, () => {
+    match each(Need.all) {
+      :live => {
+        record.files["feed/mix"] = Recorded { bytes: 3 }
+        record.feeds[0].files.push("feed/mix")
+      }
+      :marked_keep => record.files["feed/mix"] = Recorded { bytes: 3, keep: true }
+      :old_source => {
+        rebuild = Rebuild { sources: ["feed/mix"], steps: [recipe("gone", ["feed/mix"], 1s)] }
+        earlier = Instructions { files: Map.of_pairs([("gone", rebuild)]) }
+        write_file("audio/rebuild-instructions.json", json.encode(earlier))
+      }
+    }
+
+    write_record(record)
+    if each(false, true) { write_file("audio/feed/mix", "xxx") }
+    _ = run_plan("1h")
+    link = each(Link.all)
+    target = each("planned", "spare")
+    outcome = apply_held_at("upload", () => {
+      io.remove_tree("audio/feed")
+      library = io.Folder.open_to_edit("audio")
+      if link != :folder { library.make_folders("feed") }
+      match link {
+        :symbolic => make_symlink_below(library, "feed/mix", "../{target}/mix")
+        :hard => make_hard_link("audio/{target}/mix", "audio/feed/mix")
+        :folder => make_symlink_below(library, "feed", target)
+      }
+    })
+
+    expect io.read_text("audio/feed/mix") == "xxx"
+
+    // A link to a file that's staying anyway is no reason to stop.
+    expect outcome.exit_code == if target == "planned" { 1 } else { 0 }
+    expect io.exists("audio/planned/mix") == (target == "planned")
   })
 }
 
