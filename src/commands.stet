@@ -35,7 +35,7 @@ pub fn make_plan(root: Path, record_path: Path, limit: Seconds, out: Path?) -> T
 // The plan is judged by the record and the library as they are now, and not as they were.
 pub fn apply_plan(root: Path, record_path: Path, plan_file: Path) -> Text {
   // It carries out the plan in the file, by the record and the instructions that it has just read.
-  claim before removal.carry_out(folder, _, host_record, _, earlier, proposed) {
+  claim before removal.carry_out(_, folder, _, host_record, _, earlier, proposed) {
     (any io.Folder.open_to_edit(top) returned opened { top == root and opened.name == folder.name })
       and (last read_plan(plan_file) returned saved and identical(saved, proposed))
       and (last read_record(record_path) returned current and identical(current, host_record))
@@ -45,10 +45,11 @@ pub fn apply_plan(root: Path, record_path: Path, plan_file: Path) -> Text {
   }
 
   // The survey is the one that it has just taken, of that record and those instructions' sources.
-  claim before removal.carry_out(folder, _, host_record, survey, earlier, _) {
+  claim before removal.carry_out(library_root, folder, _, host_record, survey, earlier, _) {
     last library.take_survey(top, surveyed, listed, old_sources) returned taken
       and identical(taken, survey)
       and top == root
+      and library_root == root
       and surveyed.name == folder.name
       and identical(listed, host_record)
       and every path: Text {
@@ -63,7 +64,7 @@ pub fn apply_plan(root: Path, record_path: Path, plan_file: Path) -> Text {
 
   // The record's time is noted before it's read, so that a change in between isn't missed.
   claim before read_record(_) { io.stat(record_path) returned _ }
-  claim before removal.carry_out(_, record_file, _, _, _, _) {
+  claim before removal.carry_out(_, _, record_file, _, _, _, _) {
     record_file.path == record_path
       and any io.stat(path) returned found { path == record_path and found == record_file.stat }
   }
@@ -80,7 +81,7 @@ pub fn apply_plan(root: Path, record_path: Path, plan_file: Path) -> Text {
   earlier = instructions.load(folder)
   survey = library.take_survey(root, folder, host_record, sources_in(earlier.files))
   removed = removal.carry_out(
-    folder, record_file, host_record, survey, earlier, proposed,
+    root, folder, record_file, host_record, survey, earlier, proposed,
   ) catch safety.Unsafe(e) {
     fail Refusal { message: "{e}. Nothing was removed, so make a new plan" }
   }

@@ -38,6 +38,35 @@ pub fn Survey.confirm(self, folder: io.Folder, path: Str) {
   if folder.stat(path) != @stats.get(path) { fail Disturbed { path } }
 }
 
+// The path was looked at, and led to none of these files.
+pub spec fn Survey.was_seen_apart(self, path: Text, files: [Text]) -> Bool {
+  any look_at(_, _, name) returned seen {
+    name == path and every file in files { not are_one_file(seen.stat, @stats.get(file)) }
+  }
+}
+
+// Since the survey, a path that stays may have been linked to a file that's going.
+pub fn Survey.confirm_apart(self, root: Path, folder: io.Folder, staying: [Text], going: [Text]) {
+  claim if succeeds {
+    every path in staying { @was_seen_apart(path, going) }
+  }
+
+  var identities = Set<(Int, Int)>()
+  for path in going {
+    if @stats.get(path) is some(stat) { identities.add((stat.device, stat.inode)) }
+  }
+
+  for done, path in staying {
+    invariant every other in staying[..done] { @was_seen_apart(other, going) }
+    invariant every file in going {
+      if @stats.get(file) is some(stat) { identities.has((stat.device, stat.inode)) }
+    }
+
+    found = look_at(root, folder, path).stat else continue
+    if identities.has((found.device, found.inode)) { fail Disturbed { path } }
+  }
+}
+
 // `folder` is `root`, opened. `old_sources` are the paths that earlier runs' instructions need.
 pub fn take_survey(
   root: Path,

@@ -10,6 +10,7 @@ import ./safety
 // Returns the files that it removed. Those that had already gone are skipped, so a run that was
 // interrupted can be repeated. The caller holds the library's lock.
 pub fn carry_out(
+  root: Path,
   folder: io.Folder,
   record_file: RecordFile,
   record: Record,
@@ -60,6 +61,13 @@ pub fn carry_out(
   // So is the record, which says that their tools are available.
   claim before instructions.save(_, _) { record_file.was_seen_unchanged() }
 
+  // No path that stays has come to lead to one of the plan's files.
+  claim before instructions.save(_, _) {
+    every path: Text {
+      if is_staying(record, earlier, plan, path) { survey.was_seen_apart(path, plan.remove.keys()) }
+    }
+  }
+
   // It does its job: a plan is only called unsafe if it is, and success leaves none of its files.
   claim (fails safety.Unsafe) == not safety.is_safe(record, survey, earlier, plan)
   claim if succeeds {
@@ -81,6 +89,7 @@ pub fn carry_out(
   // its steps have.
   needed = relied_on(survey, earlier, plan)
   sync_with_folders(folder, needed)
+  survey.confirm_apart(root, folder, staying(record, earlier, plan), plan.remove.keys())
 
   // Saving gives up earlier steps, so what takes their place has to be there still.
   for path in needed { survey.confirm(folder, path) }
@@ -138,6 +147,21 @@ fn relied_on(survey: Survey, earlier: Instructions, plan: Plan) -> List<Text> {
   files.add_all(sources_in(plan.remove))
   files.add_all(sources_in(plan.revise))
   files.keys()
+}
+
+// The record lists it or earlier instructions need it, and the plan doesn't remove it.
+spec fn is_staying(record: Record, earlier: Instructions, plan: Plan, path: Text) -> Bool {
+  (record.files.has(path) or is_source_in(earlier.files, path)) and not plan.remove.has(path)
+}
+
+fn staying(record: Record, earlier: Instructions, plan: Plan) -> List<Text> {
+  claim every path: Text {
+    if is_staying(record, earlier, plan, path) { result.has(path) }
+  }
+
+  var paths = sources_in(earlier.files)
+  paths.extend(record.files.keys())
+  paths.filter(path => not plan.remove.has(path)).keys()
 }
 
 // A file only outlasts a power cut if its bytes do, and each name on the way to it.
