@@ -158,6 +158,20 @@ test "steps prints the saved instructions in order" with scenarios {
   })
 }
 
+test "steps warns of a step that would overwrite a file, or a source that's gone" with scenarios {
+  with_library(episode(), () => {
+    prune("2m")
+    stdout = run_command("steps audio mix").stdout
+    write_file("audio/clean", "edited by hand")
+    overwrite = `pruner: warning: the steps for "mix" would overwrite "clean"` + "\n"
+    expect run_command("steps audio mix") == CommandResult { stdout, stderr: overwrite }
+
+    remove_file("audio/upload")
+    missing = `pruner: warning: the steps for "mix" need "upload", which is missing` + "\n"
+    expect run_command("steps audio mix") == CommandResult { stdout, stderr: missing + overwrite }
+  })
+}
+
 test "the plan and the steps name every input, and a missing one is reported" with scenarios {
   sizes: List<(Text, Int)> = [("host", 5), ("guest", 5), ("mix", 9)]
   with_library(record_of(sizes, [recipe("mix", ["host", "guest"], 2s)]), () => {
