@@ -785,3 +785,22 @@ test "whenever the record comes to protect files during apply, at most the file 
     }
   })
 }
+
+test "steps is silent just when they can be followed and overwrite nothing" (seed: Int)
+    with scenarios {
+  start = tangle(seed, max_recipes_each: 3, max_inputs: 2)
+  paths = start.files.keys()
+  with_library(start, () => {
+    var record = copy start, rng = random.new(seed +% 1)
+    prune("1h")
+    for _ in 0..3 {
+      action: HostAction = if rng.below(2) == 0 { :delete } else { :restore }
+      host_does(edit record, action, paths[rng.below(paths.size)])
+      for path, _ in saved_instructions().files {
+        outcome = run_command("steps audio {path}")
+        expect outcome.exit_code == 0 and outcome.stdout.starts_with("To remake {path} ")
+        expect outcome.stderr.is_empty() == (working_steps(record, path) is not none)
+      }
+    }
+  })
+}
