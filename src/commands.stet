@@ -3,7 +3,7 @@ import io
 import json
 import ./instructions
 import ./library
-import ./plan { Plan, is_source_in, sources_in }
+import ./plan { Plan, Rebuild, is_source_in, sources_in }
 import ./planner
 import ./record { Record, Seconds }
 import ./record_file { RecordFile }
@@ -91,16 +91,39 @@ pub fn apply_plan(root: Path, record_path: Path, plan_file: Path) -> Text {
 
 // Needs no record, since the instructions stand by themselves.
 pub fn show_steps(root: Path, files: [Text]) -> Text {
-  saved = instructions.load(io.Folder.open_to_read(root))
+  folder = io.Folder.open_to_read(root)
+  saved = instructions.load(folder)
   if files.is_empty() and saved.files.is_empty() { return "There are no removed files.\n" }
 
   var sections = List<Text>()
   for path in if files.is_empty() { saved.files.keys() } else { copy files } {
     rebuild = saved.files.get(path) else fail Refusal { message: "there are no steps for {path}" }
+
+    // The steps are printed whatever is amiss, since they may be the only way to get the file.
+    warnings: List<LogLine> = obstacles(root, folder, rebuild) catch e { ["can't be checked: {e}"] }
+    for warning in warnings { Log.line("pruner: warning: the steps for {path} {warning}") }
     sections.push(report.steps(path, rebuild))
   }
 
   sections.join("\n")
+}
+
+// Says what has come in the way of these steps since they were saved.
+fn obstacles(root: Path, folder: io.Folder, rebuild: Rebuild) -> List<LogLine> {
+  var lines = List<LogLine>()
+  for source in rebuild.sources {
+    if library.stat_through_links(root, folder, source)?.kind != :file {
+      lines.push("need {source}, which is missing")
+    }
+  }
+
+  for step in rebuild.steps {
+    if library.stat_through_links(root, folder, step.output) is not none {
+      lines.push("would overwrite {step.output}")
+    }
+  }
+
+  lines
 }
 
 pub data Refusal { message: LogLine }

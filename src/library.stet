@@ -175,6 +175,11 @@ spec fn are_first_names(
   }
 }
 
+// What a path leads to now, by any link too, or none if that's nothing.
+pub fn stat_through_links(root: Path, folder: io.Folder, path: Str) -> io.Stat? {
+  look_at(root, folder, path).stat
+}
+
 // Whether a path goes through a symbolic link, and what it leads to.
 data Sight { is_link: Bool, stat: io.Stat? }
 

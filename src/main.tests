@@ -111,6 +111,14 @@ test "--out can't replace the instructions" with scenarios {
   })
 }
 
+test "--out can't take the place of instructions that aren't there yet" with scenarios {
+  with_library(episode(), () => {
+    expect run_plan("1h", out: "audio/rebuild-instructions.json")
+      == refused("--out names one of the library's own files, so the plan wasn't saved")
+    prune("1h")
+  })
+}
+
 test "--out may name an empty file" with scenarios {
   with_library(episode(), () => {
     write_file("plan.json", "")
@@ -163,12 +171,27 @@ test "steps warns of a step that would overwrite a file, or a source that's gone
     prune("2m")
     stdout = run_command("steps audio mix").stdout
     write_file("audio/clean", "edited by hand")
-    overwrite = `pruner: warning: the steps for "mix" would overwrite "clean"` + "\n"
+    overwrite = "pruner: warning: the steps for mix would overwrite clean\n"
     expect run_command("steps audio mix") == CommandResult { stdout, stderr: overwrite }
 
     remove_file("audio/upload")
-    missing = `pruner: warning: the steps for "mix" need "upload", which is missing` + "\n"
+    missing = "pruner: warning: the steps for mix need upload, which is missing\n"
     expect run_command("steps audio mix") == CommandResult { stdout, stderr: missing + overwrite }
+  })
+}
+
+test "steps follows links, and still prints if one can't be followed" with scenarios {
+  with_library(episode(), () => {
+    prune("2m")
+    stdout = run_command("steps audio mix").stdout
+    io.rename("audio/upload", "audio/moved")
+    make_symlink("moved", "audio/upload")
+    expect run_command("steps audio mix") == CommandResult { stdout }
+
+    make_symlink("clean", "audio/clean")
+    outcome = run_command("steps audio mix")
+    expect outcome.exit_code == 0 and outcome.stdout == stdout
+    expect outcome.stderr.contains("can't be checked: the link")
   })
 }
 
