@@ -119,6 +119,30 @@ test "--out can't take the place of instructions that aren't there yet" with sce
   })
 }
 
+test "--out never writes at a path that the library uses, however it's spelled" with scenarios {
+  with_library(episode(), () => {
+    // The record drops the mix, which was removed, and the source of its steps, which was lost.
+    prune("1m")
+    remove_file("audio/clean")
+    write_file("audio/empty", "")
+    write_record(record_of([("upload", 50), ("empty", 0), ("late", 9)], [], live: [
+      "empty", "late",
+    ]))
+
+    name = each("empty", "late", "mix", "clean", "spare")
+    before = read_file("audio/{name}")
+    make_symlink("audio", "shortcut")
+    make_symlink_below(io.Folder.open_to_edit("."), "link", "audio/{name}")
+    out: Text = each("audio/{name}", "./audio/../audio/{name}", "shortcut/{name}", "link")
+    outcome = run_plan("1h", out)
+    if name == "spare" {
+      expect outcome.exit_code == 0 and read_file("audio/spare") is not none
+    } else {
+      expect outcome.exit_code == 1 and read_file("audio/{name}") == before
+    }
+  })
+}
+
 test "--out may name an empty file" with scenarios {
   with_library(episode(), () => {
     write_file("plan.json", "")
