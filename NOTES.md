@@ -38,7 +38,8 @@
   longer work within the limit.
 - Once a removed file is back and matches the record, the next `apply` drops its instructions.
 - Damaged instructions stop every command, and are never overwritten.
-- `--out` only replaces an earlier plan or an empty file.
+- `--out` only replaces an earlier plan or an empty file. It can't lead to the instructions, or to a
+  path that they or the record name, even if nothing is there.
 - `apply` stops if the record has changed by the time it would save the instructions, or when a
   file's turn comes.
 - `apply` also stops if a source, or a file that's back, has changed by the time it would save the

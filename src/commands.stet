@@ -1,11 +1,12 @@
 // Each command reads its files, does its work, and returns what to print.
+import file_details
 import io
 import json
-import ./instructions
+import ./instructions { Instructions }
 import ./library
 import ./plan { Plan, Rebuild, is_source_in, sources_in }
 import ./planner
-import ./record { Record, Seconds }
+import ./record { Record, Seconds, instructions_name }
 import ./record_file { RecordFile }
 import ./removal
 import ./report
@@ -28,7 +29,10 @@ pub fn make_plan(root: Path, record_path: Path, limit: Seconds, out: Path?) -> T
     Log.line("pruner: warning: {warning}")
   }
 
-  if out is some(file) { save_plan(file, proposed) }
+  if out is some(file) {
+    save_plan(file, proposed, root, paths_in_use(host_record, earlier))
+  }
+
   report.proposal(host_record, proposed)
 }
 
@@ -158,14 +162,34 @@ fn read_plan(file: Path) -> Plan {
 }
 
 // Only a plan may be replaced, so that a slip in --out can't destroy the record or a recording.
-fn save_plan(file: Path, proposed: Plan) {
+fn save_plan(file: Path, proposed: Plan, root: Path, in_use: Set<Text>) {
   claim never uses files except [files.read, io.save]
 
   if not may_replace(file) {
     fail Refusal { message: "--out names a file that isn't a plan, so it wasn't replaced" }
   }
 
+  // The library's files may be empty or not there yet, and a save writes through a link even so.
+  target = file_details.resolve_link(file)
+  if io.is_within(target, root) and in_use.any(path => leads_to(target, root, path)) {
+    fail Refusal { message: "--out names one of the library's own files, so the plan wasn't saved" }
+  }
+
   io.save(file, json.pretty(json.encode(proposed)) + "\n")
+}
+
+// The paths that the record or the instructions name, and that of the instructions themselves.
+fn paths_in_use(host_record: Record, earlier: Instructions) -> Set<Text> {
+  var paths = sources_in(earlier.files)
+  for _, rebuild in earlier.files { paths.extend(rebuild.steps.map(step => step.output)) }
+  paths.extend(host_record.files.keys())
+  paths.add(instructions_name)
+  paths
+}
+
+// Unlike `io.is_same_file`, this works where there's no file yet.
+fn leads_to(file: Path, root: Path, path: Str) -> Bool {
+  root.inside(path) is some(other) and io.is_within(file, other) and io.is_within(other, file)
 }
 
 fn may_replace(file: Path) -> Bool {
