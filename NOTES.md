@@ -9,6 +9,28 @@
 - **Does a recipe make the same file again?** The record is trusted on that, since no tool is run.
   A host must not record the reverse of a lossy conversion.
 
+Each of these was tried, and does what it says. The owner has to choose:
+- **Should a digest be required?** Without one, a mix that was edited by hand and kept its size, as
+  a WAV does after a change of gain, is removed and the edit is lost. Requiring digests would stop
+  that, and make every run read the whole library. Even with one, an edit during `apply` is missed
+  if it keeps the file's size and time.
+- **What does a recipe mean if its output is among its inputs?** It's taken as one more way to make
+  the file, and so is never used. If a host records an edit in place like that, such as tagging, the
+  file is removed and its steps leave the edit out. The alternative is to keep every such file.
+- **Should the instructions record their sources' sizes and digests?** They don't. If a host replaces
+  an upload and updates the record, the earlier steps make different audio, and nothing warns of it.
+- **Should `apply` refuse a record that comes through a pipe?** It accepts one, but can't look at it
+  again. So a file that goes live after the record was piped is removed, even if the host took the
+  lock to publish it. A copy of the record has the same risk, and can't be told from the original.
+- **May one library be inside another?** A run only sees the instructions and the lock of the folder
+  that it's given. A run on the outer folder can remove a source that the inner one's steps need.
+  That source can be remade, but the two together may exceed the limit. The alternative is to look
+  for other instructions above and below, and refuse.
+- **May a longer limit slow the way back for a file that was removed earlier?** It may, up to the
+  new limit. The alternative is to hold each file to the limit that it was removed under.
+- **Should `plan` warn about a removed file that the record has dropped?** It doesn't, even if its
+  source has gone, though `steps` does. Otherwise it would warn for ever of each deleted episode.
+
 ## Rules that must always hold
 1. Every file that's removed can be remade from files that are kept, by recorded recipes whose tools
    are still available.
@@ -16,8 +38,8 @@
 3. A file in a live feed always stays.
 4. Of files that can only be made from each other, at least one survives.
 5. No file goes until its rebuilding instructions are saved, in an order that can be followed.
-6. A later run never takes away what an earlier run's instructions need, unless it replaces them
-   with instructions that work.
+6. A later run on the same folder never takes away what an earlier run's instructions need, unless it
+   replaces them with instructions that work.
 7. A file that no longer matches the record is neither removed nor relied on.
 
 ## Other rules that a user would notice
@@ -47,4 +69,5 @@
 - Before it saves the instructions, `apply` looks at each listed path and earlier source again, and
   stops if one now leads to a file that would go.
 - `apply` holds an exclusive `flock` on the library's folder, and `plan` a shared one. They wait
-  their turn, so a host can rule out such races by taking the lock while it publishes.
+  their turn, so a host can rule out such races by taking the lock while it publishes, as long as
+  `--record` names the file that the host updates.
