@@ -13,7 +13,7 @@ import server/scenarios {
 import ./instructions { Instructions }
 import ./plan { Plan, Rebuild }
 import ./record { Feed, Recipe, Record, Recorded }
-import ./samples { episode, episode_with_stems, pair, recipe, record_of, tangle }
+import ./samples { episode, episode_with_stems, first_take, pair, recipe, record_of, tangle }
 
 // Runs a test on a machine that has this record, and all of its files in the folder audio.
 fn with_library(record: Record, scene: fn()) {
@@ -848,6 +848,40 @@ test "steps is silent just when they can be followed and overwrite nothing" (see
         expect outcome.exit_code == 0 and outcome.stdout.starts_with("To remake {path} ")
         expect outcome.stderr.is_empty() == (working_steps(record, path) is not none)
       }
+    }
+  })
+}
+
+test "a file that was edited in place stays, and may be a source" with scenarios {
+  var record = first_take()
+  record.files["listen.mp3"] = Recorded { bytes: 4 }
+  record.recipes += [
+    recipe("clean.wav", ["clean.wav"], 5s, "normalize"),
+    recipe("listen.mp3", ["mix.wav"], 60s, "lame"),
+    recipe("listen.mp3", ["listen.mp3"], 1s, "tag"),
+  ]
+  record.available_tools += ["lame", "normalize", "tag"]
+  with_library(record, () => {
+    stdout = """
+      REMOVE   SIZE  REBUILD  FROM
+      mix.wav   6 B      45s  clean.wav
+
+      1 file (6 B) can go, each remakeable within 10m.
+
+      """
+    expect run_plan("10m") == CommandResult { stdout }
+  })
+}
+
+test "a missing file that was edited in place is no step, even if the tool has gone"
+    with scenarios {
+  var record = first_take()
+  record.recipes.push(recipe("clean.wav", ["clean.wav"], 5s, "normalize"))
+  with_library(record, () => {
+    remove_file("audio/clean.wav")
+    expect run_plan("10m") == CommandResult {
+      stdout: "Nothing can be removed within a limit of 10m.\n",
+      stderr: "pruner: warning: \"clean.wav\" is missing\n",
     }
   })
 }

@@ -65,3 +65,20 @@ pub fn tangle(seed: Int, max_recipes_each: Int, max_inputs: Int) -> Record {
   sizes = paths.map(path => (path, 1 + rng.below(4)))
   record_of(sizes, recipes, live: paths.filter(_ => rng.below(8) == 0))
 }
+
+// An upload of eight bytes is cleaned in 4 minutes, and mixed in 45 s.
+pub fn first_take() -> Record {
+  Record {
+    files: Map.of_pairs([
+      ("up.wav", Recorded { bytes: 8 }),
+      ("clean.wav", Recorded { bytes: 8 }),
+      ("mix.wav", Recorded { bytes: 6 }),
+    ]),
+    recipes: [
+      recipe("clean.wav", ["up.wav"], 240s, "denoise"),
+      recipe("mix.wav", ["clean.wav"], 45s),
+    ],
+    available_tools: ["denoise", "sox"],
+    feeds: [],
+  }
+}
