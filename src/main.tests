@@ -13,7 +13,9 @@ import server/scenarios {
 import ./instructions { Instructions }
 import ./plan { Plan, Rebuild }
 import ./record { Feed, Recipe, Record, Recorded }
-import ./samples { episode, episode_with_stems, first_take, pair, recipe, record_of, tangle }
+import ./samples {
+  episode, episode_with_stems, first_take, has_edit, pair, recipe, record_of, tangle,
+}
 
 // Runs a test on a machine that has this record, and all of its files in the folder audio.
 fn with_library(record: Record, scene: fn()) {
@@ -715,7 +717,15 @@ test "rival plans that run at once leave one of a pair" with scenarios {
 }
 
 // What a host may do to a file between two commands.
-type HostAction = publish | mark_keep | retire_recipes | grow | delete | restore | link_from_feed
+type HostAction =
+  | publish
+  | mark_keep
+  | retire_recipes
+  | record_edit
+  | grow
+  | delete
+  | restore
+  | link_from_feed
 
 fn host_does(edit record: Record, action: HostAction, path: Str) {
   bytes = record.files.get(path)?.bytes else panic("it's recorded")
@@ -725,6 +735,7 @@ fn host_does(edit record: Record, action: HostAction, path: Str) {
     :retire_recipes => for edit way in record.recipes {
       if way.output == path { way.tool = "retired" }
     }
+    :record_edit => record.recipes.push(recipe(path, [path], 1s))
     :grow => write_file("audio/{path}", "x".repeat(bytes + 1))
     :delete => remove_file("audio/{path}")
     :restore => write_file("audio/{path}", "x".repeat(bytes))
@@ -765,7 +776,14 @@ fn apply_and_judge(record: Record, limit: Duration) -> CommandResult {
   present = remaining(record)
   sound = sound_files(record)
   owed = record.files.keys().filter(path => working_steps(record, path) is not none)
+  earlier = saved_instructions()
   outcome = run_command(apply_command)
+
+  for path, rebuild in saved_instructions().files {
+    if earlier.files.get(path)?.steps != rebuild.steps {
+      expect not rebuild.steps.any(step => has_edit(record, step.output))
+    }
+  }
 
   for path in present.filter(path => not remaining(record).has(path)) {
     expect outcome.exit_code == 0 and planned().has(path)
@@ -773,6 +791,7 @@ fn apply_and_judge(record: Record, limit: Duration) -> CommandResult {
     steps = working_steps(record, path) else panic("{path} can't be remade")
     expect steps.all(step => record.recipes.has(step) and record.available_tools.has(step.tool))
     expect steps.sum(step => step.seconds) <= limit
+    expect not steps.any(step => has_edit(record, step.output))
   }
 
   for path in record.feeds[0].files { expect sound_files(record).has(path) == sound.has(path) }

@@ -1,6 +1,6 @@
 import ./library { State }
 import ./safety
-import ./samples { all_intact, episode, pair, recipe, record_of, tangle }
+import ./samples { all_intact, episode, has_edit, pair, recipe, record_of, tangle }
 
 fn checked_plan(record: Record, limit: Seconds, changes: [(Text, State)] = []) -> Plan {
   var survey = all_intact(record)
@@ -86,6 +86,7 @@ fn can_make(record: Record, at_hand: [Text], goal: Text, time_left: Duration) ->
     or record.recipes.any(
       next => record.available_tools.has(next.tool)
         and not at_hand.has(next.output)
+        and not has_edit(record, next.output)
         and next.inputs.all(input => at_hand.has(input))
         and can_make(record, at_hand + [next.output], goal, time_left - next.seconds)
     )

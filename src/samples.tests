@@ -48,6 +48,11 @@ pub fn pair() -> Record {
   record_of([("wav", 20), ("flac", 10)], [recipe("wav", ["flac"], 5s), recipe("flac", ["wav"], 8s)])
 }
 
+// The record says that the file was edited in place.
+pub fn has_edit(record: Record, path: Text) -> Bool {
+  record.recipes.any(way => way.output == path and way.inputs.has(path))
+}
+
 // Makes up a library of seven files, whose recipes form chains, diamonds and loops. Sizes and times
 // come from small ranges, so that ties and exact fits are common.
 pub fn tangle(seed: Int, max_recipes_each: Int, max_inputs: Int) -> Record {
@@ -56,7 +61,9 @@ pub fn tangle(seed: Int, max_recipes_each: Int, max_inputs: Int) -> Record {
   for path in paths {
     if rng.below(6) == 0 { continue }
     for _ in 0..1 + rng.below(max_recipes_each) {
-      inputs = List.filled_by(1 + rng.below(max_inputs), _ => paths[rng.below(paths.size)])
+      // An edit in place keeps its file, so too many would leave the planner little to do.
+      choices = paths.filter(input => input != path or rng.below(4) == 0)
+      inputs = List.filled_by(1 + rng.below(max_inputs), _ => choices[rng.below(choices.size)])
       tool = if rng.below(10) == 0 { "retired" } else { "sox" }
       recipes.push(recipe(path, inputs, 1s * rng.below(4), tool))
     }
