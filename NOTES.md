@@ -14,9 +14,6 @@ Each of these was tried, and does what it says. The owner has to choose:
   a WAV does after a change of gain, is removed and the edit is lost. Requiring digests would stop
   that, and make every run read the whole library. Even with one, an edit during `apply` is missed
   if it keeps the file's size and time.
-- **What does a recipe mean if its output is among its inputs?** It's taken as one more way to make
-  the file, and so is never used. If a host records an edit in place like that, such as tagging, the
-  file is removed and its steps leave the edit out. The alternative is to keep every such file.
 - **Should the instructions record their sources' sizes and digests?** They don't. If a host replaces
   an upload and updates the record, the earlier steps make different audio, and nothing warns of it.
 - **Should `apply` refuse a record that comes through a pipe?** It accepts one, but can't look at it
@@ -41,10 +38,13 @@ Each of these was tried, and does what it says. The owner has to choose:
 6. A later run on the same folder never takes away what an earlier run's instructions need, unless it
    replaces them with instructions that work.
 7. A file that no longer matches the record is neither removed nor relied on.
+8. No new steps leave out a recorded edit.
 
 ## Other rules that a user would notice
 - A file with no recipe is never removed. A recipe with no inputs doesn't count, since it describes a
   recording or an upload.
+- If an edit in place is recorded for a file that has gone, the steps that were saved through it
+  count as no longer working.
 - Files that the record doesn't list are never touched. Nor are folders, even once they're empty.
 - A record is refused if it has an unknown field, a path that isn't plain (`..`, `./`, a leading or
   doubled slash), or a recipe or a feed that names an unlisted file.

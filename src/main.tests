@@ -904,3 +904,23 @@ test "a missing file that was edited in place is no step, even if the tool has g
     }
   })
 }
+
+test "an edit that's recorded later stops the plan, or is reported if the file has gone"
+    with scenarios {
+  with_library(episode(), () => {
+    var tagged = episode()
+    tagged.recipes.push(recipe("mix", ["mix"], 1s))
+    flaw = "its steps would leave out the edit that was made to mix in place"
+    _ = run_plan("2m")
+    write_record(tagged)
+    expect run_command(apply_command) == unsafe_plan("mix: {flaw}")
+    expect remaining(episode()).size == 4 and saved_instructions().files.is_empty()
+
+    write_record(episode())
+    prune("1m")
+    write_record(tagged)
+    expect run_plan("1h").stderr == "pruner: warning: \"mix\" was removed earlier, and now {flaw}\n"
+    prune("1h")
+    expect remaining(episode()).has("clean") and saved_steps("mix") == ["mix"]
+  })
+}

@@ -45,7 +45,8 @@ fn Planner.new(record: Record, survey: Survey, limit: Seconds) -> Planner {
     if survey.is_missing(path) { missing.push(number) }
   }
 
-  recipes = record.runnable_recipes().keys()
+  edited = record.edited_files()
+  recipes = record.runnable_recipes().keys().filter(recipe => not edited.has(recipe.output))
   rules = recipes.map(recipe => Rule {
     output: number_in(numbers, recipe.output),
     inputs: recipe.inputs.map(input => number_in(numbers, input)),

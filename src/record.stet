@@ -110,6 +110,23 @@ pub fn Record.runnable_recipes(self) -> Set<Recipe> {
   Set.of(@recipes.filter(recipe => tools.has(recipe.tool) and recipe.inputs.size > 0))
 }
 
+// A recipe whose output is among its inputs records an edit in place, such as tagging. The file's
+// other recipes would make it without that edit.
+pub spec fn Record.is_edited(self, path: Text) -> Bool {
+  any recipe in @recipes { recipe.output == path and recipe.inputs.has(path) }
+}
+
+pub fn Record.edited_files(self) -> Set<Text> {
+  claim every path: Text { result.has(path) == @is_edited(path) }
+
+  var edited = Set<Text>()
+  for recipe in @recipes {
+    if recipe.inputs.has(recipe.output) { edited.add(recipe.output) }
+  }
+
+  edited
+}
+
 pub spec fn Record.is_live(self, path: Text) -> Bool {
   any feed in @feeds { feed.live and feed.files.has(path) }
 }

@@ -91,9 +91,10 @@ pub fn warnings(
   }
 
   runnable = record.runnable_recipes()
+  edited = record.edited_files()
   for path, rebuild in earlier.files {
     if not survey.is_missing(path) or plan.revise.has(path) { continue }
-    if safety.find_flaw(runnable, survey, plan, path, rebuild) is some(flaw) {
+    if safety.find_flaw(runnable, edited, survey, plan, path, rebuild) is some(flaw) {
       lines.push("{path} was removed earlier, and now {flaw}")
     }
   }

@@ -42,7 +42,8 @@ pub spec fn all_remade(
   files: Map<Text, Rebuild>,
 ) -> Bool {
   every path, rebuild in files {
-    leads_to(survey, plan, path, rebuild) and every step in rebuild.steps { record.can_run(step) }
+    leads_to(survey, plan, path, rebuild)
+      and every step in rebuild.steps { record.can_run(step) and not record.is_edited(step.output) }
   }
 }
 
@@ -120,6 +121,7 @@ pub type Flaw =
   | never_made
   | source_not_kept(Text)
   | cannot_run(Recipe)
+  | loses_edit(Text)
   | overwrites(Text)
   | out_of_order
   | too_slow
@@ -137,6 +139,7 @@ pub Flaw is Shown {
         "it needs {path}, which is missing, changed, linked or being removed"
       :cannot_run(step) =>
         "the record has no available recipe like its {step.tool} step for {step.output}"
+      :loses_edit(path) => "its steps would leave out the edit that was made to {path} in place"
       :overwrites(path) => "its steps would overwrite {path}, which has to stay"
       :out_of_order => "one of its steps needs a file that hasn't been made yet"
       :too_slow => "remaking it would take longer than the limit"
@@ -186,21 +189,26 @@ fn check_rebuilds(record: Record, survey: Survey, plan: Plan, files: Map<Text, R
   claim succeeds == all_remade(record, survey, plan, files)
 
   runnable = record.runnable_recipes()
+  edited = record.edited_files()
   for path, rebuild in files {
-    if find_flaw(runnable, survey, plan, path, rebuild) is some(flaw) { fail Unsafe { path, flaw } }
+    if find_flaw(runnable, edited, survey, plan, path, rebuild) is some(flaw) {
+      fail Unsafe { path, flaw }
+    }
   }
 }
 
 // Says why these steps wouldn't remake `path` once the plan is applied, if they wouldn't.
 pub fn find_flaw(
   runnable: Set<Recipe>,
+  edited: Set<Text>,
   survey: Survey,
   plan: Plan,
   path: Text,
   rebuild: Rebuild,
 ) -> Flaw? {
   claim (result is none)
-    == (leads_to(survey, plan, path, rebuild) and rebuild.steps.all(step => runnable.has(step)))
+    == (leads_to(survey, plan, path, rebuild)
+      and rebuild.steps.all(step => runnable.has(step) and not edited.has(step.output)))
 
   if rebuild.steps.last()?.output != path { return :never_made }
   for source in rebuild.sources {
@@ -209,6 +217,7 @@ pub fn find_flaw(
 
   for step in rebuild.steps {
     if not runnable.has(step) { return :cannot_run(step) }
+    if edited.has(step.output) { return :loses_edit(step.output) }
     is_removed = survey.is_intact(step.output) and plan.remove.has(step.output)
     if not is_removed and not survey.is_missing(step.output) {
       return if step.output == path { :not_as_recorded } else { :overwrites(step.output) }

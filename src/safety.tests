@@ -60,6 +60,14 @@ test "a step needs its tool, and has to be just as recorded" {
   expect flaw_in(episode(), plan) is some(:cannot_run(_))
 }
 
+test "a file that was edited in place can't be made, by any tool, but can be a source" {
+  (path, flaw): (Text, Flaw?) =
+    each(("mix", :loses_edit("mix")), ("clean", :loses_edit("clean")), ("upload", none))
+  var record = episode()
+  record.recipes.push(recipe(path, ["listen", path], 1s, each("sox", "retired")))
+  expect flaw_in(record, deep_plan()) == flaw
+}
+
 test "steps have to be complete and in order" {
   [clean, mix, _] = episode().recipes else panic("an episode has three recipes")
   (steps, flaw): (List<Recipe>, Flaw) = each(
