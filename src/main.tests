@@ -924,3 +924,53 @@ test "an edit that's recorded later stops the plan, or is reported if the file h
     expect remaining(episode()).has("clean") and saved_steps("mix") == ["mix"]
   })
 }
+
+// A plan as it's saved, which removes one of `first_take`'s files by these steps from its upload.
+fn write_plan(limit: Int, path: Str, steps: Str) {
+  rebuild = `{"sources": ["up.wav"], "steps": [` + steps + "]}"
+  write_file(
+    "plan.json",
+    "\{\"limit_seconds\": {limit}, \"remove\": \{\"{path}\": {rebuild}}, \"revise\": \{}}",
+  )
+}
+
+const denoise = `{"output": "clean.wav", "tool": "denoise", "inputs": ["up.wav"], "seconds": 240}`
+const mix_down = `{"output": "mix.wav", "tool": "sox", "inputs": ["clean.wav"], "seconds": 45}`
+
+// Writes a file, and records its size, and its digest if the record had one.
+fn replace_file(edit record: Record, path: Str, contents: Str) {
+  write_file("audio/{path}", contents)
+  edit file = record.files.get(path) else panic("it's recorded")
+  file.bytes = contents.size
+  if file.sha256 is not none { file.sha256 = codec.hex(sha256.sha256(contents)) }
+  write_record(record)
+}
+
+fn changed_warning(path: Str, source: Str) -> Text {
+  "pruner: warning: the steps for {path} need {source}, which has changed\n"
+}
+
+test "a replaced source is reported, and the last copy of the first take stays" with scenarios {
+  with_library(first_take(), () => {
+    write_plan(240, "clean.wav", denoise)
+    expect run_command(apply_command) == CommandResult {
+      stdout: "Removed 1 file (8 B). The library's rebuild-instructions.json has the way back.\n",
+    }
+
+    var record = first_take()
+    replace_file(edit record, "up.wav", "take three")
+    stderr = changed_warning("clean.wav", "up.wav")
+    expect run_command("steps audio clean.wav") == CommandResult {
+      stdout: "To remake clean.wav (4m):\n  1. denoise: up.wav -> clean.wav (4m)\n",
+      stderr,
+    }
+
+    expect run_plan("10m")
+      == CommandResult { stdout: "Nothing can be removed within a limit of 10m.\n", stderr }
+
+    write_plan(600, "mix.wav", "{denoise}, {mix_down}")
+    expect run_command(apply_command)
+      == unsafe_plan("mix.wav: its steps make clean.wav, whose source has changed since it went")
+    expect remaining(record) == ["up.wav", "mix.wav"]
+  })
+}
