@@ -974,3 +974,69 @@ test "a replaced source is reported, and the last copy of the first take stays" 
     expect remaining(record) == ["up.wav", "mix.wav"]
   })
 }
+
+// The host's own memory of what each removed file's sources held when its steps were saved.
+type Takes = Map<Text, List<(Text, Text?)>>
+
+fn replaced_sources(takes: Takes, path: Str) -> List<Text> {
+  (takes.get(path) else [])
+    .filter(((source, contents)) => read_file("audio/{source}") != contents)
+    .map(((source, _)) => source)
+}
+
+fn expect_warned_of_replacements(takes: Takes, stderr: Str, paths: [Text]) {
+  expect stderr.lines().filter(line => line.ends_with("has changed")).map(line => "{line}\n")
+    == paths.flat_map(path => replaced_sources(takes, path).map(old => changed_warning(path, old)))
+}
+
+// Applies whichever plan was saved last, and notes the sources of any new steps.
+fn apply_and_note(edit takes: Takes) -> CommandResult {
+  earlier = saved_instructions()
+  stranded = takes.keys().filter(path => not replaced_sources(takes, path).is_empty())
+  outcome = run_command(apply_command)
+  saved = saved_instructions()
+  for path in stranded {
+    expect saved.files.get(path) == earlier.files.get(path)
+    for source in saved.files.get(path)?.sources else [] { expect io.exists("audio/{source}") }
+  }
+
+  for path, rebuild in saved.files {
+    if earlier.files.get(path)?.steps == rebuild.steps { continue }
+    expect not rebuild.steps.any(step => stranded.has(step.output))
+    takes[path] = rebuild.sources.map(source => (source, read_file("audio/{source}")))
+  }
+
+  outcome
+}
+
+test "however sources are replaced, no run hides it or builds on what they made" (seed: Int)
+    with scenarios {
+  var record = tangle(seed, max_recipes_each: 3, max_inputs: 2), rng = random.new(seed +% 1)
+  for _, edit file in record.files {
+    if rng.below(2) == 0 {
+      file.sha256 = codec.hex(sha256.sha256("x".repeat(file.bytes)))
+    }
+  }
+
+  with_library(copy record, () => {
+    var takes = Takes()
+    for round in 0..4 {
+      outcome = run_plan("{round + rng.below(4)}s")
+      expect outcome.exit_code == 0
+      expect_warned_of_replacements(takes, outcome.stderr, takes.keys())
+      if rng.below(4) > 0 { expect apply_and_note(edit takes).exit_code == 0 }
+
+      // Only a digest can show a take of the same size.
+      present = remaining(record)
+      path = present[rng.below(present.size)]
+      file = record.files.get(path) else panic("it's recorded")
+      growth = if file.sha256 is none { 1 } else { rng.below(2) }
+      replace_file(edit record, path, "{round}".repeat(file.bytes + growth))
+      if rng.below(2) == 0 { _ = apply_and_note(edit takes) }
+
+      for gone in takes.keys() {
+        expect_warned_of_replacements(takes, run_command("steps audio {gone}").stderr, [gone])
+      }
+    }
+  })
+}
