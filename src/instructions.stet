@@ -2,32 +2,57 @@
 import io
 import json { Json }
 import ./library { Survey }
-import ./plan { Plan, Rebuild }
-import ./record { instructions_name }
+import ./plan { Fingerprint, Plan, Rebuild }
+import ./record { Record, instructions_name }
 
 pub data Instructions { files: Map<Text, Rebuild> }
 
 pub Instructions is Json { is_saved = true }
 
 // The instructions to leave once this plan is applied. Those for a file that's back are dropped.
-pub fn Instructions.after(self, survey: Survey, plan: Plan) -> Instructions {
+pub fn Instructions.after(self, record: Record, survey: Survey, plan: Plan) -> Instructions {
   claim every path: Text {
-    result.files.get(path)
-      == if plan.remove.has(path) {
-        plan.remove.get(path)
-      } else if plan.revise.has(path) {
-        plan.revise.get(path)
-      } else if survey.states.get(path) == :intact {
-        none
-      } else {
-        @files.get(path)
-      }
+    if (plan.remove.get(path) else plan.revise.get(path)) is some(rebuild) {
+      result.files.get(path) is some(saved) and is_saved_as(record, rebuild, saved)
+    } else if survey.states.get(path) == :intact {
+      not result.files.has(path)
+    } else {
+      result.files.get(path) == @files.get(path)
+    }
   }
 
-  var files = @files.filter((path, _) => not survey.is_intact(path))
-  for path, rebuild in plan.revise { files[path] = rebuild }
-  for path, rebuild in plan.remove { files[path] = rebuild }
+  gone = @files.filter((path, _) => not survey.is_intact(path))
+  var files = copy gone
+  for path, rebuild in plan.revise { files[path] = fingerprinted(record, rebuild, gone.get(path)) }
+  for path, rebuild in plan.remove { files[path] = fingerprinted(record, rebuild, gone.get(path)) }
   Instructions { files }
+}
+
+// `saved` has these steps, with each source's recorded size, and its digest if it has one.
+pub spec fn is_saved_as(record: Record, rebuild: Rebuild, saved: Rebuild) -> Bool {
+  saved.sources == rebuild.sources
+    and saved.steps == rebuild.steps
+    and saved.fingerprints.size == saved.sources.size
+    and every at, print in saved.fingerprints {
+      print.path == saved.sources[at]
+        and record.files.get(print.path) is some(file)
+        and print.bytes == file.bytes
+        and (file.sha256 is none or print.sha256 == file.sha256)
+    }
+}
+
+// `replaced` is what was saved for the file, if it has already gone. A digest from there is kept
+// even if the record has dropped it, since nothing else could show that its source has changed.
+fn fingerprinted(record: Record, rebuild: Rebuild, replaced: read Rebuild?) -> Rebuild {
+  claim is_saved_as(record, rebuild, result)
+
+  fingerprints = rebuild.sources.map(path => {
+    file = record.files.get(path) else panic("a checked plan's sources are recorded")
+    before = replaced?.fingerprints.first_where(print => print.path == path)
+    Fingerprint { path, bytes: file.bytes, sha256: file.sha256 else before?.sha256 }
+  })
+
+  Rebuild { ..rebuild, fingerprints }
 }
 
 pub data Damaged { cause: json.Error }

@@ -11,7 +11,7 @@ import server/scenarios {
   set_disk_fault, start_command, wait, write_file,
 }
 import ./instructions { Instructions }
-import ./plan { Plan, Rebuild }
+import ./plan { Fingerprint, Plan, Rebuild }
 import ./record { Feed, Recipe, Record, Recorded }
 import ./samples {
   episode, episode_with_stems, first_take, has_edit, pair, recipe, record_of, tangle,
@@ -1038,5 +1038,63 @@ test "however sources are replaced, no run hides it or builds on what they made"
         expect_warned_of_replacements(takes, run_command("steps audio {gone}").stderr, [gone])
       }
     }
+  })
+}
+
+// The episode, with a digest for its upload.
+fn episode_with_digest() -> Record {
+  var record = episode()
+  record.files["upload"] = Recorded { bytes: 50, sha256: codec.hex(sha256.sha256("x".repeat(50))) }
+  record
+}
+
+fn saved_fingerprints(path: Str) -> List<Fingerprint>? {
+  saved_instructions().files.get(path)?.fingerprints
+}
+
+test "new steps are saved with their sources as recorded, whatever the plan says" with scenarios {
+  with_library(episode_with_digest(), () => {
+    prune("1m")
+    expect saved_fingerprints("mix") == [Fingerprint { path: "clean", bytes: 30, sha256: none }]
+
+    _ = run_plan("2m")
+    forged = `"fingerprints": [{"path": "upload", "bytes": 1}], "sources"`
+    write_file("plan.json", io.read_text("plan.json").replace(`"sources"`, forged))
+    expect run_command(apply_command).exit_code == 0
+    sha256 = episode_with_digest().files.get("upload")?.sha256
+    for path in ["clean", "mix"] {
+      expect saved_fingerprints(path) == [Fingerprint { path: "upload", bytes: 50, sha256 }]
+    }
+  })
+}
+
+test "a digest that the record drops stays saved until the file is back" with scenarios {
+  with_library(episode_with_digest(), () => {
+    prune("2m")
+    before = saved_fingerprints("mix")
+    var record = episode()
+    record.recipes[1].seconds = 20s
+    write_record(record)
+    write_file("audio/clean", "x".repeat(30))
+    prune("2m")
+    expect saved_instructions().files.get("mix")?.steps == record.recipes[..2]
+    expect saved_fingerprints("mix") == before
+    expect saved_fingerprints("clean") == [Fingerprint { path: "upload", bytes: 50, sha256: none }]
+  })
+}
+
+test "older instructions stay as they are, and their sources never count as changed"
+    with scenarios {
+  with_library(first_take(), () => {
+    older = `{"files": {"clean.wav": {"sources": ["up.wav"], "steps": [` + denoise + "]}}}"
+    write_file("audio/rebuild-instructions.json", older)
+    remove_file("audio/clean.wav")
+    var record = first_take()
+    replace_file(edit record, "up.wav", "take three")
+    expect run_command("steps audio clean.wav").stderr == ""
+    expect run_plan("4m")
+      == CommandResult { stdout: "Nothing can be removed within a limit of 4m.\n" }
+    expect run_command(apply_command).exit_code == 0
+    expect read_file("audio/rebuild-instructions.json") == json.pretty(older) + "\n"
   })
 }

@@ -1,9 +1,16 @@
 // A proposal to remove files, with the steps that would remake each of them.
 import json { Json }
-import ./record { Recipe, Seconds }
+import ./record { Digest, Recipe, Seconds }
+
+// A source as it was recorded when the steps that need it were saved.
+pub data Fingerprint { path: Text, bytes: Size, sha256: Digest? }
 
 // How to remake one file: begin with the sources, and run the steps in order.
-pub data Rebuild { sources: List<Text>, steps: List<Recipe> }
+pub data Rebuild {
+  sources: List<Text>,
+  steps: List<Recipe>,
+  fingerprints: List<Fingerprint> = [],  // `apply` adds these, and older instructions have none
+}
 
 pub data Plan {
   limit: Seconds,
@@ -11,8 +18,12 @@ pub data Plan {
   revise: Map<Text, Rebuild> = Map(),  // new steps for files that earlier runs removed
 }
 
-pub Rebuild is Json
+pub Rebuild is Json { omits_defaults = true }
 pub Plan is Json { limit as "limit_seconds" }
+
+pub fn Rebuild.has_same_steps(self, other: Rebuild) -> Bool {
+  @sources == other.sources and @steps == other.steps
+}
 
 pub spec fn is_source_in(files: Map<Text, Rebuild>, path: Text) -> Bool {
   any _, rebuild in files { rebuild.sources.has(path) }

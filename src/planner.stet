@@ -30,7 +30,10 @@ pub fn propose(record: Record, survey: Survey, earlier: Instructions, limit: Sec
     if planner.routes.try_remove(planner.number_of(entry.key)) { removed.push(entry.key) }
   }
 
-  revise = planner.rebuilds_of(owed).filter((path, rebuild) => earlier.files.get(path) != rebuild)
+  revise = planner.rebuilds_of(owed).filter(
+    (path, rebuild) => not (earlier.files.get(path) is some(saved)
+      and saved.has_same_steps(rebuild))
+  )
   Plan { limit, remove: planner.rebuilds_of(removed.sorted()), revise }
 }
 

@@ -134,7 +134,7 @@ test "after any number of runs, every removed file can be remade in time" (
   for limit in limits {
     plan = propose(record, survey, saved, 1s * limit)
     safety.check(record, survey, saved, plan)
-    saved = saved.after(survey, plan)
+    saved = saved.after(record, survey, plan)
     for path, _ in plan.remove { survey.states[path] = :missing }
 
     longest = max(longest, limit)

@@ -1,8 +1,8 @@
 // The only code that removes files.
 import io
-import ./instructions { Instructions }
+import ./instructions { Instructions, is_saved_as }
 import ./library { Survey, was_seen_as }
-import ./plan { Plan, is_source_in, sources_in }
+import ./plan { Plan, Rebuild, is_source_in, sources_in }
 import ./record { Record }
 import ./record_file { RecordFile }
 import ./safety
@@ -26,14 +26,19 @@ pub fn carry_out(
   // A file's instructions are saved before it goes, and no second save takes them away.
   claim instructions.save.calls.size <= 1
   claim before io.Folder.remove(_, path, _) {
-    any instructions.save(_, saved) returned _ { saved.files.get(path) == plan.remove.get(path) }
+    any instructions.save(_, saved) returned _ { has_new_steps(saved, record, plan.remove, path) }
   }
 
   // The instructions of earlier runs are saved again, unless a safe plan has new ones.
   claim before instructions.save(_, saved) {
     safety.is_safe(record, survey, earlier, plan) and every path, rebuild in earlier.files {
-      survey.states.get(path) == :intact
-        or saved.files.get(path) == (plan.remove.get(path) else plan.revise.get(path) else rebuild)
+      if plan.remove.has(path) {
+        has_new_steps(saved, record, plan.remove, path)
+      } else if plan.revise.has(path) {
+        has_new_steps(saved, record, plan.revise, path)
+      } else {
+        survey.states.get(path) == :intact or saved.files.get(path) == rebuild
+      }
     }
   }
 
@@ -94,7 +99,7 @@ pub fn carry_out(
   // Saving gives up earlier steps, so what takes their place has to be there still.
   for path in needed { survey.confirm(folder, path) }
   record_file.confirm()
-  instructions.save(folder, earlier.after(survey, plan))
+  instructions.save(folder, earlier.after(record, survey, plan))
 
   var removed = List<Text>()
   for path, rebuild in plan.remove {
@@ -129,6 +134,17 @@ fn remove_file(
   record_file.confirm()
   survey.confirm(folder, path)
   folder.remove(path, durable: false)
+}
+
+spec fn has_new_steps(
+  saved: Instructions,
+  record: Record,
+  planned: Map<Text, Rebuild>,
+  path: Text,
+) -> Bool {
+  planned.get(path) is some(rebuild)
+    and saved.files.get(path) is some(entry)
+    and is_saved_as(record, rebuild, entry)
 }
 
 // It's one of the plan's sources, or it's back and so loses its instructions.
