@@ -99,12 +99,17 @@ pub fn show_steps(root: Path, files: [Text]) -> Text {
   saved = instructions.load(folder)
   if files.is_empty() and saved.files.is_empty() { return "There are no removed files.\n" }
 
-  var sections = List<Text>()
+  var sections = List<Text>(), digests = Map<Text, Text>()
   for path in if files.is_empty() { saved.files.keys() } else { copy files } {
     rebuild = saved.files.get(path) else fail Refusal { message: "there are no steps for {path}" }
 
     // The steps are printed whatever is amiss, since they may be the only way to get the file.
-    warnings: List<LogLine> = obstacles(root, folder, rebuild) catch e { ["can't be checked: {e}"] }
+    warnings = obstacles(root, folder, rebuild, source => {
+      // Reading every source of a large library would take hours.
+      if files.is_empty() { return none }
+      digests.get_or_insert_by(source, () => library.digest_through_links(root, source))
+    })
+
     for warning in warnings { Log.line("pruner: warning: the steps for {path} {warning}") }
     sections.push(report.steps(path, rebuild))
   }
@@ -112,22 +117,49 @@ pub fn show_steps(root: Path, files: [Text]) -> Text {
   sections.join("\n")
 }
 
-// Says what has come in the way of these steps since they were saved.
-fn obstacles(root: Path, folder: io.Folder, rebuild: Rebuild) -> List<LogLine> {
+// Says what has come in the way of these steps since they were saved. A path that can't be checked
+// hides nothing about the others.
+fn obstacles(
+  root: Path,
+  folder: io.Folder,
+  rebuild: Rebuild,
+  digest_of: fn(Str) -> Text? fails io.Error,
+) -> List<LogLine> {
   var lines = List<LogLine>()
   for source in rebuild.sources {
-    if library.stat_through_links(root, folder, source)?.kind != :file {
-      lines.push("need {source}, which is missing")
+    line = source_obstacle(root, folder, rebuild, source, digest_of) catch e {
+      "can't be checked: {e}"
     }
+
+    lines.push(line else continue)
   }
 
   for step in rebuild.steps {
-    if library.stat_through_links(root, folder, step.output) is not none {
-      lines.push("would overwrite {step.output}")
+    found = library.stat_through_links(root, folder, step.output) catch e {
+      lines.push("can't be checked: {e}")
+      continue
     }
+
+    if found is not none { lines.push("would overwrite {step.output}") }
   }
 
   lines
+}
+
+fn source_obstacle(
+  root: Path,
+  folder: io.Folder,
+  rebuild: Rebuild,
+  source: Str,
+  digest_of: fn(Str) -> Text? fails io.Error,
+) -> LogLine? {
+  found = library.stat_through_links(root, folder, source)
+  if found?.kind != :file { return "need {source}, which is missing" }
+
+  saved = try rebuild.fingerprint_of(source)
+  has_changed = found?.size != saved.bytes
+    or (saved.sha256 is not none and saved.has_other_digest(digest_of(source)))
+  if has_changed { "need {source}, which has changed" } else { none }
 }
 
 pub data Refusal { message: LogLine }

@@ -48,8 +48,8 @@ fn fingerprinted(record: Record, rebuild: Rebuild, replaced: read Rebuild?) -> R
 
   fingerprints = rebuild.sources.map(path => {
     file = record.files.get(path) else panic("a checked plan's sources are recorded")
-    before = replaced?.fingerprints.first_where(print => print.path == path)
-    Fingerprint { path, bytes: file.bytes, sha256: file.sha256 else before?.sha256 }
+    sha256 = file.sha256 else replaced?.fingerprint_of(path)?.sha256
+    Fingerprint { path, bytes: file.bytes, sha256 }
   })
 
   Rebuild { ..rebuild, fingerprints }

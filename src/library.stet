@@ -215,9 +215,15 @@ fn state_of(folder: io.Folder, path: Str, found: io.Stat?, recorded: Recorded) -
   :intact
 }
 
-fn digest_of(folder: io.Folder, path: Str) -> Text {
+fn digest_of(folder: io.Folder, path: Str) -> Text { digest_of_file(folder.open(path)) }
+
+pub fn digest_through_links(root: Path, path: Str) -> Text {
+  digest_of_file(io.open(path_in(root, path)))
+}
+
+fn digest_of_file(file: io.File) -> Text {
   var hash = sha256.Sha256.new()
-  folder.open(path).read_with(chunk => hash.add(chunk))
+  file.read_with(chunk => hash.add(chunk))
   codec.hex(hash.digest())
 }
 
@@ -231,7 +237,10 @@ pub StrayLink is Shown {
 }
 
 fn follow_link(root: Path, path: Str) -> Sight {
-  link = root.inside(path) else panic("a Folder refuses a path that isn't plain")
-  stat = io.stat(link) catch cause { fail StrayLink { path, cause } }
+  stat = io.stat(path_in(root, path)) catch cause { fail StrayLink { path, cause } }
   Sight { is_link: true, stat }
+}
+
+fn path_in(root: Path, path: Str) -> Path {
+  root.inside(path) else panic("a Folder refuses a path that isn't plain")
 }

@@ -1098,3 +1098,37 @@ test "older instructions stay as they are, and their sources never count as chan
     expect read_file("audio/rebuild-instructions.json") == json.pretty(older) + "\n"
   })
 }
+
+test "steps compares a source's size, and its digest too if files are named" with scenarios {
+  with_library(episode_with_digest(), () => {
+    prune("2m")
+    upload: Text = each("upload", "moved")
+    if upload == "moved" {
+      io.rename("audio/upload", "audio/moved")
+      make_symlink("moved", "audio/upload")
+    }
+
+    stdout = run_command("steps audio").stdout
+    stderr = changed_warning("clean", "upload") + changed_warning("mix", "upload")
+    expect run_command("steps audio clean mix") == CommandResult { stdout }
+
+    write_file("audio/{upload}", "y".repeat(50))
+    expect run_command("steps audio") == CommandResult { stdout }
+    expect run_command("steps audio clean mix") == CommandResult { stdout, stderr }
+
+    write_file("audio/{upload}", "x".repeat(each(49, 51)))
+    expect run_command(each("steps audio", "steps audio clean mix"))
+      == CommandResult { stdout, stderr }
+  })
+}
+
+test "a path that can't be checked doesn't hide a source that has changed" with scenarios {
+  with_library(episode(), () => {
+    prune("2m")
+    write_file("audio/upload", "another take")
+    make_symlink("clean", "audio/clean")
+    outcome = run_command("steps audio mix")
+    expect outcome.exit_code == 0 and outcome.stderr.starts_with(changed_warning("mix", "upload"))
+    expect outcome.stderr.contains("can't be checked: the link")
+  })
+}

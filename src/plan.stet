@@ -21,6 +21,15 @@ pub data Plan {
 pub Rebuild is Json { omits_defaults = true }
 pub Plan is Json { limit as "limit_seconds" }
 
+// Only two digests can differ, since neither the record nor the instructions have to give one.
+pub fn Fingerprint.has_other_digest(self, digest: Text?) -> Bool {
+  @sha256 is some(saved) and digest is some(now) and saved != now
+}
+
+pub fn Rebuild.fingerprint_of(self, source: Str) -> read Fingerprint? {
+  @fingerprints.first_where(print => print.path == source)
+}
+
 pub fn Rebuild.has_same_steps(self, other: Rebuild) -> Bool {
   @sources == other.sources and @steps == other.steps
 }
