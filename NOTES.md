@@ -14,8 +14,6 @@ Each of these was tried, and does what it says. The owner has to choose:
   a WAV does after a change of gain, is removed and the edit is lost. Requiring digests would stop
   that, and make every run read the whole library. Even with one, an edit during `apply` is missed
   if it keeps the file's size and time.
-- **Should the instructions record their sources' sizes and digests?** They don't. If a host replaces
-  an upload and updates the record, the earlier steps make different audio, and nothing warns of it.
 - **Should `apply` refuse a record that comes through a pipe?** It accepts one, but can't look at it
   again. So a file that goes live after the record was piped is removed, even if the host took the
   lock to publish it. A copy of the record has the same risk, and can't be told from the original.
@@ -39,6 +37,7 @@ Each of these was tried, and does what it says. The owner has to choose:
    replaces them with instructions that work.
 7. A file that no longer matches the record is neither removed nor relied on.
 8. No new steps leave out a recorded edit.
+9. Once a removed file's source has been replaced, no run hides that or builds on that file.
 
 ## Other rules that a user would notice
 - A file with no recipe is never removed. A recipe with no inputs doesn't count, since it describes a
@@ -58,6 +57,9 @@ Each of these was tried, and does what it says. The owner has to choose:
   be longer than the first. If it finds none, as when a tool has gone or the record has dropped the
   file, the old steps and their sources stay. `plan` warns if the file is listed and those steps no
   longer work within the limit.
+- A source only counts as changed by what was saved of it. So older instructions, which have no
+  sizes, never do, and nor does a digest that the record adds or drops. A dropped one stays saved,
+  even with new steps from that source, and `steps` still compares it.
 - Once a removed file is back and matches the record, the next `apply` drops its instructions.
 - Damaged instructions stop every command, and are never overwritten.
 - `--out` only replaces an earlier plan or an empty file. It can't lead to the instructions, or to a

@@ -9,6 +9,27 @@ pub data Instructions { files: Map<Text, Rebuild> }
 
 pub Instructions is Json { is_saved = true }
 
+// The file is still gone, and one of its sources has been replaced. So neither its steps nor any
+// new ones can be trusted to bring back the audio that was removed.
+pub spec fn Instructions.is_stranded(self, record: Record, survey: Survey, path: Text) -> Bool {
+  survey.states.get(path) != :intact
+    and @files.get(path) is some(rebuild)
+    and any print in rebuild.fingerprints { print.is_replaced(record) }
+}
+
+pub fn Instructions.stranded_files(self, record: Record, survey: Survey) -> Set<Text> {
+  claim every path: Text { result.has(path) == @is_stranded(record, survey, path) }
+
+  var stranded = Set<Text>()
+  for path, rebuild in @files {
+    if not survey.is_intact(path) and not rebuild.replaced_sources(record).is_empty() {
+      stranded.add(path)
+    }
+  }
+
+  stranded
+}
+
 // The instructions to leave once this plan is applied. Those for a file that's back are dropped.
 pub fn Instructions.after(self, record: Record, survey: Survey, plan: Plan) -> Instructions {
   claim every path: Text {

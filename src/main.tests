@@ -1132,3 +1132,43 @@ test "a path that can't be checked doesn't hide a source that has changed" with 
     expect outcome.stderr.contains("can't be checked: the link")
   })
 }
+
+test "a stranded file gets no new steps, and keeps its source, until either is back"
+    with scenarios {
+  with_library(episode(), () => {
+    prune("1m")
+    before = saved_instructions()
+    _ = run_plan("2m")
+
+    // There's now a way to the mix that doesn't need the cleaned track, which could go too.
+    var record = episode_with_stems()
+    write_file("audio/stems", "x".repeat(60))
+    replace_file(edit record, "clean", "another take")
+    expect run_command(apply_command)
+      == unsafe_plan("mix: its steps make mix, whose source has changed since it went")
+    if each(false, true) { write_file("audio/mix", "made from the other take") }
+    expect run_plan("1h").stderr.ends_with(changed_warning("mix", "clean"))
+    expect run_command(apply_command).exit_code == 0
+    expect saved_instructions() == before and remaining(record).has("clean")
+
+    (path, bytes) = each(("clean", 30), ("mix", 40))
+    replace_file(edit record, path, "x".repeat(bytes))
+    expect not run_plan("1h").stderr.contains("has changed")
+    expect path == "clean" or planned().has("clean")
+  })
+}
+
+test "a digest that's added or dropped is no change, and a dropped file gets no warning"
+    with scenarios {
+  (before, after) = each((episode(), episode_with_digest()), (episode_with_digest(), episode()))
+  with_library(before, () => {
+    prune("2m")
+    write_record(after)
+    expect run_plan("2m")
+      == CommandResult { stdout: "Nothing can be removed within a limit of 2m.\n" }
+
+    var record = record_of([("upload", 50)], [])
+    replace_file(edit record, "upload", "another take")
+    expect run_plan("2m").stderr == ""
+  })
+}

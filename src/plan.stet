@@ -1,6 +1,6 @@
 // A proposal to remove files, with the steps that would remake each of them.
 import json { Json }
-import ./record { Digest, Recipe, Seconds }
+import ./record { Digest, Recipe, Record, Seconds }
 
 // A source as it was recorded when the steps that need it were saved.
 pub data Fingerprint { path: Text, bytes: Size, sha256: Digest? }
@@ -24,6 +24,24 @@ pub Plan is Json { limit as "limit_seconds" }
 // Only two digests can differ, since neither the record nor the instructions have to give one.
 pub fn Fingerprint.has_other_digest(self, digest: Text?) -> Bool {
   @sha256 is some(saved) and digest is some(now) and saved != now
+}
+
+// The record now gives this source another size, or another digest.
+pub spec fn Fingerprint.is_replaced(self, record: Record) -> Bool {
+  record.files.get(@path) is some(file)
+    and (file.bytes != @bytes
+      or (@sha256 is not none and file.sha256 is not none and file.sha256 != @sha256))
+}
+
+pub fn Rebuild.replaced_sources(self, record: Record) -> List<Text> {
+  claim result.is_empty() == not any print in @fingerprints { print.is_replaced(record) }
+
+  @fingerprints
+    .filter(
+      print => record.files.get(print.path) is some(file)
+        and (file.bytes != print.bytes or print.has_other_digest(file.sha256))
+    )
+    .map(print => print.path)
 }
 
 pub fn Rebuild.fingerprint_of(self, source: Str) -> read Fingerprint? {

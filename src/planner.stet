@@ -7,7 +7,8 @@ import ./routes { Routes, Rule }
 
 // Tries each file once, the largest first, and removes it if everything can still be remade.
 pub fn propose(record: Record, survey: Survey, earlier: Instructions, limit: Seconds) -> Plan {
-  var planner = Planner.new(record, survey, limit)
+  never_made = record.edited_files().union(earlier.stranded_files(record, survey))
+  var planner = Planner.new(record, survey, never_made, limit)
   var protected = record.live_files()
   var owed = List<Text>()
   for path, rebuild in earlier.files {
@@ -40,7 +41,7 @@ pub fn propose(record: Record, survey: Survey, earlier: Instructions, limit: Sec
 // Translates between the record's paths and recipes, and the numbers that Routes knows them by.
 type Planner { numbers: Map<Text, Size>, recipes: List<Recipe>, routes: Routes }
 
-fn Planner.new(record: Record, survey: Survey, limit: Seconds) -> Planner {
+fn Planner.new(record: Record, survey: Survey, never_made: Set<Text>, limit: Seconds) -> Planner {
   paths = record.files.keys()
   var numbers = Map<Text, Size>(), missing = List<Size>()
   for number, path in paths {
@@ -48,8 +49,7 @@ fn Planner.new(record: Record, survey: Survey, limit: Seconds) -> Planner {
     if survey.is_missing(path) { missing.push(number) }
   }
 
-  edited = record.edited_files()
-  recipes = record.runnable_recipes().keys().filter(recipe => not edited.has(recipe.output))
+  recipes = record.runnable_recipes().keys().filter(recipe => not never_made.has(recipe.output))
   rules = recipes.map(recipe => Rule {
     output: number_in(numbers, recipe.output),
     inputs: recipe.inputs.map(input => number_in(numbers, input)),

@@ -42,6 +42,16 @@ pub fn carry_out(
     }
   }
 
+  // A stranded file keeps its instructions as they are, and its sources stay.
+  claim before instructions.save(_, saved) {
+    every path, rebuild in earlier.files {
+      if earlier.is_stranded(record, survey, path) {
+        saved.files.get(path) == rebuild
+          and every source in rebuild.sources { not plan.remove.has(source) }
+      }
+    }
+  }
+
   // A file only goes if it was intact, and only by `remove_file`, which takes a last look.
   claim never uses io.Folder.remove except [remove_file]
   claim before remove_file(from, watched, surveyed, path, sources) {

@@ -93,6 +93,11 @@ pub fn warnings(
   runnable = record.runnable_recipes()
   edited = record.edited_files()
   for path, rebuild in earlier.files {
+    if survey.is_intact(path) or not record.files.has(path) { continue }
+    for source in rebuild.replaced_sources(record) {
+      lines.push("the steps for {path} need {source}, which has changed")
+    }
+
     if not survey.is_missing(path) or plan.revise.has(path) { continue }
     if safety.find_flaw(runnable, edited, survey, plan, path, rebuild) is some(flaw) {
       lines.push("{path} was removed earlier, and now {flaw}")

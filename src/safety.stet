@@ -64,10 +64,24 @@ pub spec fn spares(earlier: Instructions, survey: Survey, plan: Plan) -> Bool {
   }
 }
 
+// No step makes a stranded file, so none gets new steps, or is a step on the way to another.
+pub spec fn avoids_stranded(
+  record: Record,
+  survey: Survey,
+  earlier: Instructions,
+  files: Map<Text, Rebuild>,
+) -> Bool {
+  every _, rebuild in files {
+    every step in rebuild.steps { not earlier.is_stranded(record, survey, step.output) }
+  }
+}
+
 pub spec fn is_safe(record: Record, survey: Survey, earlier: Instructions, plan: Plan) -> Bool {
   all_may_go(record, plan)
     and all_remade(record, survey, plan, plan.remove)
     and all_remade(record, survey, plan, plan.revise)
+    and avoids_stranded(record, survey, earlier, plan.remove)
+    and avoids_stranded(record, survey, earlier, plan.revise)
     and spares(earlier, survey, plan)
 }
 
@@ -122,6 +136,7 @@ pub type Flaw =
   | source_not_kept(Text)
   | cannot_run(Recipe)
   | loses_edit(Text)
+  | makes_stranded(Text)
   | overwrites(Text)
   | out_of_order
   | too_slow
@@ -140,6 +155,7 @@ pub Flaw is Shown {
       :cannot_run(step) =>
         "the record has no available recipe like its {step.tool} step for {step.output}"
       :loses_edit(path) => "its steps would leave out the edit that was made to {path} in place"
+      :makes_stranded(path) => "its steps make {path}, whose source has changed since it went"
       :overwrites(path) => "its steps would overwrite {path}, which has to stay"
       :out_of_order => "one of its steps needs a file that hasn't been made yet"
       :too_slow => "remaking it would take longer than the limit"
@@ -160,6 +176,8 @@ pub fn check(record: Record, survey: Survey, earlier: Instructions, plan: Plan) 
   check_removals(record, plan)
   check_rebuilds(record, survey, plan, plan.remove)
   check_rebuilds(record, survey, plan, plan.revise)
+  check_stranded(record, survey, earlier, plan.remove)
+  check_stranded(record, survey, earlier, plan.revise)
   check_earlier(earlier, survey, plan)
 }
 
@@ -181,6 +199,22 @@ fn check_earlier(earlier: Instructions, survey: Survey, plan: Plan) {
     if survey.is_intact(path) or plan.remove.has(path) or plan.revise.has(path) { continue }
     for source in rebuild.sources {
       if plan.remove.has(source) { fail Unsafe { path: source, flaw: :needed_by(path) } }
+    }
+  }
+}
+
+fn check_stranded(
+  record: Record,
+  survey: Survey,
+  earlier: Instructions,
+  files: Map<Text, Rebuild>,
+) {
+  claim succeeds == avoids_stranded(record, survey, earlier, files)
+
+  stranded = earlier.stranded_files(record, survey)
+  for path, rebuild in files {
+    for step in rebuild.steps {
+      if stranded.has(step.output) { fail Unsafe { path, flaw: :makes_stranded(step.output) } }
     }
   }
 }
