@@ -30,12 +30,27 @@ test -e audio/ep1/mix.wav
 test "$(ls audio/ep1 | tr '\n' ' ')" = 'listen.mp3 upload.wav '
 grep -q '"ep1/mix.wav"' audio/rebuild-instructions.json
 
-echo 'the record may come through a pipe, whose time changes as it is written'
+echo 'plan takes a record through a pipe'
 printf 'mix' > audio/ep1/mix.wav
+rm audio/rebuild-instructions.json
+cat record.json | "$PROGRAM" plan audio --record /dev/stdin --limit 1m > out
+grep -q '^1 file (3 B) can go' out
+
+echo 'apply does not, and does not wait for a writer'
 mkfifo pipe
-touch -t 202001010000 pipe
-cat record.json > pipe &
-"$PROGRAM" apply audio --record pipe --plan plan.json
+for record in /dev/stdin pipe /dev/null; do
+  cat record.json | "$PROGRAM" apply audio --record $record --plan plan.json > out 2> err &&
+    code=0 || code=$?
+  test "$code" = 1
+  grep -q 'regular file' err
+  test ! -s out
+  test -e audio/ep1/mix.wav
+  test ! -e audio/rebuild-instructions.json
+done
+
+echo 'a link to the record will do'
+ln -s record.json current.json
+"$PROGRAM" apply audio --record current.json --plan plan.json
 test ! -e audio/ep1/mix.wav
 
 if [ -e /dev/full ]; then
