@@ -10,9 +10,9 @@ pub RecordChanged is Shown {
   fn text(self) -> LogLine { "stopped early, because the record changed during the run" }
 }
 
-// A pipe's times say nothing of the record that came through it.
+// Only a regular file will do, since a pipe's times say nothing of the record that came through it.
 pub spec fn RecordFile.was_seen_unchanged(self) -> Bool {
-  @stat?.kind != :file or any io.stat(path) returned found { path == @path and found == @stat }
+  @stat?.kind == :file and any io.stat(path) returned found { path == @path and found == @stat }
 }
 
 pub fn RecordFile.confirm(self) {
