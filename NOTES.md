@@ -14,9 +14,6 @@ Each of these was tried, and does what it says. The owner has to choose:
   a WAV does after a change of gain, is removed and the edit is lost. Requiring digests would stop
   that, and make every run read the whole library. Even with one, an edit during `apply` is missed
   if it keeps the file's size and time.
-- **Should `apply` refuse a record that comes through a pipe?** It accepts one, but can't look at it
-  again. So a file that goes live after the record was piped is removed, even if the host took the
-  lock to publish it. A copy of the record has the same risk, and can't be told from the original.
 - **May one library be inside another?** A run only sees the instructions and the lock of the folder
   that it's given. A run on the outer folder can remove a source that the inner one's steps need.
   That source can be remade, but the two together may exceed the limit. The alternative is to look

@@ -7,7 +7,7 @@ import ./library
 import ./plan { Plan, Rebuild, is_source_in, sources_in }
 import ./planner
 import ./record { Record, Seconds, instructions_name }
-import ./record_file { RecordFile }
+import ./record_file { watch_record }
 import ./removal
 import ./report
 import ./safety
@@ -80,7 +80,7 @@ pub fn apply_plan(root: Path, record_path: Path, plan_file: Path) -> Text {
   folder = io.Folder.open_to_edit(root)
   _lock = folder.lock()
   proposed = read_plan(plan_file)
-  record_file = RecordFile { path: record_path, stat: io.stat(record_path) }
+  record_file = watch_record(record_path)
   host_record = read_record(record_path)
   earlier = instructions.load(folder)
   survey = library.take_survey(root, folder, host_record, sources_in(earlier.files))

@@ -1,6 +1,6 @@
 // These tests run the real main on a simulated machine.
 import codec
-import file_details { make_hard_link, make_symlink, make_symlink_below }
+import file_details { make_hard_link, make_pipe, make_symlink, make_symlink_below }
 import io
 import json
 import random
@@ -1170,5 +1170,20 @@ test "a digest that's added or dropped is no change, and a dropped file gets no 
     var record = record_of([("upload", 50)], [])
     replace_file(edit record, "upload", "another take")
     expect run_plan("2m").stderr == ""
+  })
+}
+
+test "apply refuses a record that isn't a regular file, and changes nothing" with scenarios {
+  with_library(first_take(), () => {
+    write_plan(240, "clean.wav", denoise)
+    make_pipe("pipe", 0o600)
+    make_symlink("pipe", "link")
+    expect run_command("apply audio --record {each("pipe", "link", "audio")} --plan plan.json")
+      == refused(
+        "apply needs the record in a regular file, so that it can notice a feed that goes live"
+      )
+    expect run_command("apply audio --record nowhere --plan plan.json")
+      == refused(`"nowhere": no such file or folder`)
+    expect io.list_names("audio") == ["clean.wav", "mix.wav", "up.wav"]
   })
 }
