@@ -1083,11 +1083,15 @@ test "a digest that the record drops stays saved until the file is back" with sc
   })
 }
 
+// The way back to clean.wav, as it was saved before sources had fingerprints.
+fn older_instructions() -> Text {
+  `{"files": {"clean.wav": {"sources": ["up.wav"], "steps": [` + denoise + "]}}}"
+}
+
 test "older instructions stay as they are, and their sources never count as changed"
     with scenarios {
   with_library(first_take(), () => {
-    older = `{"files": {"clean.wav": {"sources": ["up.wav"], "steps": [` + denoise + "]}}}"
-    write_file("audio/rebuild-instructions.json", older)
+    write_file("audio/rebuild-instructions.json", older_instructions())
     remove_file("audio/clean.wav")
     var record = first_take()
     replace_file(edit record, "up.wav", "take three")
@@ -1095,7 +1099,7 @@ test "older instructions stay as they are, and their sources never count as chan
     expect run_plan("4m")
       == CommandResult { stdout: "Nothing can be removed within a limit of 4m.\n" }
     expect run_command(apply_command).exit_code == 0
-    expect read_file("audio/rebuild-instructions.json") == json.pretty(older) + "\n"
+    expect read_file("audio/rebuild-instructions.json") == json.pretty(older_instructions()) + "\n"
   })
 }
 
@@ -1185,5 +1189,30 @@ test "apply refuses a record that isn't a regular file, and changes nothing" wit
     expect run_command("apply audio --record nowhere --plan plan.json")
       == refused(`"nowhere": no such file or folder`)
     expect io.list_names("audio") == ["clean.wav", "mix.wav", "up.wav"]
+  })
+}
+
+// One show's folder, in which the upload can be remade from a FLAC.
+fn show_record(prefix: Str) -> Record {
+  (wav, flac, clean) = ("{prefix}up.wav", "{prefix}up.flac", "{prefix}clean.wav")
+  record_of(
+    [(wav, 8), (flac, 4), (clean, 8)],
+    [recipe(clean, [wav], 240s), recipe(wav, [flac], 100s)],
+  )
+}
+
+fn has_inner_library(folder: Str) -> CommandResult {
+  refused(
+    "{folder}/rebuild-instructions.json belongs to a library inside this one, "
+      + "whose steps may need any of its files"
+  )
+}
+
+test "a run on an outer folder doesn't take what an inner library needs" with scenarios {
+  with_library(show_record("show/"), () => {
+    remove_file("audio/show/clean.wav")
+    write_file("audio/show/rebuild-instructions.json", older_instructions())
+    expect run_plan("4m") == has_inner_library("show")
+    expect read_file("plan.json") is none
   })
 }
