@@ -14,10 +14,6 @@ Each of these was tried, and does what it says. The owner has to choose:
   a WAV does after a change of gain, is removed and the edit is lost. Requiring digests would stop
   that, and make every run read the whole library. Even with one, an edit during `apply` is missed
   if it keeps the file's size and time.
-- **May one library be inside another?** A run only sees the instructions and the lock of the folder
-  that it's given. A run on the outer folder can remove a source that the inner one's steps need.
-  That source can be remade, but the two together may exceed the limit. The alternative is to look
-  for other instructions above and below, and refuse.
 - **May a longer limit slow the way back for a file that was removed earlier?** It may, up to the
   new limit. The alternative is to hold each file to the limit that it was removed under.
 - **Should `plan` warn about a removed file that the record has dropped?** It doesn't, even if its
@@ -30,11 +26,13 @@ Each of these was tried, and does what it says. The owner has to choose:
 3. A file in a live feed always stays.
 4. Of files that can only be made from each other, at least one survives.
 5. No file goes until its rebuilding instructions are saved, in an order that can be followed.
-6. A later run on the same folder never takes away what an earlier run's instructions need, unless it
-   replaces them with instructions that work.
+6. A later run never takes away what an earlier run's instructions need, unless it replaces them with
+   instructions that work. The one exception is that a run can't see instructions in a folder above
+   the one that it's given.
 7. A file that no longer matches the record is neither removed nor relied on.
 8. No new steps leave out a recorded edit.
 9. Once a removed file's source has been replaced, no run hides that or builds on that file.
+10. A run never takes away what an inner library's instructions need.
 
 ## Other rules that a user would notice
 - A file with no recipe is never removed. A recipe with no inputs doesn't count, since it describes a
@@ -70,3 +68,6 @@ Each of these was tried, and does what it says. The owner has to choose:
 - `apply` holds an exclusive `flock` on the library's folder, and `plan` a shared one. They wait
   their turn, so a host can rule out such races by taking the lock while it publishes, as long as
   `--record` names the file that the host updates.
+- Inner instructions count above an earlier source too, and through a linked folder, unless that
+  leads back to the top. `apply` looks for them again before it saves, and when a file's turn comes.
+  It then holds a shared `flock` on each folder above that file, so it waits for a run on one.

@@ -2,6 +2,7 @@
 import file_details
 import io
 import json
+import ./folders
 import ./instructions { Instructions }
 import ./library
 import ./plan { Plan, Rebuild, is_source_in, sources_in }
@@ -19,7 +20,9 @@ pub fn make_plan(root: Path, record_path: Path, limit: Seconds, out: Path?) -> T
   _lock = folder.lock(shared: true)
   host_record = read_record(record_path)
   earlier = instructions.load(folder)
-  survey = library.take_survey(root, folder, host_record, sources_in(earlier.files))
+  old_sources = sources_in(earlier.files)
+  folders.refuse_inner_libraries(root, folder, host_record.files.keys() + old_sources.keys())
+  survey = library.take_survey(root, folder, host_record, old_sources)
   proposed = planner.propose(host_record, survey, earlier, limit)
   safety.check(host_record, survey, earlier, proposed) catch e {
     panic("the planner's plan is unsafe: {e}")
@@ -83,7 +86,9 @@ pub fn apply_plan(root: Path, record_path: Path, plan_file: Path) -> Text {
   record_file = watch_record(record_path)
   host_record = read_record(record_path)
   earlier = instructions.load(folder)
-  survey = library.take_survey(root, folder, host_record, sources_in(earlier.files))
+  old_sources = sources_in(earlier.files)
+  folders.refuse_inner_libraries(root, folder, host_record.files.keys() + old_sources.keys())
+  survey = library.take_survey(root, folder, host_record, old_sources)
   removed = removal.carry_out(
     root, folder, record_file, host_record, survey, earlier, proposed,
   ) catch safety.Unsafe(e) {

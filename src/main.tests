@@ -1203,8 +1203,8 @@ fn show_record(prefix: Str) -> Record {
 
 fn has_inner_library(folder: Str) -> CommandResult {
   refused(
-    "{folder}/rebuild-instructions.json belongs to a library inside this one, "
-      + "whose steps may need any of its files"
+    "there's a library inside this one, "
+      + "and {folder}/rebuild-instructions.json may need any of its files"
   )
 }
 

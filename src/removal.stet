@@ -1,5 +1,6 @@
 // The only code that removes files.
 import io
+import ./folders { folders_above, has_folders_above, was_seen_unnested }
 import ./instructions { Instructions, is_saved_as }
 import ./library { Survey, was_seen_as }
 import ./plan { Plan, Rebuild, is_source_in, sources_in }
@@ -54,7 +55,7 @@ pub fn carry_out(
 
   // A file only goes if it was intact, and only by `remove_file`, which takes a last look.
   claim never uses io.Folder.remove except [remove_file]
-  claim before remove_file(from, watched, surveyed, path, sources) {
+  claim before remove_file(_, from, watched, surveyed, path, sources) {
     from.name == folder.name
       and identical(watched, record_file)
       and identical(surveyed, survey)
@@ -83,6 +84,15 @@ pub fn carry_out(
     }
   }
 
+  // No folder on the way to a listed file or an earlier source has become a library.
+  claim before instructions.save(_, _) {
+    every path: Text {
+      if record.files.has(path) or is_source_in(earlier.files, path) {
+        was_seen_unnested(folder, path)
+      }
+    }
+  }
+
   // It does its job: a plan is only called unsafe if it is, and success leaves none of its files.
   claim (fails safety.Unsafe) == not safety.is_safe(record, survey, earlier, plan)
   claim if succeeds {
@@ -93,6 +103,7 @@ pub fn carry_out(
 
   claim never uses files except [
     files.read,
+    io.Folder.lock,
     io.Folder.sync_all,
     instructions.save,
     io.Folder.remove,
@@ -104,7 +115,9 @@ pub fn carry_out(
   // its steps have.
   needed = relied_on(survey, earlier, plan)
   sync_with_folders(folder, needed)
-  survey.confirm_apart(root, folder, staying(record, earlier, plan), plan.remove.keys())
+  stays = staying(record, earlier, plan)
+  folders.refuse_inner_libraries(root, folder, stays + plan.remove.keys())
+  survey.confirm_apart(root, folder, stays, plan.remove.keys())
 
   // Saving gives up earlier steps, so what takes their place has to be there still.
   for path in needed { survey.confirm(folder, path) }
@@ -114,7 +127,7 @@ pub fn carry_out(
   var removed = List<Text>()
   for path, rebuild in plan.remove {
     if not survey.is_intact(path) { continue }
-    remove_file(folder, record_file, survey, path, rebuild.sources)
+    remove_file(root, folder, record_file, survey, path, rebuild.sources)
     removed.push(path)
   }
 
@@ -123,6 +136,7 @@ pub fn carry_out(
 }
 
 fn remove_file(
+  root: Path,
   folder: io.Folder,
   record_file: RecordFile,
   survey: Survey,
@@ -140,6 +154,11 @@ fn remove_file(
   // So is the record, in which the file may have gone live since the last one was removed.
   claim before io.Folder.remove(_, _, _) { record_file.was_seen_unchanged() }
 
+  // So are the folders above it, where another run may have left instructions that need it.
+  claim before io.Folder.remove(_, _, _) { was_seen_unnested(folder, path) }
+
+  _locks = folders.lock_folders_above(folder, path)
+  folders.refuse_inner_libraries(root, folder, [path])
   for source in sources { survey.confirm(folder, source) }
   record_file.confirm()
   survey.confirm(folder, path)
@@ -197,44 +216,10 @@ spec fn was_synced(folder: io.Folder, path: Text) -> Bool {
   }
 }
 
-spec fn has_folders_above(paths: [Text], path: Text) -> Bool {
-  paths.has("") and has_folders_up_to(paths, path, path.size)
-}
-
-spec fn has_folders_up_to(paths: [Text], path: Text, end: Int) -> Bool {
-  every at, byte in path.bytes {
-    if at < end and byte == '/' { paths.has(path[..at]) }
-  }
-}
-
 fn sync_with_folders(folder: io.Folder, files: [Text]) {
   claim if succeeds {
     every path in files { was_synced(folder, path) }
   }
 
   folder.sync_all(files + folders_above(files))
-}
-
-// The library itself is "".
-fn folders_above(files: [Text]) -> List<Text> {
-  claim every path in files { has_folders_above(result, path) }
-
-  var folders = Set.of<Text>([""])
-  for done, path in files {
-    invariant folders.has("")
-    invariant every other in files[..done] { has_folders_up_to(folders.keys(), other, other.size) }
-
-    for at, byte in path.bytes {
-      invariant folders.has("")
-      invariant every other in files[..done] {
-        has_folders_up_to(folders.keys(), other, other.size)
-      }
-
-      invariant has_folders_up_to(folders.keys(), path, at)
-
-      if byte == '/' { folders.add(path[..at]) }
-    }
-  }
-
-  folders.keys()
 }

@@ -1,0 +1,94 @@
+// The folders on the way to the library's files. None of them may be a library of its own, since
+// its instructions may need any file below it.
+import io
+import ./library
+import ./record { instructions_name }
+
+pub data InnerLibrary { instructions: Text }
+
+pub InnerLibrary is Shown {
+  fn text(self) -> LogLine {
+    "there's a library inside this one, and {@instructions} may need any of its files"
+  }
+}
+
+// Each folder on the way to the path was looked at, and had no instructions.
+pub spec fn was_seen_unnested(folder: io.Folder, path: Text) -> Bool {
+  every at, byte in path.bytes {
+    if at > 0 and byte == '/' {
+      any is_inner_library(_, looked_in, inner) returned found {
+        looked_in.name == folder.name and inner == path[..at] and not found
+      }
+    }
+  }
+}
+
+// `folder` is `root`, opened.
+pub fn refuse_inner_libraries(root: Path, folder: io.Folder, files: [Text]) {
+  claim if succeeds {
+    every path in files { was_seen_unnested(folder, path) }
+  }
+
+  for inner in folders_above(files) {
+    if inner != "" and is_inner_library(root, folder, inner) {
+      fail InnerLibrary { instructions: instructions_in(inner) }
+    }
+  }
+}
+
+fn instructions_in(inner: Str) -> Text { "{inner}/{instructions_name}" }
+
+fn is_inner_library(root: Path, folder: io.Folder, inner: Str) -> Bool {
+  path = instructions_in(inner)
+  folder.exists(path) catch io.Error { reason: :link, .. } {
+    // A linked folder may lead back to the top, where the instructions are this library's own.
+    target = library.stat_through_links(root, folder, inner) else return false
+    is_top = folder.stat() is some(top) and top.is_same_file(target)
+    not is_top and library.stat_through_links(root, folder, path) is not none
+  }
+}
+
+// A run on an inner folder only locks that one, so this waits for any such run, and keeps new ones
+// waiting. Locks are always taken from the top down, so two runs can't wait for each other.
+pub fn lock_folders_above(folder: io.Folder, path: Text) -> List<io.Lock> {
+  var locks = List<io.Lock>()
+  for inner in folders_above([path]) {
+    if inner != "" { locks.push(folder.subfolder(inner).lock(shared: true)) }
+  }
+
+  locks
+}
+
+pub spec fn has_folders_above(paths: [Text], path: Text) -> Bool {
+  paths.has("") and has_folders_up_to(paths, path, path.size)
+}
+
+spec fn has_folders_up_to(paths: [Text], path: Text, end: Int) -> Bool {
+  every at, byte in path.bytes {
+    if at < end and byte == '/' { paths.has(path[..at]) }
+  }
+}
+
+// The library itself is "".
+pub fn folders_above(files: [Text]) -> List<Text> {
+  claim every path in files { has_folders_above(result, path) }
+
+  var folders = Set.of<Text>([""])
+  for done, path in files {
+    invariant folders.has("")
+    invariant every other in files[..done] { has_folders_up_to(folders.keys(), other, other.size) }
+
+    for at, byte in path.bytes {
+      invariant folders.has("")
+      invariant every other in files[..done] {
+        has_folders_up_to(folders.keys(), other, other.size)
+      }
+
+      invariant has_folders_up_to(folders.keys(), path, at)
+
+      if byte == '/' { folders.add(path[..at]) }
+    }
+  }
+
+  folders.keys()
+}
