@@ -10,10 +10,6 @@
   A host must not record the reverse of a lossy conversion.
 
 Each of these was tried, and does what it says. The owner has to choose:
-- **Should a digest be required?** Without one, a mix that was edited by hand and kept its size, as
-  a WAV does after a change of gain, is removed and the edit is lost. Requiring digests would stop
-  that, and make every run read the whole library. Even with one, an edit during `apply` is missed
-  if it keeps the file's size and time.
 - **May a longer limit slow the way back for a file that was removed earlier?** It may, up to the
   new limit. The alternative is to hold each file to the limit that it was removed under.
 - **Should `plan` warn about a removed file that the record has dropped?** It doesn't, even if its

@@ -60,8 +60,13 @@ fn remaining(record: Record) -> List<Text> {
   record.files.keys().filter(path => read_file("audio/{path}") is not none)
 }
 
-fn refused(message: Str) -> CommandResult {
-  CommandResult { exit_code: 1, stderr: "pruner: {message}\n" }
+fn refused(message: Str, after: Str = "") -> CommandResult {
+  CommandResult { exit_code: 1, stderr: "{after}pruner: {message}\n" }
+}
+
+fn digest_warning(count: Int) -> Text {
+  "pruner: warning: the record has no sha256 for {count} of the proposed files, "
+    + "so a hand edit that keeps a file's size would be lost\n"
 }
 
 test "plan lists what can go, and removes nothing" with scenarios {
@@ -74,7 +79,7 @@ test "plan lists what can go, and removes nothing" with scenarios {
       2 files (70 B) can go, each remakeable within 2m.
 
       """
-    expect run_plan("2m") == CommandResult { stdout }
+    expect run_plan("2m") == CommandResult { stdout, stderr: digest_warning(2) }
     expect planned() == ["clean", "mix"]
     expect remaining(episode()) == ["upload", "clean", "mix", "listen"]
 
@@ -87,11 +92,13 @@ test "plan goes by what's really in the library, and says what's amiss" with sce
   with_library(episode(), () => {
     write_file("audio/upload", "cut short")
     remove_file("audio/listen")
-    expect run_plan("1h").stderr == """
-      pruner: warning: "upload" doesn't match the record, so it's left alone and not relied on
-      pruner: warning: "listen" is in a live feed, but is missing
+    expect run_plan("1h").stderr
+      == """
+        pruner: warning: "upload" doesn't match the record, so it's left alone and not relied on
+        pruner: warning: "listen" is in a live feed, but is missing
 
-      """
+        """
+        + digest_warning(1)
     expect planned() == ["mix"]
   })
 }
@@ -99,24 +106,30 @@ test "plan goes by what's really in the library, and says what's amiss" with sce
 test "--out can't replace the record or a recording" with scenarios {
   with_library(episode(), () => {
     write_file("take.wav", [0xff, 0xfe])
-    expect run_plan("1h", out: each("record.json", "audio/upload", "take.wav", "audio"))
-      == refused("--out names a file that isn't a plan, so it wasn't replaced")
+    expect run_plan("1h", out: each("record.json", "audio/upload", "take.wav", "audio")) == refused(
+      "--out names a file that isn't a plan, so it wasn't replaced",
+      after: digest_warning(2),
+    )
   })
 }
 
 test "--out can't replace the instructions" with scenarios {
   with_library(episode(), () => {
     prune("1m")
-    expect run_plan("1h", out: "audio/rebuild-instructions.json")
-      == refused("--out names a file that isn't a plan, so it wasn't replaced")
+    expect run_plan("1h", out: "audio/rebuild-instructions.json") == refused(
+      "--out names a file that isn't a plan, so it wasn't replaced",
+      after: digest_warning(1),
+    )
     expect saved_steps("mix") == ["mix"]
   })
 }
 
 test "--out can't take the place of instructions that aren't there yet" with scenarios {
   with_library(episode(), () => {
-    expect run_plan("1h", out: "audio/rebuild-instructions.json")
-      == refused("--out names one of the library's own files, so the plan wasn't saved")
+    expect run_plan("1h", out: "audio/rebuild-instructions.json") == refused(
+      "--out names one of the library's own files, so the plan wasn't saved",
+      after: digest_warning(2),
+    )
     prune("1h")
   })
 }
@@ -888,7 +901,7 @@ test "a file that was edited in place stays, and may be a source" with scenarios
       1 file (6 B) can go, each remakeable within 10m.
 
       """
-    expect run_plan("10m") == CommandResult { stdout }
+    expect run_plan("10m") == CommandResult { stdout, stderr: digest_warning(1) }
   })
 }
 
@@ -1281,5 +1294,25 @@ test "runs on an inner and an outer folder at once don't both go ahead" with sce
     inner = "apply {folder} --record inner.json --plan inner-plan.json"
     (first, second): (Text, Text) = each((apply_command, inner), (inner, apply_command))
     check_concurrent(first, second, reads: ["steps {folder}"])
+  })
+}
+
+test "plan warns once of all the proposed files that have no digest" with scenarios {
+  (with_digests, stderr): (List<Text>, Text) = each(
+    (["upload", "listen"], digest_warning(2)),
+    (["mix"], digest_warning(1)),
+    (["clean", "mix"], ""),
+  )
+  var record = episode()
+  for path, edit file in record.files {
+    if with_digests.has(path) {
+      file.sha256 = codec.hex(sha256.sha256("x".repeat(file.bytes)))
+    }
+  }
+
+  with_library(record, () => {
+    expect run_plan("1s").stderr == ""
+    expect run_plan("2m").stderr == stderr and planned() == ["clean", "mix"]
+    expect run_command(apply_command).stderr == ""
   })
 }

@@ -104,5 +104,11 @@ pub fn warnings(
     }
   }
 
+  unchecked = plan.remove.count((path, _) => record.files.get(path)?.sha256 is none)
+  if unchecked > 0 {
+    risk: LogLine = "a hand edit that keeps a file's size would be lost"
+    lines.push("the record has no sha256 for {unchecked} of the proposed files, so {risk}")
+  }
+
   lines
 }
