@@ -15,11 +15,13 @@ pub InnerLibrary is Shown {
 // Each folder on the way to the path was looked at, and had no instructions.
 pub spec fn was_seen_unnested(folder: io.Folder, path: Text) -> Bool {
   every at, byte in path.bytes {
-    if at > 0 and byte == '/' {
-      any is_inner_library(_, looked_in, inner) returned found {
-        looked_in.name == folder.name and inner == path[..at] and not found
-      }
-    }
+    if byte == '/' { path[..at] == "" or was_seen_plain(folder, path[..at]) }
+  }
+}
+
+spec fn was_seen_plain(folder: io.Folder, inner: Text) -> Bool {
+  any is_inner_library(_, looked_in, name) returned found {
+    looked_in.name == folder.name and name == inner and not found
   }
 }
 
@@ -29,16 +31,30 @@ pub fn refuse_inner_libraries(root: Path, folder: io.Folder, files: [Text]) {
     every path in files { was_seen_unnested(folder, path) }
   }
 
-  for inner in folders_above(files) {
+  above = folders_above(files)
+  for done, inner in above {
+    invariant every other in above[..done] { other == "" or was_seen_plain(folder, other) }
+
     if inner != "" and is_inner_library(root, folder, inner) {
       fail InnerLibrary { instructions: instructions_in(inner) }
     }
+  }
+
+  prove every inner: Text {
+    if above.has(inner) and inner != "" { was_seen_plain(folder, inner) }
   }
 }
 
 fn instructions_in(inner: Str) -> Text { "{inner}/{instructions_name}" }
 
 fn is_inner_library(root: Path, folder: io.Folder, inner: Str) -> Bool {
+  // Unless the folder is reached by a link, this is the disk's own answer.
+  claim if succeeds {
+    (any io.Folder.exists(looked_in, name) returned found {
+      looked_in.name == folder.name and name == instructions_in(inner) and found == result
+    }) or any io.Folder.exists(_, _) failed problem { problem.reason == :link }
+  }
+
   path = instructions_in(inner)
   folder.exists(path) catch io.Error { reason: :link, .. } {
     // A linked folder may lead back to the top, where the instructions are this library's own.

@@ -24,6 +24,9 @@ pub fn carry_out(
     safety.is_safe(record, survey, earlier, plan) and plan.remove.has(path)
   }
 
+  // No file that was edited in place goes.
+  claim before io.Folder.remove(_, path, _) { not record.is_edited(path) }
+
   // A file's instructions are saved before it goes, and no second save takes them away.
   claim instructions.save.calls.size <= 1
   claim before io.Folder.remove(_, path, _) {
