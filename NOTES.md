@@ -1,19 +1,12 @@
 # Notes
 
 ## Open questions about the spec
-- **Is the time limit for each file, or for all removed files together?** It's taken to be for each
-  file: the sum of all the steps that remake it from kept files, run one after another. A step that
-  two later steps need counts once.
-- **May an upload go?** Yes, if the record has a recipe for it, as when a WAV was converted to FLAC
-  and the way back is recorded too. A host that wants an upload to stay marks it `"keep": true`.
-- **Does a recipe make the same file again?** The record is trusted on that, since no tool is run.
-  A host must not record the reverse of a lossy conversion.
-
-Each of these was tried, and does what it says. The owner has to choose:
-- **May a longer limit slow the way back for a file that was removed earlier?** It may, up to the
-  new limit. The alternative is to hold each file to the limit that it was removed under.
-- **Should `plan` warn about a removed file that the record has dropped?** It doesn't, even if its
-  source has gone, though `steps` does. Otherwise it would warn for ever of each deleted episode.
+- **Should a source that's replaced before its file goes be noticed too?** It isn't, since recipes
+  are trusted. If a host replaces an upload and updates the record, but leaves the old cleaned track
+  and its recipe, that track is removed, even by a plan that was made before the change. To notice
+  it, each recipe in the record would have to give its inputs' sizes or digests.
+- **Should `plan` read a source whose digest the record has dropped?** It doesn't, so it misses a
+  take of the same size, and may build on it. `steps` still warns if the file is named.
 
 ## Rules that must always hold
 1. Every file that's removed can be remade from files that are kept, by recorded recipes whose tools
@@ -31,10 +24,12 @@ Each of these was tried, and does what it says. The owner has to choose:
 10. A run never takes away what an inner library's instructions need.
 
 ## Other rules that a user would notice
+- The limit is for each file: the sum of all the steps that remake it from kept files, run one after
+  another. A step that two later steps need counts once.
+- An upload may go if the record has a way back to it, unless it's marked `"keep": true`.
+- Recipes are trusted, so a host must not record the reverse of a lossy conversion.
 - A file with no recipe is never removed. A recipe with no inputs doesn't count, since it describes a
   recording or an upload.
-- If an edit in place is recorded for a file that has gone, the steps that were saved through it
-  count as no longer working.
 - Files that the record doesn't list are never touched. Nor are folders, even once they're empty.
 - A record is refused if it has an unknown field, a path that isn't plain (`..`, `./`, a leading or
   doubled slash), or a recipe or a feed that names an unlisted file.
@@ -47,7 +42,10 @@ Each of these was tried, and does what it says. The owner has to choose:
 - A later run may give a file that was removed earlier new steps, within that run's limit, which may
   be longer than the first. If it finds none, as when a tool has gone or the record has dropped the
   file, the old steps and their sources stay. `plan` warns if the file is listed and those steps no
-  longer work within the limit.
+  longer work within the limit. It's silent about a removed file that the record has dropped.
+- If an edit in place is recorded for a file that has gone, saved steps that make it count as no
+  longer working.
+- `plan` warns of a stranded file until it's back, even if something else is at its path.
 - A source only counts as changed by what was saved of it. So older instructions, which have no
   sizes, never do, and nor does a digest that the record adds or drops. A dropped one stays saved,
   even with new steps from that source, and `steps` still compares it.
