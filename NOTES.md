@@ -1,12 +1,11 @@
 # Notes
 
 ## Open questions about the spec
-- **Should a source that's replaced before its file goes be noticed too?** It isn't, since recipes
-  are trusted. If a host replaces an upload and updates the record, but leaves the old cleaned track
-  and its recipe, that track is removed, even by a plan that was made before the change. To notice
-  it, each recipe in the record would have to give its inputs' sizes or digests.
-- **Should `plan` read a source whose digest the record has dropped?** It doesn't, so it misses a
-  take of the same size, and may build on it. `steps` still warns if the file is named.
+- **Is a list "for one wanted file" if the other wanted files are back, or can't come back?** It's
+  read so: saved steps are tried whenever just one wanted file gets steps. With more, the list
+  chooses only as `plan` does, and may be slower than their saved steps.
+- **Does dropping a source's whole entry count as dropping its digest?** It doesn't. `remake` never
+  reads a file that isn't listed, so it may then make the removed file another way.
 
 ## Rules that must always hold
 1. Every file that's removed can be remade from files that are kept, by recorded recipes whose tools
@@ -22,6 +21,9 @@
 8. No new steps leave out a recorded edit.
 9. Once a removed file's source has been replaced, no run hides that or builds on that file.
 10. A run never takes away what an inner library's instructions need.
+11. A list from `remake` never overwrites or deletes a file that was there when it was printed.
+12. A list can be followed in order, fits in the space that it gives, and brings back every wanted
+    file that isn't reported.
 
 ## Other rules that a user would notice
 - The limit is for each file: the sum of all the steps that remake it from kept files, run one after
@@ -48,7 +50,8 @@
 - `plan` warns of a stranded file until it's back, even if something else is at its path.
 - A source only counts as changed by what was saved of it. So older instructions, which have no
   sizes, never do, and nor does a digest that the record adds or drops. A dropped one stays saved,
-  even with new steps from that source, and `steps` still compares it.
+  even with new steps from that source, and `steps` and `remake` still compare it. `remake` follows
+  links to do so, and a source that's missing can't differ.
 - Once a removed file is back and matches the record, the next `apply` drops its instructions.
 - Damaged instructions stop every command, and are never overwritten.
 - `--out` only replaces an earlier plan or an empty file. It can't lead to the instructions, or to a
@@ -59,9 +62,20 @@
   instructions, or if a file or one of its sources has changed when its turn comes.
 - Before it saves the instructions, `apply` looks at each listed path and earlier source again, and
   stops if one now leads to a file that would go.
-- `apply` holds an exclusive `flock` on the library's folder, and `plan` a shared one. They wait
-  their turn, so a host can rule out such races by taking the lock while it publishes, as long as
-  `--record` names the file that the host updates.
+- `apply` holds an exclusive `flock` on the library's folder, and `plan` and `remake` a shared one.
+  They wait their turn, so a host can rule out such races by taking the lock while it publishes, as
+  long as `--record` names the file that the host updates.
 - Inner instructions count above an earlier source too, and through a linked folder, unless that
   leads back to the top. `apply` looks for them again before it saves, and when a file's turn comes.
   It then holds a shared `flock` on each folder above that file, so it waits for a run on one.
+- `remake` takes `--feed` more than once. A feed with no files is a match, and wants nothing.
+- `remake` takes wanted files in order of path, each after the steps for its inputs, in the recipe's
+  order. Files that are deleted after the same step go in order of path.
+- For one wanted file, saved steps are used only if they're quicker. Those whose files are back are
+  left out.
+- `remake` doesn't make a file if another stands where one of its folders has to be, or might be
+  made there by the same list.
+- `remake` prints no list if a wanted file, or one that the list reads or makes, has changed by the
+  time it has read the digests. Nor does it if the times or sizes are too large to add up, which
+  takes 36,000 years or 9 exabytes.
+- `remake` gives none of `plan`'s warnings. Its "can't remake" lines come in order of path.
