@@ -8,7 +8,8 @@ import ./routes { Routes, Rule }
 // Tries each file once, the largest first, and removes it if everything can still be remade.
 pub fn propose(record: Record, survey: Survey, earlier: Instructions, limit: Seconds) -> Plan {
   never_made = record.edited_files().union(earlier.stranded_files(record, survey))
-  var planner = Planner.new(record, survey, never_made, limit)
+  recipes = record.runnable_recipes().keys().filter(recipe => not never_made.has(recipe.output))
+  var planner = Planner.new(record, survey, recipes, limit)
   var protected = record.live_files()
   var owed = List<Text>()
   for path, rebuild in earlier.files {
@@ -39,9 +40,15 @@ pub fn propose(record: Record, survey: Survey, earlier: Instructions, limit: Sec
 }
 
 // Translates between the record's paths and recipes, and the numbers that Routes knows them by.
-type Planner { numbers: Map<Text, Size>, recipes: List<Recipe>, routes: Routes }
+pub type Planner { numbers: Map<Text, Size>, recipes: List<Recipe>, routes: Routes }
 
-fn Planner.new(record: Record, survey: Survey, never_made: Set<Text>, limit: Seconds) -> Planner {
+// Finds a way to each missing file by these recipes. Of two that are as quick, the first is used.
+pub fn Planner.new(
+  record: Record,
+  survey: Survey,
+  take recipes: List<Recipe>,
+  limit: Duration?,
+) -> Planner {
   paths = record.files.keys()
   var numbers = Map<Text, Size>(), missing = List<Size>()
   for number, path in paths {
@@ -49,7 +56,6 @@ fn Planner.new(record: Record, survey: Survey, never_made: Set<Text>, limit: Sec
     if survey.is_missing(path) { missing.push(number) }
   }
 
-  recipes = record.runnable_recipes().keys().filter(recipe => not never_made.has(recipe.output))
   rules = recipes.map(recipe => Rule {
     output: number_in(numbers, recipe.output),
     inputs: recipe.inputs.map(input => number_in(numbers, input)),
@@ -69,13 +75,19 @@ fn number_in(numbers: Map<Text, Size>, path: Str) -> Size {
 
 fn Planner.number_of(self, path: Str) -> Size { number_in(@numbers, path) }
 
+pub fn Planner.can_make(self, path: Str) -> Bool { @routes.has_route(@number_of(path)) }
+
+// Takes the files in turn, each after the steps for its inputs, and makes no file twice.
+pub fn Planner.steps_to(self, paths: [Text]) -> List<Recipe> {
+  @routes.steps_to(paths.map(path => @number_of(path))).map(rule => @recipes[rule])
+}
+
 fn Planner.rebuilds_of(self, paths: [Text]) -> Map<Text, Rebuild> {
   Map.of(paths, path => (path, @rebuild_of(path)))
 }
 
 fn Planner.rebuild_of(self, path: Str) -> Rebuild {
-  rules = @routes.steps_to(@number_of(path)) else panic("a removed file keeps its route")
-  steps = rules.map(rule => @recipes[rule])
+  steps = @steps_to([path])
   var sources = Set<Text>()
   for step in steps {
     for input in step.inputs {

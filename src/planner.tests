@@ -79,6 +79,28 @@ test "an empty record has an empty plan" {
   expect checked_plan(record_of([], []), 0s).remove.is_empty()
 }
 
+// Only the upload is there.
+fn unlimited_planner(record: Record) -> Planner {
+  var survey = all_intact(record)
+  for path, edit state in survey.states {
+    if path != "upload" { state = :missing }
+  }
+
+  Planner.new(record, survey, record.recipes, limit: none)
+}
+
+test "the steps for several files make each file once, after its inputs" {
+  paths: List<Text> = each(["clean", "listen"], ["listen", "mix", "clean"], ["mix", "listen"])
+  expect unlimited_planner(episode()).steps_to(paths) == episode().recipes
+}
+
+test "with no limit, there's a way however long it takes" {
+  var record = episode()
+  for edit way in record.recipes { way.seconds = Duration.from_seconds(Int.max_value()) }
+  planner = unlimited_planner(record)
+  expect planner.can_make("listen") and not planner.can_make("upload")
+}
+
 // The model tries every order of every choice of recipes, and shares no code with the planner.
 fn can_make(record: Record, at_hand: [Text], goal: Text, time_left: Duration) -> Bool {
   if time_left < 0s { return false }

@@ -1,6 +1,8 @@
 // Keeps a route back from kept files for each file that isn't kept, as long as one fits the limit.
 // Files and recipes are numbered, since the planner tries a removal for nearly every file.
 
+const longest_time = Duration.from_seconds(Int.max_value())
+
 pub data Rule { output: Size, inputs: List<Size>, time: Duration }
 
 // The last rule of a route, and the time of all its steps. The rule's inputs are kept or have
@@ -16,9 +18,9 @@ type Node {
   used_by: List<Size> = [],
 }
 
-pub type Routes { nodes: List<Node>, rules: List<Rule>, limit: Duration }
+pub type Routes { nodes: List<Node>, rules: List<Rule>, limit: Duration? }
 
-pub fn Routes.new(is_kept: [Bool], take rules: List<Rule>, limit: Duration) -> Routes {
+pub fn Routes.new(is_kept: [Bool], take rules: List<Rule>, limit: Duration?) -> Routes {
   var nodes = is_kept.map(kept => Node { is_kept: kept })
   for number, rule in rules {
     nodes[rule.output].made_by.push(number)
@@ -29,6 +31,7 @@ pub fn Routes.new(is_kept: [Bool], take rules: List<Rule>, limit: Duration) -> R
 }
 
 pub fn Routes.is_kept(self, file: Size) -> Bool { @nodes[file].is_kept }
+pub fn Routes.has_route(self, file: Size) -> Bool { @nodes[file].route is not none }
 
 // Finds routes for these files, which aren't kept. No other file's route may pass through them.
 //
@@ -71,38 +74,46 @@ fn Routes.route_by(self, rule: Size) -> Route? {
     if not @nodes[input].is_kept { needed.push(try @nodes[input].route) }
   }
 
-  var time_left = @limit - @rules[rule].time
+  // A sum would stop at the longest Duration, and so pass for one that meets that limit.
+  budget = @limit else longest_time
+  var time_left = budget - @rules[rule].time
   if needed is [only] {
     time_left -= only.time
   } else if needed.size > 1 {
     // The inputs' routes may share steps, which are run only once.
-    for step in @steps_of(rule) {
+    for step in @steps_of([rule]) {
       if step != rule { time_left -= @rules[step].time }
     }
   }
 
-  if time_left < 0s { none } else { Route { rule, time: @limit - time_left } }
+  if @limit is not none and time_left < 0s { return none }
+  Route { rule, time: budget - time_left }
 }
 
-// Lists the rules that have to run for this one, each once, and after those that make its inputs.
-fn Routes.steps_of(self, last: Size) -> List<Size> {
+// Lists the rules that have to run for these, each once, and after those that make its inputs.
+fn Routes.steps_of(self, goals: [Size]) -> List<Size> {
   var steps = List<Size>(), seen = Set<Size>()
-  var stack: List<(Size, Size)> = [(last, 0)]  // A rule, and how many of its inputs are done.
-  while stack.pop() is some((rule, done)) {
-    input = @rules[rule].inputs.get(done) else {
-      steps.push(rule)
-      continue
-    }
+  var stack = List<(Size, Size)>()  // A rule, and how many of its inputs are done.
+  for goal in goals {
+    if seen.add(goal) { stack.push((goal, 0)) }
+    while stack.pop() is some((rule, done)) {
+      input = @rules[rule].inputs.get(done) else {
+        steps.push(rule)
+        continue
+      }
 
-    stack.push((rule, done + 1))
-    if @nodes[input].route is some(route) and seen.add(input) { stack.push((route.rule, 0)) }
+      stack.push((rule, done + 1))
+      if @nodes[input].route is some(route) and seen.add(route.rule) { stack.push((route.rule, 0)) }
+    }
   }
 
   steps
 }
 
-// The rules that remake a file, in order, or none if it's kept or has no route.
-pub fn Routes.steps_to(self, file: Size) -> List<Size>? { @steps_of((try @nodes[file].route).rule) }
+// The rules that remake these files, in order. Each of them has to have a route.
+pub fn Routes.steps_to(self, files: [Size]) -> List<Size> {
+  @steps_of(files.map(file => @nodes[file].route?.rule else panic("the file has a route")))
+}
 
 // Holds on to the route of a file that was removed earlier. Returns false if it has none.
 pub fn Routes.try_owe(edit self, file: Size) -> Bool {
