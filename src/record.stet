@@ -98,6 +98,10 @@ fn is_plain_path(path: Str) -> Bool {
   not path.has(0) and path.split('/').all(name => name != "" and name != "." and name != "..")
 }
 
+pub fn Record.size_of(self, path: Str) -> Size {
+  @files.get(path)?.bytes else panic("plans and lists only name recorded files")
+}
+
 // A recipe with no inputs describes a recording or an upload, which can't be repeated.
 pub spec fn Record.can_run(self, recipe: Recipe) -> Bool {
   @recipes.has(recipe) and @available_tools.has(recipe.tool) and recipe.inputs.size > 0

@@ -21,13 +21,9 @@ pub fn time_text(time: Duration) -> Text {
 
 fn time_to_follow(rebuild: Rebuild) -> Text { time_text(rebuild.steps.sum(step => step.seconds)) }
 
-fn size_of(record: Record, path: Str) -> Size {
-  record.files.get(path)?.bytes else panic("a checked plan only removes recorded files")
-}
-
 // As in "3 files (1.2 GB)".
 fn amount(record: Record, paths: [Text]) -> Text {
-  bytes = paths.sum(path => size_of(record, path))
+  bytes = paths.sum(path => record.size_of(path))
   "{paths.size.with_noun("file", "files")} ({printf.format_size(bytes, :decimal)})"
 }
 
@@ -46,7 +42,7 @@ fn removals(record: Record, plan: Plan) -> Text {
 
   var rows: List<List<Text>> = [["REMOVE", "SIZE", "REBUILD", "FROM"]]
   for path, rebuild in plan.remove {
-    size = printf.format_size(size_of(record, path), :decimal)
+    size = printf.format_size(record.size_of(path), :decimal)
     rows.push([path, size, time_to_follow(rebuild), rebuild.sources.join(", ")])
   }
 
