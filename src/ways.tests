@@ -1,0 +1,98 @@
+import ./instructions { Instructions }
+import ./library { State }
+import ./plan { Fingerprint, Rebuild }
+import ./record { Recorded }
+import ./samples { all_intact, episode, episode_with_stems, pair, recipe }
+
+// Only the `present` files are there.
+fn survey_of(record: Record, present: [(Text, State)]) -> Survey {
+  var survey = all_intact(record)
+  for _, edit state in survey.states { state = :missing }
+  for (path, state) in present { survey.states[path] = state }
+  survey
+}
+
+fn choice_for(
+  record: Record,
+  present: [(Text, State)],
+  wanted: [Text],
+  saved: [(Text, Rebuild)] = [],
+) -> Choice {
+  survey = survey_of(record, present)
+  earlier = Instructions { files: Map.of_pairs(saved) }
+  choose(record, survey, faults.edited_or_stranded(record, survey, earlier), wanted)
+}
+
+fn Choice.reasons(self) -> List<Text> { @lost.map((path, fault) => "{path}: {fault}") }
+
+test "files are made from what's there now, by the quickest way" {
+  record = episode_with_stems()
+  [clean, mix, listen, mix_stems] = record.recipes else panic("it has four recipes")
+  (present, steps): (List<Text>, List<Recipe>) = each(
+    (["upload"], [clean, mix, listen]),
+    (["upload", "stems"], [mix_stems, listen]),
+    (["clean", "stems"], [mix, listen]),
+    (["listen"], []),
+  )
+  expect choice_for(record, present.map(path => (path, State.intact)), ["listen"])
+    == Choice { steps, lost: Map() }
+}
+
+test "a file that's in the way, or has no recipe, is named, and the other files get their steps" {
+  (state, reason): (State, Text) = each(
+    (:changed, "upload doesn't match the record"),
+    (:linked, "upload is or has a link"),
+    (:missing, "upload is missing, and no recipe makes it from other files"),
+  )
+  var record = episode_with_stems()
+  record.recipes.push(recipe("upload", [], 1s, each("sox", "microphone")))
+  choice = choice_for(record, [("upload", state), ("stems", :intact)], ["clean", "mix", "upload"])
+  expect choice.reasons() == ["clean: {reason}", "upload: {reason}"]
+  expect choice.steps == [record.recipes[3]]
+}
+
+test "a tool that has gone is named, however far back it was used" {
+  var record = episode()
+  record.recipes[0].tool = "denoise"
+  expect choice_for(record, [("upload", :intact)], ["listen"]).reasons()
+    == ["listen: a recipe for clean needs denoise, which isn't available"]
+}
+
+test "a tool that has gone isn't blamed while another could take its place" {
+  var record = episode()
+  record.recipes.push(recipe("mix", ["clean"], 1s, "retired"))
+  expect choice_for(record, [("upload", :changed)], ["listen"]).reasons()
+    == ["listen: upload doesn't match the record"]
+}
+
+test "an edited file isn't made, but may be a source" {
+  var record = episode()
+  record.recipes.push(recipe("clean", ["clean"], 1s, each("sox", "retired")))
+  expect choice_for(record, [("upload", :intact)], ["mix"]).reasons()
+    == ["mix: clean was edited in place, and steps would leave out the edit"]
+  expect choice_for(record, [("clean", :intact)], ["mix"]).steps == [record.recipes[1]]
+}
+
+test "a stranded file isn't made, even from another source" {
+  record = episode_with_stems()
+  fingerprints = [Fingerprint { path: "clean", bytes: 29, sha256: none }]
+  saved = Rebuild { sources: ["clean"], steps: [record.recipes[1]], fingerprints }
+  expect choice_for(record, [("stems", :intact)], ["listen"], [("mix", saved)]).reasons()
+    == ["listen: mix was made from clean, which has changed"]
+}
+
+test "a loop is blamed only if it has no way in" {
+  var record = pair()
+  record.files["mp3"] = Recorded { bytes: 1 }
+  record.recipes.push(recipe("mp3", ["wav"], 1s))
+  reason = "wav is missing, and every way to it ends in a loop of missing files"
+  expect choice_for(record, [], ["mp3", "wav"]).reasons() == ["mp3: {reason}", "wav: {reason}"]
+
+  record.files["upload"] = Recorded { bytes: 1 }
+  (tool, state, fault): (Text, State, Text) = each(
+    ("sox", :changed, "upload doesn't match the record"),
+    ("rip", :intact, "a recipe for flac needs rip, which isn't available"),
+  )
+  record.recipes.insert(each(0, 3), recipe("flac", ["upload"], 1s, tool))
+  expect choice_for(record, [("upload", state)], ["mp3"]).reasons() == ["mp3: {fault}"]
+}
