@@ -2,6 +2,7 @@
 import file_details
 import io
 import json
+import ./faults
 import ./folders
 import ./instructions { Instructions }
 import ./library
@@ -12,6 +13,12 @@ import ./record_file { watch_record }
 import ./removal
 import ./report
 import ./safety
+import ./wanted { Request }
+import ./ways
+import ./worklist { WorkList }
+
+// The text is printed even if part of the work couldn't be done.
+pub data Output { text: Text, is_complete: Bool = true }
 
 pub fn make_plan(root: Path, record_path: Path, limit: Seconds, out: Path?) -> Text {
   claim io.Folder.remove never called
@@ -96,6 +103,25 @@ pub fn apply_plan(root: Path, record_path: Path, plan_file: Path) -> Text {
   }
 
   report.outcome(host_record, removed)
+}
+
+pub fn make_list(root: Path, record_path: Path, request: Request) -> Output {
+  claim never uses files except [files.read, io.Folder.lock]
+
+  folder = io.Folder.open_to_read(root)
+  _lock = folder.lock(shared: true)
+  host_record = read_record(record_path)
+  earlier = instructions.load(folder)
+  old_sources = sources_in(earlier.files)
+  folders.refuse_inner_libraries(root, folder, host_record.files.keys() + old_sources.keys())
+  wanted = request.files_in(host_record)
+  survey = library.take_survey(root, folder, host_record, old_sources)
+  barred = faults.edited_or_stranded(host_record, survey, earlier)
+  choice = ways.choose(host_record, survey, barred, wanted)
+  list = WorkList.new(host_record, wanted, choice.steps)
+
+  for path, fault in choice.lost { io.print_error(report.loss(path, fault)) }
+  Output { text: report.work_list(host_record, list), is_complete: choice.lost.is_empty() }
 }
 
 // Needs no record, since the instructions stand by themselves.

@@ -1,8 +1,9 @@
 // The command line. It exits with 1 if the work was refused or failed, and 2 for wrong arguments.
 import cli
 import io
-import ./commands
+import ./commands { Output }
 import ./removal
+import ./wanted { Request }
 
 // These are the only ways to change a file, and `carry_out` has claims about when it removes one.
 claim never uses files except [
@@ -24,6 +25,8 @@ type Command =
   // check a plan again, save its instructions, and remove its files
   | apply(library: cli.File, ApplyOptions)
   | steps(library: cli.File, files: List<Text>)  // print how to remake these removed files, or all
+  // print one list of work that brings back these files and folders, or all that are live
+  | remake(library: cli.File, files: List<Text>, RemakeOptions)
 
 type Limit = Duration where it >= 0s, "can't be negative"
 
@@ -38,24 +41,39 @@ data ApplyOptions {
   plan: cli.File,    // a plan that was saved with --out
 }
 
+data RemakeOptions {
+  record: cli.File,  // the host's record of files, recipes, tools and feeds
+  feed: List<Text>,  // bring back this feed's files, whether or not it's live
+}
+
 Options is cli.Cli { command as "COMMAND" }
 PlanOptions is cli.Cli { limit as "--limit TIME" }
+RemakeOptions is cli.Cli { feed as "--feed NAME" }
 
-fn run(command: Command) -> Text {
+fn run(command: Command) -> Output {
   claim before commands.apply_plan(_, _, _) { command is :apply(_, _) }
 
-  match command {
+  text = match command {
     :plan(library, options) =>
       commands.make_plan(library.path(), options.record.path(), options.limit, options.out?.path())
     :apply(library, options) =>
       commands.apply_plan(library.path(), options.record.path(), options.plan.path())
     :steps(library, files) => commands.show_steps(library.path(), files)
+    :remake(library, names, options) => {
+      request = Request { names, feeds: options.feed }
+      return commands.make_list(library.path(), options.record.path(), request)
+    }
   }
+
+  Output { text }
 }
 
 fn main() -> u8 {
   options = cli.read<Options>("pruner") catch e { return cli.report(e) }
   output = run(options.command) catch e { return io.report(1, "pruner: {e}") }
-  io.with_stdout(add => add(output)) catch e { return io.report(1, "pruner: output was lost: {e}") }
-  0
+  io.with_stdout(add => add(output.text)) catch e {
+    return io.report(1, "pruner: output was lost: {e}")
+  }
+
+  if output.is_complete { 0 } else { 1 }
 }

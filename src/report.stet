@@ -1,11 +1,13 @@
 // The words that the commands print.
 import printf
 import unicode
+import ./faults { Fault }
 import ./instructions { Instructions }
 import ./library { Survey }
 import ./plan { Plan, Rebuild }
-import ./record { Record, instructions_name }
+import ./record { Recipe, Record, instructions_name }
 import ./safety
+import ./worklist { WorkList }
 
 // Writes a time as --limit reads it, as in 1h30m or 2m0.5s.
 pub fn time_text(time: Duration) -> Text {
@@ -55,13 +57,36 @@ pub fn outcome(record: Record, removed: [Text]) -> Text {
 }
 
 pub fn steps(path: Str, rebuild: Rebuild) -> Text {
-  var lines: List<Text> = ["To remake {path} ({time_to_follow(rebuild)}):"]
-  for at, step in rebuild.steps {
-    tool = if step.settings is some(settings) { "{step.tool} [{settings}]" } else { step.tool }
-    time = time_text(step.seconds)
-    lines.push("  {at + 1}. {tool}: {step.inputs.join(", ")} -> {step.output} ({time})")
+  numbered("To remake {path} ({time_to_follow(rebuild)}):", rebuild.steps.map(step_text))
+}
+
+pub fn work_list(record: Record, list: WorkList) -> Text {
+  if list.steps.is_empty() { return "There are no steps to run.\n" }
+
+  staying = amount(record, list.staying_files())
+  space = printf.format_size(list.peak_bytes, :decimal)
+  var items = List<Text>()
+  for step in list.steps {
+    items.push(step_text(step.recipe))
+    for path in step.delete { items.push("delete {path}") }
   }
 
+  numbered("To remake {staying} in {time_text(list.time)}, with {space} free:", items)
+}
+
+// This isn't a LogLine, which would put some names in quotes and cut long ones short.
+pub fn loss(path: Str, fault: Fault) -> Text {
+  printf.replace_control_chars("can't remake {path}: {fault}")
+}
+
+fn step_text(step: Recipe) -> Text {
+  tool = if step.settings is some(settings) { "{step.tool} [{settings}]" } else { step.tool }
+  "{tool}: {step.inputs.join(", ")} -> {step.output} ({time_text(step.seconds)})"
+}
+
+fn numbered(heading: Str, items: [Text]) -> Text {
+  var lines: List<Text> = [heading]
+  for at, item in items { lines.push("  {at + 1}. {item}") }
   lines.map(line => printf.replace_control_chars(line) + "\n").join("")
 }
 
