@@ -105,7 +105,7 @@ pub fn apply_plan(root: Path, record_path: Path, plan_file: Path) -> Text {
   report.outcome(host_record, removed)
 }
 
-pub fn make_list(root: Path, record_path: Path, request: Request) -> Output {
+pub fn make_list(root: Path, record_path: Path, request: Request, as_json: Bool) -> Output {
   claim never uses files except [files.read, io.Folder.lock]
 
   folder = io.Folder.open_to_read(root)
@@ -121,7 +121,8 @@ pub fn make_list(root: Path, record_path: Path, request: Request) -> Output {
   list = WorkList.new(host_record, wanted, choice.steps)
 
   for path, fault in choice.lost { io.print_error(report.loss(path, fault)) }
-  Output { text: report.work_list(host_record, list), is_complete: choice.lost.is_empty() }
+  text = if as_json { report.work_list_json(list) } else { report.work_list(host_record, list) }
+  Output { text, is_complete: choice.lost.is_empty() }
 }
 
 // Needs no record, since the instructions stand by themselves.

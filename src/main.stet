@@ -44,6 +44,7 @@ data ApplyOptions {
 data RemakeOptions {
   record: cli.File,  // the host's record of files, recipes, tools and feeds
   feed: List<Text>,  // bring back this feed's files, whether or not it's live
+  json: Bool,        // print the list as JSON
 }
 
 Options is cli.Cli { command as "COMMAND" }
@@ -61,7 +62,7 @@ fn run(command: Command) -> Output {
     :steps(library, files) => commands.show_steps(library.path(), files)
     :remake(library, names, options) => {
       request = Request { names, feeds: options.feed }
-      return commands.make_list(library.path(), options.record.path(), request)
+      return commands.make_list(library.path(), options.record.path(), request, options.json)
     }
   }
 

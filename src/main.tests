@@ -1548,3 +1548,24 @@ test "remake waits for a host that publishes under the lock, but not for a reade
     expect process.wait_for_exit(1m) == 0 and (process.stdout() == no_steps) != is_shared
   })
 }
+
+test "--json prints one object, even with no steps or a file that can't come back" with scenarios {
+  var record = episode()
+  record.recipes[1].settings = "-n"
+  record.recipes[2].seconds = 500ms
+  with_files(record, [("clean", "x".repeat(30))], () => {
+    list = `{"seconds":30.5,"peak_bytes":45,"steps":[`
+      + `{"output":"mix","tool":"sox","settings":"-n","inputs":["clean"],"seconds":30,"delete":[]},`
+      + `{"output":"listen","tool":"sox","inputs":["mix"],"seconds":0.5,"delete":["mix"]}]}`
+    expect run_remake("--json") == CommandResult { stdout: json.pretty(list) + "\n" }
+
+    empty = json.pretty(`{"seconds":0,"peak_bytes":0,"steps":[]}`) + "\n"
+    expect run_remake("--json clean") == CommandResult { stdout: empty }
+    expect run_remake("--json upload") == cannot_remake(
+      "upload",
+      "upload is missing, and no recipe makes it from other files",
+      empty,
+    )
+    expect run_remake("--json uplod") == refused("nothing in the record matches uplod")
+  })
+}

@@ -1,11 +1,13 @@
 // The words that the commands print.
+import format { Flat }
+import json { Json }
 import printf
 import unicode
 import ./faults { Fault }
 import ./instructions { Instructions }
 import ./library { Survey }
 import ./plan { Plan, Rebuild }
-import ./record { Recipe, Record, instructions_name }
+import ./record { Recipe, Record, Seconds, instructions_name }
 import ./safety
 import ./worklist { WorkList }
 
@@ -72,6 +74,17 @@ pub fn work_list(record: Record, list: WorkList) -> Text {
   }
 
   numbered("To remake {staying} in {time_text(list.time)}, with {space} free:", items)
+}
+
+data JsonStep { recipe: Flat<Recipe>, delete: List<Text> }
+data JsonList { seconds: Seconds, peak_bytes: Int, steps: List<JsonStep> }
+
+JsonList is Json
+
+pub fn work_list_json(list: WorkList) -> Text {
+  items = list.steps.map(step => JsonStep { recipe: Flat(step.recipe), delete: step.delete })
+  whole = JsonList { seconds: list.time, peak_bytes: list.peak_bytes, steps: items }
+  json.pretty(json.encode(whole)) + "\n"
 }
 
 // This isn't a LogLine, which would put some names in quotes and cut long ones short.
