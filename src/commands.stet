@@ -117,7 +117,7 @@ pub fn make_list(root: Path, record_path: Path, request: Request, as_json: Bool)
   wanted = request.files_in(host_record)
   survey = library.take_survey(root, folder, host_record, old_sources)
   barred = faults.edited_or_stranded(host_record, survey, earlier)
-  choice = ways.choose(host_record, survey, barred, wanted)
+  choice = ways.choose(host_record, survey, earlier, barred, wanted)
   list = WorkList.new(host_record, wanted, choice.steps)
 
   for path, fault in choice.lost { io.print_error(report.loss(path, fault)) }

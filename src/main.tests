@@ -14,7 +14,7 @@ import ./instructions { Instructions }
 import ./plan { Fingerprint, Plan, Rebuild }
 import ./record { Feed, Recipe, Record, Recorded }
 import ./samples {
-  episode, episode_with_stems, first_take, has_edit, pair, recipe, record_of, tangle,
+  episode, episode_with_stems, first_take, has_edit, pair, recipe, record_of, stereo, tangle,
 }
 
 // Runs a test on a machine that has this record, and all of its files in the folder audio.
@@ -1567,5 +1567,25 @@ test "--json prints one object, even with no steps or a file that can't come bac
       empty,
     )
     expect run_remake("--json uplod") == refused("nothing in the record matches uplod")
+  })
+}
+
+test "a list for one file is no slower than its saved steps" with scenarios {
+  with_files(stereo(), [("up.wav", "take one"), ("left.flac", "lf")], () => {
+    source = Fingerprint { path: "up.wav", bytes: 8, sha256: none }
+    write_instructions("mix.wav", source, stereo().recipes[..4])
+    expect run_remake("mix.wav") == CommandResult {
+      stdout: """
+        To remake 1 file (9 B) in 5m15s, with 17 B free:
+          1. denoise: up.wav -> clean.wav (4m)
+          2. sox: clean.wav -> left.wav (10s)
+          3. sox: clean.wav -> right.wav (20s)
+          4. delete clean.wav
+          5. sox: left.wav, right.wav -> mix.wav (45s)
+          6. delete left.wav
+          7. delete right.wav
+
+        """,
+    }
   })
 }

@@ -89,3 +89,27 @@ pub fn first_take() -> Record {
     feeds: [],
   }
 }
+
+// The left track is quickest from its FLAC, but the mix is quickest if both tracks come from the
+// cleaned one, as they do in the first four recipes.
+pub fn stereo() -> Record {
+  var record = record_of(
+    [
+      ("up.wav", 8),
+      ("clean.wav", 8),
+      ("left.wav", 4),
+      ("left.flac", 2),
+      ("right.wav", 4),
+      ("mix.wav", 9),
+    ],
+    [
+      recipe("clean.wav", ["up.wav"], 240s, "denoise"),
+      recipe("left.wav", ["clean.wav"], 10s),
+      recipe("right.wav", ["clean.wav"], 20s),
+      recipe("mix.wav", ["left.wav", "right.wav"], 45s),
+      recipe("left.wav", ["left.flac"], 100s, "flac"),
+    ],
+  )
+  record.available_tools += ["denoise", "flac"]
+  record
+}

@@ -1,5 +1,6 @@
 // The ways back to the wanted files, from what's in the library now.
 import ./faults { Barred, Fault }
+import ./instructions { Instructions }
 import ./library { Survey }
 import ./planner { Planner }
 import ./record { Recipe, Record }
@@ -8,15 +9,35 @@ import ./record { Recipe, Record }
 pub data Choice { steps: List<Recipe>, lost: Map<Text, Fault> }
 
 // `wanted` is in order of path.
-pub fn choose(record: Record, survey: Survey, barred: Barred, wanted: [Text]) -> Choice {
+pub fn choose(
+  record: Record,
+  survey: Survey,
+  earlier: Instructions,
+  barred: Barred,
+  wanted: [Text],
+) -> Choice {
   recipes = usable_recipes(record, survey, barred, wanted)
   planner = Planner.new(record, survey, recipes, limit: none)
-  steps = planner.steps_to(wanted.filter(path => planner.can_make(path)))
+  goals = wanted.filter(path => planner.can_make(path))
+  var steps = planner.steps_to(goals)
+
+  // The search may miss a way that's quicker because its steps share a file, and `plan` may have
+  // saved such a way when there were other files to start from.
+  if goals is [only] and earlier.files.get(only) is some(rebuild) {
+    saved = Set.of(rebuild.steps)
+    by_saved = Planner.new(record, survey, recipes.filter(recipe => saved.has(recipe)), limit: none)
+    if by_saved.can_make(only) { steps = quicker(steps, by_saved.steps_to(goals)) }
+  }
 
   lost = files_behind(recipes, wanted).filter(path => not is_at_hand(survey, planner, path))
   failing = recipes.filter(recipe => lost.has(recipe.output))
   found = faults.trace(record, survey, barred, failing, lost)
   Choice { steps, lost: Map.of_pairs(wanted.filter_map(path => (path, try found.get(path)))) }
+}
+
+// A tie goes to the first.
+fn quicker(take first: List<Recipe>, take second: List<Recipe>) -> List<Recipe> {
+  if second.sum(step => step.seconds) < first.sum(step => step.seconds) { second } else { first }
 }
 
 fn is_at_hand(survey: Survey, planner: Planner, path: Str) -> Bool {

@@ -1,8 +1,7 @@
-import ./instructions { Instructions }
 import ./library { State }
 import ./plan { Fingerprint, Rebuild }
 import ./record { Recorded }
-import ./samples { all_intact, episode, episode_with_stems, pair, recipe }
+import ./samples { all_intact, episode, episode_with_stems, pair, recipe, stereo }
 
 // Only the `present` files are there.
 fn survey_of(record: Record, present: [(Text, State)]) -> Survey {
@@ -20,7 +19,7 @@ fn choice_for(
 ) -> Choice {
   survey = survey_of(record, present)
   earlier = Instructions { files: Map.of_pairs(saved) }
-  choose(record, survey, faults.edited_or_stranded(record, survey, earlier), wanted)
+  choose(record, survey, earlier, faults.edited_or_stranded(record, survey, earlier), wanted)
 }
 
 fn Choice.reasons(self) -> List<Text> { @lost.map((path, fault) => "{path}: {fault}") }
@@ -95,4 +94,35 @@ test "a loop is blamed only if it has no way in" {
   )
   record.recipes.insert(each(0, 3), recipe("flac", ["upload"], 1s, tool))
   expect choice_for(record, [("upload", state)], ["mp3"]).reasons() == ["mp3: {fault}"]
+}
+
+test "saved steps are used for one file, if they still work and are quicker" {
+  var record = stereo(), wanted: List<Text> = ["mix.wav"]
+  var present: List<(Text, State)> = [("up.wav", :intact), ("left.flac", :intact)]
+  saved = Rebuild { sources: ["up.wav"], steps: copy record.recipes[..4] }
+  var expected: List<Size> = [4, 0, 2, 3]
+  match each("alone", "with a file that's back", "with another", "tied", "tool gone") {
+    "alone" => expected = [0, 1, 2, 3]
+    "with a file that's back" => {
+      wanted.push("up.wav")
+      expected = [0, 1, 2, 3]
+    }
+    "with another" => wanted.push("right.wav")
+    "tied" => record.recipes[4].seconds = 10s
+    else => record.recipes[1].tool = "retired"
+  }
+
+  expect choice_for(record, present, wanted, [("mix.wav", saved)]).steps
+    == expected.map(at => record.recipes[at])
+}
+
+test "saved steps don't make a file that's back, or one that mustn't be made" {
+  var record = stereo()
+  saved = Rebuild { sources: ["up.wav"], steps: copy record.recipes[..4] }
+  present: List<(Text, State)> = [("up.wav", :intact), ("clean.wav", :intact)]
+  expect choice_for(record, present, ["mix.wav"], [("mix.wav", saved)]).steps
+    == record.recipes[1..4]
+
+  record.recipes.push(recipe("left.wav", ["left.wav"], 1s))
+  expect choice_for(record, present, ["mix.wav"], [("mix.wav", saved)]).steps.is_empty()
 }
