@@ -2,8 +2,8 @@
 import file_details
 import io
 import json
-import ./faults
 import ./folders
+import ./inspection { Findings, inspect }
 import ./instructions { Instructions }
 import ./library
 import ./plan { Plan, Rebuild, is_source_in, sources_in }
@@ -115,8 +115,7 @@ pub fn make_list(root: Path, record_path: Path, request: Request, as_json: Bool)
   old_sources = sources_in(earlier.files)
   folders.refuse_inner_libraries(root, folder, host_record.files.keys() + old_sources.keys())
   wanted = request.files_in(host_record)
-  survey = library.take_survey(root, folder, host_record, old_sources)
-  barred = faults.edited_or_stranded(host_record, survey, earlier)
+  Findings { survey, barred } = inspect(root, folder, host_record, earlier, wanted)
   choice = ways.choose(host_record, survey, earlier, barred, wanted)
   list = WorkList.new(host_record, wanted, choice.steps)
 

@@ -11,8 +11,9 @@ pub type State =
   | linked   // Its path goes through a symbolic link, or it has another name that's in use.
 
 pub data Survey {
-  states: Map<Text, State>,           // of each recorded file
+  states: Map<Text, State>,  // of each recorded file
   stats: Map<Text, io.Stat> = Map(),  // of those that were found, taken before they were read
+  unread: Set<Text> = Set(),  // those that only count as intact by their size, and have a digest
 }
 
 pub fn Survey.is_intact(self, path: Str) -> Bool { @states.get(path) == :intact }
@@ -140,6 +141,31 @@ pub fn take_survey(
   }
 
   Survey { states, stats }
+}
+
+// Reads no file, so a file with a digest can't be relied on until `read_digest` has compared it.
+pub fn take_quick_survey(
+  root: Path,
+  folder: io.Folder,
+  record: Record,
+  old_sources: Set<Text>,
+) -> Survey {
+  var sizes = Record { files: record.files, recipes: [], available_tools: [], feeds: [] }
+  for _, edit file in sizes.files { file.sha256 = none }
+
+  var survey = take_survey(root, folder, sizes, old_sources)
+  for path, file in record.files {
+    if file.sha256 is not none and survey.is_intact(path) { survey.unread.add(path) }
+  }
+
+  survey
+}
+
+pub fn Survey.read_digest(edit self, folder: io.Folder, record: Record, path: Str) {
+  if not @unread.has(path) { return }
+
+  if record.files.get(path)?.sha256 != digest_of(folder, path) { @states[path] = :changed }
+  _ = @unread.swap_remove(path)
 }
 
 spec fn matches_record(path: Text, found: io.Stat?, recorded: Recorded) -> Bool {

@@ -35,6 +35,19 @@ pub fn choose(
   Choice { steps, lost: Map.of_pairs(wanted.filter_map(path => (path, try found.get(path)))) }
 }
 
+// The wanted files, and those on any way to a missing one that could be taken.
+pub fn files_involved(
+  record: Record,
+  survey: Survey,
+  barred: Barred,
+  wanted: [Text],
+) -> List<Text> {
+  recipes = usable_recipes(record, survey, barred, wanted)
+  planner = Planner.new(record, survey, recipes, limit: none)
+  possible = recipes.filter(recipe => recipe.inputs.all(path => is_at_hand(survey, planner, path)))
+  files_behind(possible, wanted).keys()
+}
+
 // A tie goes to the first.
 fn quicker(take first: List<Recipe>, take second: List<Recipe>) -> List<Recipe> {
   if second.sum(step => step.seconds) < first.sum(step => step.seconds) { second } else { first }

@@ -1,0 +1,51 @@
+import codec
+import sha256
+import system { FakeDisk }
+import ./samples { episode_with_stems, recipe }
+import ./record { Recorded }
+
+with Fs, Disk, FileInfo, FileControl = FakeDisk.new()
+
+// Gives each file a digest, writes those that are `present`, and returns the ones that get read.
+fn files_read(take record: Record, present: [Text], wanted: [Text]) -> List<Text> {
+  io.make_folders("audio")
+  for path, edit file in record.files {
+    file.sha256 = codec.hex(sha256.sha256("x".repeat(file.bytes)))
+    if present.has(path) { io.save("audio/{path}", "y".repeat(file.bytes)) }
+  }
+
+  earlier = Instructions { files: Map() }
+  survey = inspect("audio", io.Folder.open_to_read("audio"), record, earlier, wanted).survey
+
+  // None of them has the right contents, which only reading it can show.
+  expect present.all(path => survey.unread.has(path) == survey.is_intact(path))
+  present.filter(path => not survey.is_intact(path))
+}
+
+test "a wanted file that's there is read, and what it was made from isn't" {
+  everything = episode_with_stems().files.keys()
+  expect files_read(episode_with_stems(), everything, ["mix"]) == ["mix"]
+}
+
+test "the nearest files on each way to a missing one are read" {
+  (present, expected): (List<Text>, List<Text>) = each(
+    (["upload", "stems"], ["upload", "stems"]),
+    (["upload", "stems", "clean"], ["stems", "clean"]),
+    (["upload", "stems", "mix"], ["mix"]),
+  )
+  expect files_read(episode_with_stems(), present, ["listen"]) == expected
+}
+
+test "a file isn't read for a way that can't be taken" {
+  var record = episode_with_stems()
+  match each("tool gone", "edited", "other input lost") {
+    "tool gone" => record.recipes[0].tool = "retired"
+    "edited" => record.recipes.push(recipe("clean", ["clean"], 1s))
+    else => {
+      record.files["guest"] = Recorded { bytes: 1 }
+      record.recipes[0].inputs.push("guest")
+    }
+  }
+
+  expect files_read(record, ["upload", "stems"], ["listen"]) == ["stems"]
+}
