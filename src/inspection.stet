@@ -3,7 +3,7 @@ import io
 import ./faults { Barred }
 import ./instructions { Instructions }
 import ./library { Survey }
-import ./plan { sources_in }
+import ./plan { Fingerprint, sources_in }
 import ./record { Record }
 import ./ways
 
@@ -18,10 +18,40 @@ pub fn inspect(
   wanted: [Text],
 ) -> Findings {
   var survey = library.take_quick_survey(root, folder, record, sources_in(earlier.files))
-  barred = faults.edited_or_stranded(record, survey, earlier)
+  var barred = faults.edited_or_stranded(record, survey, earlier)
 
   // What's found from here on can only rule ways out, so no other file comes to matter.
   involved = ways.files_involved(record, survey, barred, wanted)
-  for path in involved { survey.read_digest(folder, record, path) }
+  var digests = Map<Text, Text>()
+  for path in involved {
+    survey.read_digest(folder, record, path)
+    if not survey.is_missing(path) or barred.has(path) { continue }
+    for saved in earlier.files.get(path)?.fingerprints else continue {
+      if differs_unrecorded(root, record, survey, saved, edit digests) {
+        barred[path] = :stranded(saved.path)
+        break
+      }
+    }
+  }
+
   Findings { survey, barred }
+}
+
+// The record has dropped this source's digest, and what's at its path doesn't have the saved one.
+// `digests` has those that were read before, since many files may share a source.
+fn differs_unrecorded(
+  root: Path,
+  record: Record,
+  survey: Survey,
+  saved: Fingerprint,
+  edit digests: Map<Text, Text>,
+) -> Bool {
+  recorded = record.files.get(saved.path) else return false
+  found = survey.stats.get(saved.path) else return false
+  if saved.sha256 is none or recorded.sha256 is not none or found.kind is not :file { return false }
+
+  found.size != saved.bytes
+    or saved.has_other_digest(
+      digests.get_or_insert_by(saved.path, () => library.digest_through_links(root, saved.path))
+    )
 }

@@ -1589,3 +1589,72 @@ test "a list for one file is no slower than its saved steps" with scenarios {
     }
   })
 }
+
+// The cleaned track was removed when its upload, "take one", still had a digest in the record.
+fn write_instructions_with_digest() {
+  source = Fingerprint { path: "up.wav", bytes: 8, sha256: codec.hex(sha256.sha256("take one")) }
+  write_instructions("clean.wav", source, first_take().recipes[..1])
+}
+
+test "remake compares a digest that the record has dropped" with scenarios {
+  with_files(first_take(), [("up.wav", "take two")], () => {
+    write_instructions_with_digest()
+    path: Text = each("clean.wav", "mix.wav")
+    expect run_remake(path)
+      == cannot_remake(path, "clean.wav was made from up.wav, which has changed")
+
+    write_file("audio/up.wav", "take one")
+    outcome = run_remake(path)
+    expect outcome.exit_code == 0 and outcome.stdout.contains("1. denoise: up.wav -> clean.wav")
+  })
+}
+
+// What has become of the upload.
+table Upload    | strands: Bool {
+  same          | false
+  other_take    | true
+  other_size    | true
+  link_to_same  | false
+  link_to_other | true
+  gone          | false
+  pipe          | false
+  unlisted      | false
+}
+
+test "a dropped digest that differs strands the file, even if there's another way" with scenarios {
+  var record = first_take()
+  record.files["clean.flac"] = Recorded { bytes: 4 }
+  record.recipes.push(recipe("clean.wav", ["clean.flac"], 1s))
+  with_files(
+    copy record,
+    [("clean.flac", "flac"), ("one", "take one"), ("two", "take two")],
+    () => {
+      write_instructions_with_digest()
+      upload = each(Upload.all)
+      match upload {
+        :same => write_file("audio/up.wav", "take one")
+        :other_take => write_file("audio/up.wav", "take two")
+        :other_size => write_file("audio/up.wav", "take three")
+        :link_to_same => make_symlink("one", "audio/up.wav")
+        :link_to_other => make_symlink("two", "audio/up.wav")
+        :gone => {}
+        :pipe => make_pipe("audio/up.wav", 0o600)
+        :unlisted => {
+          write_file("audio/up.wav", "take two")
+          _ = record.files.swap_remove("up.wav")
+          record.recipes.remove(0)
+          write_record(record)
+        }
+      }
+
+      stdout =
+        "To remake 1 file (8 B) in 1s, with 8 B free:\n  1. sox: clean.flac -> clean.wav (1s)\n"
+      expect run_remake("clean.wav")
+        == if upload.strands {
+          cannot_remake("clean.wav", "clean.wav was made from up.wav, which has changed")
+        } else {
+          CommandResult { stdout }
+        }
+    },
+  )
+}
