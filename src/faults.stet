@@ -8,6 +8,7 @@ pub type Cause =
   | linked
   | edited
   | stranded(source: Text)
+  | inside_file(Text)
   | no_tool(Text)
   | no_recipe
   | in_loop
@@ -22,6 +23,7 @@ pub Fault is Shown {
       :linked => "{@path} is or has a link"
       :edited => "{@path} was edited in place, and steps would leave out the edit"
       :stranded(source) => "{@path} was made from {source}, which has changed"
+      :inside_file(other) => "{@path} would be inside {other}, which is a file and not a folder"
       :no_tool(tool) => "a recipe for {@path} needs {tool}, which isn't available"
       :no_recipe => "{@path} is missing, and no recipe makes it from other files"
       :in_loop => "{@path} is missing, and every way to it ends in a loop of missing files"

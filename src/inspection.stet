@@ -1,6 +1,7 @@
 // What `remake` has to find out from the disk. Digests are slow, so it reads as little as it can.
 import io
 import ./faults { Barred }
+import ./folders { folders_above }
 import ./instructions { Instructions }
 import ./library { Survey }
 import ./plan { Fingerprint, sources_in }
@@ -22,10 +23,17 @@ pub fn inspect(
 
   // What's found from here on can only rule ways out, so no other file comes to matter.
   involved = ways.files_involved(record, survey, barred, wanted)
+  missing = involved.filter(path => survey.is_missing(path))
+  for path in involved { survey.read_digest(folder, record, path) }
+
+  in_the_way = files_in_the_way(folder, missing)
   var digests = Map<Text, Text>()
-  for path in involved {
-    survey.read_digest(folder, record, path)
-    if not survey.is_missing(path) or barred.has(path) { continue }
+  for path in missing {
+    if folders_above([path]).first_where(above => in_the_way.has(above)) is some(other) {
+      barred[path] = :inside_file(other)
+    }
+
+    if barred.has(path) { continue }
     for saved in earlier.files.get(path)?.fingerprints else continue {
       if differs_unrecorded(root, record, survey, saved, edit digests) {
         barred[path] = :stranded(saved.path)
@@ -35,6 +43,16 @@ pub fn inspect(
   }
 
   Findings { survey, barred }
+}
+
+// The paths where these files need folders, but another file stands, or one of these is to be made.
+fn files_in_the_way(folder: io.Folder, missing: [Text]) -> Set<Text> {
+  files = Set.of(missing)
+  Set.of(
+    folders_above(missing).filter(
+      above => files.has(above) or (folder.stat(above) is some(found) and found.kind != :folder)
+    )
+  )
 }
 
 // The record has dropped this source's digest, and what's at its path doesn't have the saved one.

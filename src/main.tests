@@ -1658,3 +1658,29 @@ test "a dropped digest that differs strands the file, even if there's another wa
     },
   )
 }
+
+fn inside(other: Str) -> Text {
+  "ep1/raw/mix would be inside {other}, which is a file and not a folder"
+}
+
+test "no step needs a folder where there's a file, or where the list makes one" with scenarios {
+  record = record_of(
+    [("upload", 1), ("ep1", 1), ("ep1/raw/mix", 1), ("listen", 1)],
+    [
+      recipe("ep1", ["upload"], 1s),
+      recipe("ep1/raw/mix", ["upload"], 1s),
+      recipe("listen", ["ep1/raw/mix"], 1s),
+    ],
+  )
+  with_files(record, [("upload", "x")], () => {
+    // A folder that isn't there yet is no obstacle.
+    expect run_remake("listen").exit_code == 0
+
+    stdout = "To remake 1 file (1 B) in 1s, with 1 B free:\n  1. sox: upload -> ep1 (1s)\n"
+    expect run_remake("listen ep1") == cannot_remake("listen", inside("ep1"), stdout)
+
+    other: Text = each("ep1", "ep1/raw")
+    write_file("audio/{other}", "notes")
+    expect run_remake("listen") == cannot_remake("listen", inside(other))
+  })
+}
