@@ -3,7 +3,7 @@ import file_details
 import io
 import json
 import ./folders
-import ./inspection { Findings, inspect }
+import ./inspection { Findings, inspect, look_again }
 import ./instructions { Instructions }
 import ./library
 import ./plan { Plan, Rebuild, is_source_in, sources_in }
@@ -118,6 +118,7 @@ pub fn make_list(root: Path, record_path: Path, request: Request, as_json: Bool)
   Findings { survey, barred } = inspect(root, folder, host_record, earlier, wanted)
   choice = ways.choose(host_record, survey, earlier, barred, wanted)
   list = WorkList.new(host_record, wanted, choice.steps)
+  look_again(folder, survey, wanted, list)
 
   for path, fault in choice.lost { io.print_error(report.loss(path, fault)) }
   text = if as_json { report.work_list_json(list) } else { report.work_list(host_record, list) }

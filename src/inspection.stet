@@ -7,6 +7,7 @@ import ./library { Survey }
 import ./plan { Fingerprint, sources_in }
 import ./record { Record }
 import ./ways
+import ./worklist { WorkList }
 
 pub data Findings { survey: Survey, barred: Barred }
 
@@ -72,4 +73,19 @@ fn differs_unrecorded(
     or saved.has_other_digest(
       digests.get_or_insert_by(saved.path, () => library.digest_through_links(root, saved.path))
     )
+}
+
+// Reading digests may take hours, in which a host that doesn't take the lock may write anywhere.
+pub fn look_again(folder: io.Folder, survey: Survey, wanted: [Text], list: WorkList) {
+  for path in wanted {
+    if survey.is_intact(path) { survey.confirm(folder, path) }
+  }
+
+  for step in list.steps {
+    for input in step.recipe.inputs {
+      if survey.is_intact(input) { survey.confirm(folder, input) }
+    }
+
+    survey.confirm(folder, step.recipe.output)
+  }
 }

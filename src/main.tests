@@ -1684,3 +1684,28 @@ test "no step needs a folder where there's a file, or where the list makes one" 
     expect run_remake("listen") == cannot_remake("listen", inside(other))
   })
 }
+
+test "remake prints no list if a file that matters is written while it reads" with scenarios {
+  var record = episode()
+  record.files["notes"] = Recorded { bytes: 1 }
+  record.files["spare"] = Recorded { bytes: 1 }
+  record.files["slow"] = Recorded { bytes: 1, sha256: codec.hex(sha256.sha256("x")) }
+  with_files(record, [("upload", "x".repeat(50)), ("notes", "x"), ("slow", "x")], () => {
+    undisturbed = run_remake("listen notes slow")
+    set_disk_fault(:stalled("audio/slow"))
+    process = start_command("remake audio --record record.json listen notes slow")
+    wait(1s)
+    expect process.exit_code() is none
+
+    path = each("upload", "mix", "listen", "notes", "spare")
+    write_file("audio/{path}", "made by hand")
+    set_disk_fault(:ok)
+    exit_code = process.wait_for_exit(1m) else panic("remake should have ended")
+    expect CommandResult { exit_code, stdout: process.stdout(), stderr: process.stderr() }
+      == if path == "spare" {
+        undisturbed
+      } else {
+        refused("stopped early, because {path} changed during the run")
+      }
+  })
+}
