@@ -12,7 +12,7 @@ import server/scenarios {
 }
 import ./instructions { Instructions }
 import ./plan { Fingerprint, Plan, Rebuild }
-import ./record { Feed, Recipe, Record, Recorded }
+import ./record { Feed, Recipe, Record, Recorded, Seconds }
 import ./samples {
   episode, episode_with_stems, first_take, has_edit, pair, recipe, record_of, stereo, tangle,
 }
@@ -1707,5 +1707,182 @@ test "remake prints no list if a file that matters is written while it reads" wi
       } else {
         refused("stopped early, because {path} changed during the run")
       }
+  })
+}
+
+// A slow model of `remake`, which goes by the ticket's words and the disk alone.
+data ListedStep {
+  output: Text,
+  tool: Text,
+  inputs: List<Text>,
+  seconds: Seconds,
+  delete: List<Text>,
+}
+
+data Listed { seconds: Seconds, peak_bytes: Int, steps: List<ListedStep> }
+
+Listed is json.Json
+
+fn matches(path: Str, bytes: Int, digest: Text?) -> Bool {
+  contents = read_file("audio/{path}") else return false
+  contents.size == bytes and (digest is none or digest == codec.hex(sha256.sha256(contents)))
+}
+
+fn matching_files(record: Record) -> List<Text> {
+  record.files.filter((path, file) => matches(path, file.bytes, file.sha256)).keys()
+}
+
+fn has_other_source(record: Record, path: Str) -> Bool {
+  (saved_fingerprints(path) else []).any(saved => {
+    now = record.files.get(saved.path) else panic("it's recorded")
+    if now.bytes != saved.bytes { return true }
+    if saved.sha256 is none { return false }
+    if now.sha256 is not none { return now.sha256 != saved.sha256 }
+    io.exists("audio/{saved.path}") and not matches(saved.path, saved.bytes, saved.sha256)
+  })
+}
+
+fn allowed_recipes(record: Record) -> List<Recipe> {
+  record.recipes.filter(
+    way => way.tool == "sox"
+      and not io.exists("audio/{way.output}")
+      and not has_edit(record, way.output)
+      and not has_other_source(record, way.output)
+  )
+}
+
+fn obtainable_files(record: Record) -> List<Text> {
+  var files = matching_files(record)
+  allowed = allowed_recipes(record)
+  for _ in 0..record.files.size {
+    for way in allowed {
+      if way.inputs.all(input => files.has(input)) { files.push_unique(way.output) }
+    }
+  }
+
+  files
+}
+
+fn add_in_order(edit order: List<Text>, list: Listed, path: Text) {
+  step = list.steps.first_where(step => step.output == path) else return
+  if order.has(path) { return }
+  for input in step.inputs { add_in_order(edit order, list, input) }
+  order.push(path)
+}
+
+// Does the work as the host would, and judges each line as it comes.
+fn follow(record: Record, list: Listed, wanted: [Text]) {
+  allowed = allowed_recipes(record)
+  var made = List<Text>(), peak = 0
+  for at, step in list.steps {
+    expect allowed.has(recipe(step.output, step.inputs, step.seconds, step.tool))
+    expect step.inputs.all(input => matching_files(record).has(input))
+    expect not io.exists("audio/{step.output}")
+    write_file("audio/{step.output}", "x".repeat(record.size_of(step.output)))
+    made.push(step.output)
+    peak = max(peak, made.sum(path => record.size_of(path)))
+
+    expect step.delete == made.sorted().filter(
+      path => not wanted.has(path)
+        and not record.feeds[0].files.has(path)
+        and record.files.get(path)?.keep == false
+        and not list.steps[at + 1..].any(later => later.inputs.has(path))
+    )
+    for path in step.delete { remove_file("audio/{path}") }
+    made.retain(path => not step.delete.has(path))
+  }
+
+  expect list.peak_bytes == peak and list.seconds == list.steps.sum(step => step.seconds)
+}
+
+fn is_true_reason(record: Record, reason: Str) -> Bool {
+  obtainable = obtainable_files(record)
+  record.files.any((path, _) => {
+    is_there = io.exists("audio/{path}")
+    ways = record.recipes.filter(way => way.output == path)
+    not obtainable.has(path)
+      and ((reason == "{path} doesn't match the record" and is_there)
+        or (reason.starts_with("{path} was edited") and has_edit(record, path))
+        or (reason.starts_with("{path} was made from") and has_other_source(record, path))
+        or (reason.starts_with("a recipe for {path} needs retired")
+          and ways.any(way => way.tool == "retired"))
+        or (reason.starts_with("{path} is missing, and no recipe")
+          and not is_there
+          and ways.is_empty())
+        or (reason.starts_with("{path} is missing, and every way")
+          and not is_there
+          and ways.size > 0
+          and ways.all(way => allowed_recipes(record).has(way))))
+  })
+}
+
+// Half of the files have digests, and some of those are dropped or belied after the pruning.
+fn age_library(edit record: Record, edit rng: random.Rng) {
+  for _, edit file in record.files {
+    if rng.below(2) == 0 {
+      file.sha256 = codec.hex(sha256.sha256("x".repeat(file.bytes)))
+    }
+  }
+
+  write_record(record)
+  prune("{rng.below(9)}s")
+  actions = HostAction.all.filter(action => action != :link_from_feed)
+  for _ in 0..rng.below(5) {
+    path = record.files.keys()[rng.below(record.files.size)]
+    bytes = record.size_of(path)
+    match rng.below(6) {
+      0 => replace_file(edit record, path, "x".repeat(bytes + 1))
+      1 => write_file("audio/{path}", "y".repeat(bytes))
+      2 => {
+        record.files[path] = Recorded { bytes }
+        write_file("audio/{path}", ["x", "y"][rng.below(2)].repeat(bytes))
+      }
+      3 => remove_file("audio/{path}")
+      else => host_does(edit record, actions[rng.below(actions.size)], path)
+    }
+  }
+
+  write_record(record)
+}
+
+test "whatever has happened to a library, its list is the model's, and brings back all that it can" (
+  seed: Int,
+) with scenarios {
+  var record = tangle(seed, max_recipes_each: 3, max_inputs: 2), rng = random.new(seed +% 1)
+  with_library(copy record, () => {
+    age_library(edit record, edit rng)
+    paths = record.files.keys()
+    wanted = Set.of(List.filled_by(1 + rng.below(6), _ => paths[rng.below(paths.size)])).keys()
+    outcome = run_remake("--json {wanted.join(" ")}")
+    list = json.decode<Listed>(outcome.stdout)
+
+    lost = wanted.sorted().filter(path => not obtainable_files(record).has(path))
+    lines = outcome.stderr.lines()
+    expect outcome.exit_code == if lost.is_empty() { 0 } else { 1 }
+    expect lines.size == lost.size
+    for at, path in lost {
+      expect lines[at].strip_prefix("can't remake {path}: ") is some(reason)
+        and is_true_reason(record, reason)
+    }
+
+    var order = List<Text>()
+    for path in wanted.sorted() { add_in_order(edit order, list, path) }
+    expect list.steps.map(step => step.output) == order
+
+    if wanted is [only]
+        and working_steps(record, only) is some(saved)
+        and saved.all(step => allowed_recipes(record).has(step))
+        and saved.all(
+          step => step.inputs.all(
+            input => matching_files(record).has(input) or not io.exists("audio/{input}")
+          )
+        ) {
+      expect list.seconds <= saved.sum(step => step.seconds)
+    }
+
+    follow(record, list, wanted)
+    expect wanted.all(path => lost.has(path) != matching_files(record).has(path))
+    again = run_remake(wanted.join(" "))
+    expect again.stdout == no_steps and again.exit_code == outcome.exit_code
   })
 }
