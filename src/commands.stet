@@ -6,6 +6,7 @@ import ./folders
 import ./inspection { Findings, inspect, look_again }
 import ./instructions { Instructions }
 import ./library
+import ./list_safety
 import ./plan { Plan, Rebuild, is_source_in, sources_in }
 import ./planner
 import ./record { Record, Seconds, instructions_name }
@@ -118,7 +119,12 @@ pub fn make_list(root: Path, record_path: Path, request: Request, as_json: Bool)
   Findings { survey, barred } = inspect(root, folder, host_record, earlier, wanted)
   choice = ways.choose(host_record, survey, earlier, barred, wanted)
   list = WorkList.new(host_record, wanted, choice.steps)
-  look_again(folder, survey, wanted, list)
+  promised = wanted.filter(path => not choice.lost.has(path))
+  if not list_safety.passes(host_record, survey, earlier, promised, list) {
+    panic("the list of work is unsound")
+  }
+
+  look_again(folder, survey, promised, list)
 
   for path, fault in choice.lost { io.print_error(report.loss(path, fault)) }
   text = if as_json { report.work_list_json(list) } else { report.work_list(host_record, list) }

@@ -76,8 +76,8 @@ fn differs_unrecorded(
 }
 
 // Reading digests may take hours, in which a host that doesn't take the lock may write anywhere.
-pub fn look_again(folder: io.Folder, survey: Survey, wanted: [Text], list: WorkList) {
-  for path in wanted {
+pub fn look_again(folder: io.Folder, survey: Survey, promised: [Text], list: WorkList) {
+  for path in promised {
     if survey.is_intact(path) { survey.confirm(folder, path) }
   }
 
