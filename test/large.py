@@ -1,5 +1,6 @@
 #!/usr/bin/env python3
-"""Prunes a large library with the built program, and then follows all of its instructions.
+"""Prunes a large library with the built program, and then follows all of its instructions, and
+one list that brings everything back.
 
 Pass a number of episodes to try another size.
 """
@@ -34,8 +35,9 @@ def derive(path, size, tool, inputs, seconds):
 
 def run(*arguments):
     start = time.monotonic()
-    subprocess.run([os.environ["PROGRAM"], *arguments], check=True, stdout=subprocess.DEVNULL)
+    done = subprocess.run([os.environ["PROGRAM"], *arguments], check=True, stdout=subprocess.PIPE)
     print(f"{arguments[0]}: {time.monotonic() - start:.1f} s")
+    return done.stdout
 
 
 # Every mix uses the jingle, so removing it changes the steps of every episode.
@@ -63,6 +65,8 @@ for number in range(1, CHAIN):
 
 tools = ["flac", "sox", "lame", "opusenc"]
 feeds = [{"name": "main", "live": True, "files": live}]
+archive = [path for path in files if path.endswith(".opus")] + [f"edits/{CHAIN - 1}.wav"]
+feeds.append({"name": "archive", "live": False, "files": archive})
 with open("record.json", "w") as file:
     json.dump({"files": files, "recipes": recipes, "available_tools": tools, "feeds": feeds}, file)
 
@@ -87,3 +91,24 @@ for path, rebuild in instructions.items():
         assert all(needed in kept or needed in made for needed in step["inputs"])
         made.add(step["output"])
     assert path in made and sum(step["seconds"] for step in rebuild["steps"]) <= LIMIT
+
+remake = ["remake", "audio", "--record", "record.json", "--feed", "archive"]
+work = json.loads(run(*remake, "--json"))
+made, in_use, peak = set(), 0, 0
+for step in work["steps"]:
+    deleted, output = step.pop("delete"), step["output"]
+    assert json.dumps(step, sort_keys=True) in recorded and step["tool"] in tools
+    assert all(os.path.exists(f"audio/{needed}") for needed in step["inputs"])
+    assert output not in kept and output not in made
+    add_file(output, files[output]["bytes"])
+    made.add(output)
+    in_use += files[output]["bytes"]
+    peak = max(peak, in_use)
+    for path in deleted:
+        assert path in made
+        os.remove(f"audio/{path}")
+        in_use -= files[path]["bytes"]
+
+assert len(made) > 2 * EPISODES and peak == work["peak_bytes"]
+assert {path for path in files if os.path.exists(f"audio/{path}")} == kept | set(archive)
+assert run(*remake) == b"There are no steps to run.\n"

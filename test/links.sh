@@ -19,6 +19,9 @@ expect_feed_survives() {
   prune
   grep -q 'ep1/mix.wav.* is or has a link' err
   test "$(cat audio/feed/mix.wav audio/ep1/mix.wav)" = mixmix
+
+  if "$PROGRAM" remake audio --record record.json > out 2> err; then exit 1; fi
+  test "$(cat err)" = "can't remake feed/mix.wav: feed/mix.wav is or has a link"
 }
 
 cat > record.json <<'END'

@@ -30,6 +30,11 @@ test -e audio/ep1/mix.wav
 test "$(ls audio/ep1 | tr '\n' ' ')" = 'listen.mp3 upload.wav '
 grep -q '"ep1/mix.wav"' audio/rebuild-instructions.json
 
+echo 'remake takes a record through a pipe, and changes nothing'
+cat record.json | "$PROGRAM" remake audio --record /dev/stdin ep1/ > out
+grep -q '^  1. sox: ep1/upload.wav -> ep1/mix.wav (40s)$' out
+test ! -e audio/ep1/mix.wav
+
 echo 'plan takes a record through a pipe'
 printf 'mix' > audio/ep1/mix.wav
 rm audio/rebuild-instructions.json
@@ -56,6 +61,10 @@ test ! -e audio/ep1/mix.wav
 if [ -e /dev/full ]; then
   echo 'steps that could not be printed are a failure'
   "$PROGRAM" steps audio > /dev/full 2> err && code=0 || code=$?
+  test "$code" = 1
+  grep -q 'output was lost' err
+
+  "$PROGRAM" remake audio --record record.json > /dev/full 2> err && code=0 || code=$?
   test "$code" = 1
   grep -q 'output was lost' err
 fi
