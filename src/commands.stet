@@ -109,6 +109,27 @@ pub fn apply_plan(root: Path, record_path: Path, plan_file: Path) -> Text {
 pub fn make_list(root: Path, record_path: Path, request: Request, as_json: Bool) -> Output {
   claim never uses files except [files.read, io.Folder.lock]
 
+  // It takes the library's lock before it reads anything that another run or the host may change.
+  claim before read_record(_) { io.Folder.lock returned _ }
+  claim before instructions.load(_) { io.Folder.lock returned _ }
+  claim before inspect(_, _, _, _, _) { io.Folder.lock returned _ }
+
+  // In either form, it only gives a list that's sound by what it has just read.
+  claim before report.work_list(_, list) { was_checked(record_path, list) }
+  claim before report.work_list_json(list) { was_checked(record_path, list) }
+
+  // The list is checked for every wanted file that has a way back, and success leaves none out.
+  claim before list_safety.passes(_, _, _, promised, _) {
+    any ways.choose(_, _, _, _, goals) returned chosen {
+      (any Request.files_in(_, _) returned files { files == goals })
+        and every path in goals { promised.has(path) or chosen.lost.has(path) }
+    }
+  }
+
+  claim if succeeds and result.is_complete {
+    any ways.choose(_, _, _, _, _) returned chosen { chosen.lost.is_empty() }
+  }
+
   folder = io.Folder.open_to_read(root)
   _lock = folder.lock(shared: true)
   host_record = read_record(record_path)
@@ -129,6 +150,21 @@ pub fn make_list(root: Path, record_path: Path, request: Request, as_json: Bool)
   for path, fault in choice.lost { io.print_error(report.loss(path, fault)) }
   text = if as_json { report.work_list_json(list) } else { report.work_list(host_record, list) }
   Output { text, is_complete: choice.lost.is_empty() }
+}
+
+spec fn was_checked(record_path: Path, list: WorkList) -> Bool {
+  any list_safety.passes(host_record, survey, earlier, _, checked) returned is_sound {
+    is_sound
+      and identical(checked, list)
+      and (any read_record(from) returned current {
+        from == record_path and identical(current, host_record)
+      })
+      and (any instructions.load(_) returned loaded { identical(loaded, earlier) })
+      and (any inspect(_, _, listed, _, _) returned found {
+        identical(listed, host_record) and identical(found.survey, survey)
+      })
+      and any look_again(_, _, _, seen) returned _ { identical(seen, list) }
+  }
 }
 
 // Needs no record, since the instructions stand by themselves.

@@ -3,7 +3,7 @@ import io
 import ./faults { Barred }
 import ./folders { folders_above }
 import ./instructions { Instructions }
-import ./library { Survey }
+import ./library { Disturbed, Survey, was_seen_as }
 import ./plan { Fingerprint, sources_in }
 import ./record { Record }
 import ./ways
@@ -19,13 +19,19 @@ pub fn inspect(
   earlier: Instructions,
   wanted: [Text],
 ) -> Findings {
+  claim if succeeds { result.survey.is_truthful(record) }
+
   var survey = library.take_quick_survey(root, folder, record, sources_in(earlier.files))
   var barred = faults.edited_or_stranded(record, survey, earlier)
 
   // What's found from here on can only rule ways out, so no other file comes to matter.
   involved = ways.files_involved(record, survey, barred, wanted)
   missing = involved.filter(path => survey.is_missing(path))
-  for path in involved { survey.read_digest(folder, record, path) }
+  for path in involved {
+    invariant survey.is_truthful(record)
+
+    survey.read_digest(folder, record, path)
+  }
 
   in_the_way = files_in_the_way(folder, missing)
   var digests = Map<Text, Text>()
@@ -77,6 +83,10 @@ fn differs_unrecorded(
 
 // Reading digests may take hours, in which a host that doesn't take the lock may write anywhere.
 pub fn look_again(folder: io.Folder, survey: Survey, promised: [Text], list: WorkList) {
+  claim if succeeds {
+    every step in list.steps { was_seen_as(folder, step.recipe.output, none) }
+  }
+
   for path in promised {
     if survey.is_intact(path) { survey.confirm(folder, path) }
   }
@@ -86,6 +96,6 @@ pub fn look_again(folder: io.Folder, survey: Survey, promised: [Text], list: Wor
       if survey.is_intact(input) { survey.confirm(folder, input) }
     }
 
-    survey.confirm(folder, step.recipe.output)
+    if folder.stat(step.recipe.output) is not none { fail Disturbed { path: step.recipe.output } }
   }
 }

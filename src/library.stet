@@ -143,6 +143,18 @@ pub fn take_survey(
   Survey { states, stats }
 }
 
+// Each intact file has its recorded size, and its recorded digest too unless it's unread.
+pub spec fn Survey.is_truthful(self, record: Record) -> Bool {
+  every path, state in @states {
+    if state == :intact {
+      record.files.get(path) is some(recorded) and matches_record(path, @stats.get(path), Recorded {
+        ..recorded,
+        sha256: if @unread.has(path) { none } else { recorded.sha256 },
+      })
+    }
+  }
+}
+
 // Reads no file, so a file with a digest can't be relied on until `read_digest` has compared it.
 pub fn take_quick_survey(
   root: Path,
@@ -150,18 +162,44 @@ pub fn take_quick_survey(
   record: Record,
   old_sources: Set<Text>,
 ) -> Survey {
-  var sizes = Record { files: record.files, recipes: [], available_tools: [], feeds: [] }
-  for _, edit file in sizes.files { file.sha256 = none }
+  claim if succeeds { result.is_truthful(record) }
 
-  var survey = take_survey(root, folder, sizes, old_sources)
-  for path, file in record.files {
-    if file.sha256 is not none and survey.is_intact(path) { survey.unread.add(path) }
+  sizes = Record {
+    files: without_digests(record.files),
+    recipes: [],
+    available_tools: [],
+    feeds: [],
   }
 
-  survey
+  survey = take_survey(root, folder, sizes, old_sources)
+  Survey { ..survey, unread: with_digests(record.files, survey) }
+}
+
+fn without_digests(files: Map<Text, Recorded>) -> Map<Text, Recorded> {
+  claim every path, file in result { files.get(path)?.bytes == file.bytes }
+
+  var sizes = Map<Text, Recorded>()
+  for path, file in files { sizes[path] = Recorded { bytes: file.bytes } }
+  sizes
+}
+
+// The intact files that have a digest.
+fn with_digests(files: Map<Text, Recorded>, survey: Survey) -> Set<Text> {
+  claim every path, file in files {
+    if file.sha256 is not none and survey.is_intact(path) { result.has(path) }
+  }
+
+  var paths = Set<Text>()
+  for path, file in files {
+    if file.sha256 is not none and survey.is_intact(path) { paths.add(path) }
+  }
+
+  paths
 }
 
 pub fn Survey.read_digest(edit self, folder: io.Folder, record: Record, path: Str) {
+  claim if (old self).is_truthful(record) { @is_truthful(record) }
+
   if not @unread.has(path) { return }
 
   if record.files.get(path)?.sha256 != digest_of(folder, path) { @states[path] = :changed }

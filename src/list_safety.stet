@@ -25,17 +25,17 @@ pub spec fn is_there(survey: Survey, steps: [Step], count: Int, path: Text) -> B
   (is_verified(survey, path) or is_made(steps, count, path)) and not is_deleted(steps, count, path)
 }
 
-// Each step has its inputs, makes a file for the first time, and deletes only files that earlier
+// The step has its inputs, makes a file for the first time, and deletes only files that earlier
 // steps have made, once each.
+spec fn can_be_next(survey: Survey, steps: [Step], at: Int, step: Step) -> Bool {
+  (every input in step.recipe.inputs { is_there(survey, steps, at, input) })
+    and not is_made(steps, at, step.recipe.output)
+    and (every path in step.delete { is_made(steps, at, path) and not is_deleted(steps, at, path) })
+    and is_distinct(step.delete)
+}
+
 pub spec fn can_be_followed(survey: Survey, steps: [Step]) -> Bool {
-  every at, step in steps {
-    (every input in step.recipe.inputs { is_there(survey, steps, at, input) })
-      and not is_made(steps, at, step.recipe.output)
-      and (every path in step.delete {
-        is_made(steps, at, path) and not is_deleted(steps, at, path)
-      })
-      and is_distinct(step.delete)
-  }
+  every at, step in steps { can_be_next(survey, steps, at, step) }
 }
 
 spec fn is_distinct(paths: [Text]) -> Bool {
@@ -100,6 +100,20 @@ pub spec fn is_sound(
     and fits(record, list)
 }
 
+// Whatever was at a path when the library was looked at, even a changed file or a link, is neither
+// written over nor deleted.
+pub proof fn touches_nothing_that_was_there(
+  record: Record,
+  survey: Survey,
+  earlier: Instructions,
+  promised: [Text],
+  list: WorkList,
+  path: Text,
+) {
+  require is_sound(record, survey, earlier, promised, list), survey.states.get(path) != :missing
+  claim every step in list.steps { step.recipe.output != path and not step.delete.has(path) }
+}
+
 pub fn passes(
   record: Record,
   survey: Survey,
@@ -136,6 +150,7 @@ fn check_following(survey: Survey, steps: [Step], promised: [Text]) -> Bool {
   for at, step in steps {
     invariant every path: Text { made.has(path) == is_made(steps, at, path) }
     invariant every path: Text { deleted.has(path) == is_deleted(steps, at, path) }
+    invariant every done in 0..at { can_be_next(survey, steps, done, steps[done]) }
 
     if not step.recipe.inputs.all(input => is_at_hand(survey, made, deleted, input)) {
       return false
