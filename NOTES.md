@@ -1,17 +1,17 @@
 # Notes
 
 ## Open questions about the spec
-- **Is a list "for one wanted file" if the other wanted files are back, or can't come back?** It's
-  read so: saved steps are tried whenever just one wanted file gets steps. With more, the list
-  chooses only as `plan` does, and may be slower than their saved steps.
-- **Does dropping a source's whole entry count as dropping its digest?** It doesn't. `remake` never
-  reads a file that isn't listed, so it may then make the removed file another way.
+- **What should `--redo` do if FILE.old is taken?** The ticket gives no other name, and rule 11
+  forbids writing over it, so the file is reported. That includes a second redo of the same file.
+- **May `--redo` rename a stranded file's source, if that's still the take that its steps need?** The
+  ticket says to redo any wanted file that doesn't match the record, but rule 6 is read as coming
+  first, so the source is reported.
 
 ## Rules that must always hold
 1. Every file that's removed can be remade from files that are kept, by recorded recipes whose tools
    are still available.
 2. Remaking a removed file takes no longer than the limit, counting the steps in between.
-3. A file in a live feed always stays.
+3. A file in a live feed always stays, unless it's renamed and made again under rule 13.
 4. Of files that can only be made from each other, at least one survives.
 5. No file goes until its rebuilding instructions are saved, in an order that can be followed.
 6. A later run never takes away what an earlier run's instructions need, unless it replaces them with
@@ -24,6 +24,8 @@
 11. A list from `remake` never overwrites or deletes a file that was there when it was printed.
 12. A list can be followed in order, fits in the space that it gives, and brings back every wanted
     file that isn't reported.
+13. A list only renames a wanted file that doesn't match the record, and then makes it again.
+14. Without `--redo`, a list renames nothing, and no answer depends on what could be redone.
 
 ## Other rules that a user would notice
 - The limit is for each file: the sum of all the steps that remake it from kept files, run one after
@@ -71,11 +73,19 @@
 - `remake` takes `--feed` more than once. A feed with no files is a match, and wants nothing.
 - `remake` takes wanted files in order of path, each after the steps for its inputs, in the recipe's
   order. Files that are deleted after the same step go in order of path.
-- For one wanted file, saved steps are used only if they're quicker. Those whose files are back are
-  left out.
+- Saved steps are tried whenever just one wanted file gets steps, and used only if they're quicker.
+  Those whose files are back are left out.
 - `remake` doesn't make a file if another stands where one of its folders has to be, or might be
   made there by the same list.
 - `remake` prints no list if a wanted file, or one that the list reads or makes, has changed by the
   time it has read the digests. Nor does it if the times or sizes are too large to add up, which
   takes 36,000 years or 9 exabytes.
+- With `--redo`, a wanted regular file that doesn't match the record counts as missing, so nothing is
+  made from it as it is. Like a missing file, it isn't made if it's stranded or was edited in place.
+  A folder or a pipe at its path is reported as it is without `--redo`.
+- FILE.old is taken if anything is there, even a dangling link. It's also taken if the record or the
+  instructions name it, or a path below it, since the wrong file could pass for that one or block its
+  steps. A name that's too long for the disk is reported too.
+- A source that's redone can't differ from a dropped digest. One that can't be redone still can.
+- `remake --redo` prints no list if FILE.old has appeared by the time it has read the digests.
 - `remake` gives none of `plan`'s warnings. Its "can't remake" lines come in order of path.
