@@ -69,6 +69,7 @@ pub fn work_list(record: Record, list: WorkList) -> Text {
   space = printf.format_size(list.peak_bytes, :decimal)
   var items = List<Text>()
   for step in list.steps {
+    if step.rename_to is some(name) { items.push("rename {step.recipe.output} -> {name}") }
     items.push(step_text(step.recipe))
     for path in step.delete { items.push("delete {path}") }
   }
@@ -76,13 +77,18 @@ pub fn work_list(record: Record, list: WorkList) -> Text {
   numbered("To remake {staying} in {time_text(list.time)}, with {space} free:", items)
 }
 
-data JsonStep { recipe: Flat<Recipe>, delete: List<Text> }
+data JsonStep { recipe: Flat<Recipe>, delete: List<Text>, rename_to: Text? }
 data JsonList { seconds: Seconds, peak_bytes: Int, steps: List<JsonStep> }
 
 JsonList is Json
 
 pub fn work_list_json(list: WorkList) -> Text {
-  items = list.steps.map(step => JsonStep { recipe: Flat(step.recipe), delete: step.delete })
+  items = list.steps.map(step => JsonStep {
+    recipe: Flat(step.recipe),
+    delete: step.delete,
+    rename_to: step.rename_to,
+  })
+
   whole = JsonList { seconds: list.time, peak_bytes: list.peak_bytes, steps: items }
   json.pretty(json.encode(whole)) + "\n"
 }

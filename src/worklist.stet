@@ -1,8 +1,12 @@
 // One list of work that brings files back, and clears up after itself.
 import ./record { Recipe, Record }
 
-// Run the recipe, and then delete these files.
-pub data Step { recipe: Recipe, delete: List<Text> }
+// Rename what's at the output's path if there's a name for it, run the recipe, and then delete
+// these files.
+pub data Step { recipe: Recipe, delete: List<Text>, rename_to: Text? }
+
+// Where a file that came out wrong is kept, so that the host can compare it with the new one.
+pub fn old_name(path: Str) -> Text { "{path}.old" }
 
 // `peak_bytes` is the most space that the made files take at once.
 pub data WorkList { steps: List<Step>, time: Duration, peak_bytes: Int }
@@ -13,15 +17,25 @@ pub TooLarge is Shown {
   fn text(self) -> LogLine { "the recorded times or sizes are too large to add up" }
 }
 
-// `recipes` are in the order that they have to run, and make no file twice.
-pub fn WorkList.new(record: Record, wanted: [Text], recipes: [Recipe]) -> WorkList {
+// `recipes` are in the order that they have to run, and make no file twice. The `spoiled` files are
+// still there, and have to be renamed before they're made.
+pub fn WorkList.new(
+  record: Record,
+  wanted: [Text],
+  recipes: [Recipe],
+  spoiled: Set<Text> = Set(),
+) -> WorkList {
   var last_readers = Map<Text, Size>()
   for at, recipe in recipes {
     for input in recipe.inputs { last_readers[input] = at }
   }
 
   staying = Set.of(wanted).union(record.live_files())
-  var steps = recipes.map(recipe => Step { recipe, delete: [] })
+  var steps = recipes.map(recipe => {
+    rename_to: Text? = if spoiled.has(recipe.output) { old_name(recipe.output) } else { none }
+    Step { recipe, delete: [], rename_to }
+  })
+
   for path in recipes.map(recipe => recipe.output).sorted() {
     if staying.has(path) or record.files.get(path)?.keep == true { continue }
     reader = last_readers.get(path) else panic("a file that isn't wanted is made for a later step")

@@ -33,6 +33,14 @@ test "files that go together go in order of path, and each goes once" {
   expect deletions(WorkList.new(record, ["mix"], record.recipes)) == [[], [], ["left", "right"]]
 }
 
+test "a spoiled file is renamed by the step that makes it, and counts like any other" {
+  wanted: List<Text> = ["listen", "mix", "upload"]
+  plain = WorkList.new(episode(), wanted, episode().recipes)
+  list = WorkList.new(episode(), wanted, episode().recipes, Set.of<Text>(["mix", "upload"]))
+  expect list.steps.map(step => step.rename_to) == [none, "mix.old", none]
+  expect deletions(list) == deletions(plain) and list.peak_bytes == plain.peak_bytes
+}
+
 test "an empty list takes no time or space" {
   expect WorkList.new(episode(), ["upload"], []) == WorkList { steps: [], time: 0s, peak_bytes: 0 }
 }
