@@ -12,6 +12,8 @@ pub type Cause =
   | no_tool(Text)
   | no_recipe
   | in_loop
+  | spoiled_with_no_recipe
+  | spoiled_in_loop
 
 // `path` is the wanted file itself, or one that it would be made from.
 pub data Fault { path: Text, cause: Cause }
@@ -27,11 +29,14 @@ pub Fault is Shown {
       :no_tool(tool) => "a recipe for {@path} needs {tool}, which isn't available"
       :no_recipe => "{@path} is missing, and no recipe makes it from other files"
       :in_loop => "{@path} is missing, and every way to it ends in a loop of missing files"
+      :spoiled_with_no_recipe =>
+        "{@path} doesn't match the record, and no recipe makes it from other files"
+      :spoiled_in_loop => "{@path} doesn't match the record, and every way to it ends in a loop"
     }
   }
 }
 
-// The missing files that no step may make, each with its reason.
+// The missing or spoiled files that no step may make, each with its reason.
 pub type Barred = Map<Text, Cause>
 
 pub fn edited_or_stranded(record: Record, survey: Survey, earlier: Instructions) -> Barred {
@@ -41,7 +46,7 @@ pub fn edited_or_stranded(record: Record, survey: Survey, earlier: Instructions)
     if rebuild.replaced_sources(record).first() is some(source) { barred[path] = :stranded(source) }
   }
 
-  barred.filter((path, _) => survey.is_missing(path))
+  barred.filter((path, _) => survey.has_room_for(path))
 }
 
 // Finds a fault for each of the `lost` files, which are neither intact nor can be made. `recipes`
@@ -75,6 +80,8 @@ pub fn trace(
       continue
     } else if tools.get(path) is some(tool) {
       :no_tool(tool)
+    } else if survey.is_spoiled(path) {
+      :spoiled_with_no_recipe
     } else {
       :no_recipe
     }
@@ -94,7 +101,8 @@ pub fn trace(
   for path in lost {
     if faults.has(path) { continue }
     inside = loop_behind(needs, path)
-    faults[inside] = Fault { path: inside, cause: :in_loop }
+    cause: Cause = if survey.is_spoiled(inside) { :spoiled_in_loop } else { :in_loop }
+    faults[inside] = Fault { path: inside, cause }
     spread(edit faults, users, [inside])
   }
 

@@ -8,6 +8,7 @@ pub type State =
   | intact   // It's there, and matches the record.
   | missing  // Nothing is at its path.
   | changed  // Something else is at its path.
+  | spoiled  // A regular file that has changed, and that `remake` is asked to make again.
   | linked   // Its path goes through a symbolic link, or it has another name that's in use.
 
 pub data Survey {
@@ -18,6 +19,10 @@ pub data Survey {
 
 pub fn Survey.is_intact(self, path: Str) -> Bool { @states.get(path) == :intact }
 pub fn Survey.is_missing(self, path: Str) -> Bool { @states.get(path) == :missing }
+pub fn Survey.is_spoiled(self, path: Str) -> Bool { @states.get(path) == :spoiled }
+
+// Nothing is at its path, or nothing will be once the spoiled file has been renamed.
+pub fn Survey.has_room_for(self, path: Str) -> Bool { @is_missing(path) or @is_spoiled(path) }
 
 // The disk gave this answer for the path. It fails to give one through a linked folder.
 pub spec fn was_seen_as(folder: io.Folder, path: Text, stat: io.Stat?) -> Bool {

@@ -8,7 +8,11 @@ import ./routes { Routes, Rule }
 // Tries each file once, the largest first, and removes it if everything can still be remade.
 pub fn propose(record: Record, survey: Survey, earlier: Instructions, limit: Seconds) -> Plan {
   never_made = record.edited_files().union(earlier.stranded_files(record, survey))
-  recipes = record.runnable_recipes().keys().filter(recipe => not never_made.has(recipe.output))
+
+  // A plan's steps rename nothing, so they'd write over a spoiled file.
+  recipes = record.runnable_recipes()
+    .keys()
+    .filter(recipe => not never_made.has(recipe.output) and not survey.is_spoiled(recipe.output))
   var planner = Planner.new(record, survey, recipes, limit)
   var protected = record.live_files()
   var owed = List<Text>()
@@ -42,7 +46,8 @@ pub fn propose(record: Record, survey: Survey, earlier: Instructions, limit: Sec
 // Translates between the record's paths and recipes, and the numbers that Routes knows them by.
 pub type Planner { numbers: Map<Text, Size>, recipes: List<Recipe>, routes: Routes }
 
-// Finds a way to each missing file by these recipes. Of two that are as quick, the first is used.
+// Finds a way to each missing or spoiled file by these recipes. Of two that are as quick, the first
+// is used.
 pub fn Planner.new(
   record: Record,
   survey: Survey,
@@ -53,7 +58,7 @@ pub fn Planner.new(
   var numbers = Map<Text, Size>(), missing = List<Size>()
   for number, path in paths {
     numbers[path] = number
-    if survey.is_missing(path) { missing.push(number) }
+    if survey.has_room_for(path) { missing.push(number) }
   }
 
   rules = recipes.map(recipe => Rule {

@@ -121,7 +121,7 @@ pub fn warnings(
   for path, state in survey.states {
     match state {
       :intact => {}
-      :changed =>
+      :changed | :spoiled =>
         lines.push("{path} doesn't match the record, so it's left alone and not relied on")
       :linked => lines.push("{path} is or has a link, so it's left alone and not relied on")
       :missing if live.has(path) => lines.push("{path} is in a live feed, but is missing")

@@ -35,7 +35,7 @@ pub fn choose(
   Choice { steps, lost: Map.of_pairs(wanted.filter_map(path => (path, try found.get(path)))) }
 }
 
-// The wanted files, and those on any way to a missing one that could be taken.
+// The wanted files, and those on any way to a missing or spoiled one that could be taken.
 pub fn files_involved(
   record: Record,
   survey: Survey,
@@ -61,7 +61,7 @@ fn is_at_hand(survey: Survey, planner: Planner, path: Str) -> Bool {
 fn usable_recipes(record: Record, survey: Survey, barred: Barred, wanted: [Text]) -> List<Recipe> {
   allowed = record.runnable_recipes()
     .keys()
-    .filter(recipe => survey.is_missing(recipe.output) and not barred.has(recipe.output))
+    .filter(recipe => survey.has_room_for(recipe.output) and not barred.has(recipe.output))
   behind = files_behind(allowed, wanted)
   allowed.filter(recipe => behind.has(recipe.output))
 }

@@ -126,3 +126,42 @@ test "saved steps don't make a file that's back, or one that mustn't be made" {
   record.recipes.push(recipe("left.wav", ["left.wav"], 1s))
   expect choice_for(record, present, ["mix.wav"], [("mix.wav", saved)]).steps.is_empty()
 }
+
+test "a spoiled file is made again before it's used, and nothing is made from it as it is" {
+  record = episode()
+  expect choice_for(record, [("upload", :intact), ("clean", :spoiled)], ["clean", "mix"])
+    == Choice { steps: copy record.recipes[..2], lost: Map() }
+
+  choice = choice_for(record, [("upload", :spoiled)], ["clean", "upload"])
+  reason = "upload doesn't match the record, and no recipe makes it from other files"
+  expect choice.steps.is_empty() and choice.reasons() == ["clean: {reason}", "upload: {reason}"]
+}
+
+test "spoiled files aren't made from each other" {
+  reason = "flac doesn't match the record, and every way to it ends in a loop"
+  choice = choice_for(pair(), [("flac", :spoiled), ("wav", :spoiled)], ["flac", "wav"])
+  expect choice.steps.is_empty() and choice.reasons() == ["flac: {reason}", "wav: {reason}"]
+}
+
+test "a spoiled file isn't made if it was edited in place, or is stranded" {
+  var record = episode_with_stems()
+  present: List<(Text, State)> = [("stems", :intact), ("mix", :spoiled)]
+  fingerprints = [Fingerprint { path: "clean", bytes: 29, sha256: none }]
+  saved = Rebuild { sources: ["clean"], steps: [record.recipes[1]], fingerprints }
+  expect choice_for(record, present, ["mix"], [("mix", saved)]).reasons()
+    == ["mix: mix was made from clean, which has changed"]
+
+  record.recipes.push(recipe("mix", ["mix"], 1s))
+  expect choice_for(record, present, ["mix"]).reasons()
+    == ["mix: mix was edited in place, and steps would leave out the edit"]
+}
+
+test "a spoiled file gets its saved steps too, if they're quicker" {
+  saved = Rebuild { sources: ["up.wav"], steps: copy stereo().recipes[..4] }
+  present: List<(Text, State)> = [
+    ("up.wav", :intact),
+    ("left.flac", :intact),
+    ("mix.wav", :spoiled),
+  ]
+  expect choice_for(stereo(), present, ["mix.wav"], [("mix.wav", saved)]).steps == saved.steps
+}
