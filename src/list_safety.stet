@@ -1,7 +1,7 @@
 // Says what makes a list of work sound, and checks lists against that. The code that makes a list
 // isn't proved, so none is printed on its word.
 import ./instructions { Instructions }
-import ./library { Survey }
+import ./library { State, Survey }
 import ./record { Record }
 import ./worklist { Step, WorkList }
 
@@ -42,7 +42,8 @@ spec fn is_distinct(paths: [Text]) -> Bool {
   every at, path in paths { not paths[..at].has(path) }
 }
 
-// Each step is a recorded one that can be run, and makes a missing file that may be made.
+// Each step is a recorded one that can be run, and makes a file that may be made. That file is
+// missing, or else it's spoiled and the step renames it first.
 pub spec fn all_allowed(
   record: Record,
   survey: Survey,
@@ -51,7 +52,8 @@ pub spec fn all_allowed(
 ) -> Bool {
   every step in steps {
     record.can_run(step.recipe)
-      and survey.states.get(step.recipe.output) == :missing
+      and survey.states.get(step.recipe.output)
+        == if step.rename_to is none { State.missing } else { State.spoiled }
       and not record.is_edited(step.recipe.output)
       and not earlier.is_stranded(record, survey, step.recipe.output)
   }
@@ -61,6 +63,17 @@ pub spec fn spares_protected(record: Record, steps: [Step]) -> Bool {
   every step in steps {
     every path in step.delete {
       not record.is_live(path) and record.files.get(path)?.keep != true
+    }
+  }
+}
+
+// Only a promised file is renamed, to FILE.old. The record doesn't list that, so no step makes it.
+pub spec fn renames_safely(record: Record, steps: [Step], promised: [Text]) -> Bool {
+  every step in steps {
+    if step.rename_to is some(name) {
+      promised.has(step.recipe.output)
+        and name == "{step.recipe.output}.old"
+        and not record.files.has(name)
     }
   }
 }
@@ -97,11 +110,12 @@ pub spec fn is_sound(
     and can_be_followed(survey, list.steps)
     and brings_back(survey, list.steps, promised)
     and spares_protected(record, list.steps)
+    and renames_safely(record, list.steps, promised)
     and fits(record, list)
 }
 
 // Whatever was at a path when the library was looked at, even a changed file or a link, is neither
-// written over nor deleted.
+// written over nor deleted. A step only writes there once it has renamed a spoiled file.
 pub proof fn touches_nothing_that_was_there(
   record: Record,
   survey: Survey,
@@ -111,7 +125,12 @@ pub proof fn touches_nothing_that_was_there(
   path: Text,
 ) {
   require is_sound(record, survey, earlier, promised, list), survey.states.get(path) != :missing
-  claim every step in list.steps { step.recipe.output != path and not step.delete.has(path) }
+  claim every step in list.steps {
+    not step.delete.has(path)
+      and if step.recipe.output == path {
+        survey.states.get(path) == :spoiled and step.rename_to is not none
+      }
+  }
 }
 
 pub fn passes(
@@ -126,6 +145,7 @@ pub fn passes(
   check_allowed(record, survey, earlier, list.steps)
     and check_following(survey, list.steps, promised)
     and check_protected(record, list.steps)
+    and check_renames(record, list.steps, promised)
     and check_space(record, list)
 }
 
@@ -137,10 +157,15 @@ fn check_allowed(record: Record, survey: Survey, earlier: Instructions, steps: [
   stranded = earlier.stranded_files(record, survey)
   steps.all(
     step => runnable.has(step.recipe)
-      and survey.is_missing(step.recipe.output)
+      and is_clear_for(survey, step)
       and not edited.has(step.recipe.output)
       and not stranded.has(step.recipe.output)
   )
+}
+
+fn is_clear_for(survey: Survey, step: Step) -> Bool {
+  path = step.recipe.output
+  if step.rename_to is none { survey.is_missing(path) } else { survey.is_spoiled(path) }
 }
 
 fn check_following(survey: Survey, steps: [Step], promised: [Text]) -> Bool {
@@ -190,6 +215,19 @@ fn check_protected(record: Record, steps: [Step]) -> Bool {
   steps.all(
     step => step.delete.all(path => not live.has(path) and record.files.get(path)?.keep != true)
   )
+}
+
+fn check_renames(record: Record, steps: [Step], promised: [Text]) -> Bool {
+  claim result == renames_safely(record, steps, promised)
+
+  staying = Set.of(promised)
+  for step in steps {
+    name = step.rename_to else continue
+    path = step.recipe.output
+    if not staying.has(path) or name != "{path}.old" or record.files.has(name) { return false }
+  }
+
+  true
 }
 
 fn check_space(record: Record, list: WorkList) -> Bool {

@@ -25,14 +25,14 @@ test "a sound list passes, and may fill its space exactly" {
 
 test "a list can't write over a file that's there, or delete one" {
   var overwrites = sound_case(), deletes = sound_case()
-  overwrites.survey.states["mix"] = each(State.intact, State.changed, State.linked)
+  overwrites.survey.states["mix"] = each(State.intact, State.changed, State.spoiled, State.linked)
   deletes.list.steps[2].delete.push("upload")
   expect not overwrites.is_accepted() and not deletes.is_accepted()
 }
 
 test "a source has to be intact, and to have been read" {
   var lost = sound_case(), unread = sound_case()
-  lost.survey.states["upload"] = each(State.missing, State.changed, State.linked)
+  lost.survey.states["upload"] = each(State.missing, State.changed, State.spoiled, State.linked)
   unread.survey.unread.add("upload")
   expect not lost.is_accepted() and not unread.is_accepted()
 }
@@ -64,6 +64,35 @@ test "the record may rule out a step or a deletion" {
     }
     "live" => case.record.feeds[0].files.push("mix")
     else => case.record.files["mix"] = Recorded { bytes: 40, keep: true }
+  }
+
+  expect not case.is_accepted()
+}
+
+// The listening copy came out wrong, and its step renames it.
+fn redo_case() -> Case {
+  var case = sound_case()
+  case.survey.states["listen"] = :spoiled
+  case.list.steps[2].rename_to = "listen.old"
+  case
+}
+
+test "only a spoiled file is renamed" {
+  var case = redo_case()
+  state = each(State.all)
+  case.survey.states["listen"] = state
+  expect case.is_accepted() == (state == :spoiled)
+}
+
+test "a renamed file is wanted, and goes to its own name, which the record doesn't list" {
+  var case = redo_case()
+  match each("not wanted", "other name", "listed") {
+    "not wanted" => {
+      case.survey.states["mix"] = :spoiled
+      case.list.steps[1].rename_to = "mix.old"
+    }
+    "other name" => case.list.steps[2].rename_to = "notes"
+    else => case.record.files["listen.old"] = Recorded { bytes: 5 }
   }
 
   expect not case.is_accepted()
