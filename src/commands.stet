@@ -4,12 +4,12 @@ import io
 import json
 import ./folders
 import ./inspection { Findings, inspect, look_again }
-import ./instructions { Instructions }
+import ./instructions { paths_in_use }
 import ./library
 import ./list_safety
 import ./plan { Plan, Rebuild, is_source_in, sources_in }
 import ./planner
-import ./record { Record, Seconds, instructions_name }
+import ./record { Record, Seconds }
 import ./record_file { watch_record }
 import ./removal
 import ./report
@@ -112,7 +112,7 @@ pub fn make_list(root: Path, record_path: Path, request: Request, as_json: Bool)
   // It takes the library's lock before it reads anything that another run or the host may change.
   claim before read_record(_) { io.Folder.lock returned _ }
   claim before instructions.load(_) { io.Folder.lock returned _ }
-  claim before inspect(_, _, _, _, _) { io.Folder.lock returned _ }
+  claim before inspect(_, _, _, _, _, _) { io.Folder.lock returned _ }
 
   // In either form, it only gives a list that's sound by what it has just read.
   claim before report.work_list(_, list) { was_checked(record_path, list) }
@@ -137,7 +137,7 @@ pub fn make_list(root: Path, record_path: Path, request: Request, as_json: Bool)
   old_sources = sources_in(earlier.files)
   folders.refuse_inner_libraries(root, folder, host_record.files.keys() + old_sources.keys())
   wanted = request.files_in(host_record)
-  Findings { survey, barred } = inspect(root, folder, host_record, earlier, wanted)
+  Findings { survey, barred } = inspect(root, folder, host_record, earlier, wanted, false)
   choice = ways.choose(host_record, survey, earlier, barred, wanted)
   list = WorkList.new(host_record, wanted, choice.steps)
   promised = wanted.filter(path => not choice.lost.has(path))
@@ -160,7 +160,7 @@ spec fn was_checked(record_path: Path, list: WorkList) -> Bool {
         from == record_path and identical(current, host_record)
       })
       and (any instructions.load(_) returned loaded { identical(loaded, earlier) })
-      and (any inspect(_, _, listed, _, _) returned found {
+      and (any inspect(_, _, listed, _, _, _) returned found {
         identical(listed, host_record) and identical(found.survey, survey)
       })
       and any look_again(_, _, _, seen) returned _ { identical(seen, list) }
@@ -282,15 +282,6 @@ fn save_plan(file: Path, proposed: Plan, root: Path, in_use: Set<Text>) {
   }
 
   io.save(file, json.pretty(json.encode(proposed)) + "\n")
-}
-
-// The paths that the record or the instructions name, and that of the instructions themselves.
-fn paths_in_use(host_record: Record, earlier: Instructions) -> Set<Text> {
-  var paths = sources_in(earlier.files)
-  for _, rebuild in earlier.files { paths.extend(rebuild.steps.map(step => step.output)) }
-  paths.extend(host_record.files.keys())
-  paths.add(instructions_name)
-  paths
 }
 
 // Unlike `io.is_same_file`, this works where there's no file yet.

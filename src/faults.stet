@@ -14,6 +14,9 @@ pub type Cause =
   | in_loop
   | spoiled_with_no_recipe
   | spoiled_in_loop
+  | name_taken(Text)
+  | name_in_use(Text)
+  | name_too_long(Text)
 
 // `path` is the wanted file itself, or one that it would be made from.
 pub data Fault { path: Text, cause: Cause }
@@ -32,6 +35,10 @@ pub Fault is Shown {
       :spoiled_with_no_recipe =>
         "{@path} doesn't match the record, and no recipe makes it from other files"
       :spoiled_in_loop => "{@path} doesn't match the record, and every way to it ends in a loop"
+      :name_taken(name) => "{@path} can't be renamed, since {name} is already there"
+      :name_in_use(name) =>
+        "{@path} can't be renamed, since the record or the instructions use the name {name}"
+      :name_too_long(name) => "{@path} can't be renamed, since the name {name} is too long"
     }
   }
 }

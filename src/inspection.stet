@@ -6,36 +6,46 @@ import ./instructions { Instructions }
 import ./library { Disturbed, Survey, was_seen_as }
 import ./plan { Fingerprint, sources_in }
 import ./record { Record }
+import ./redo
 import ./ways
 import ./worklist { WorkList }
 
 pub data Findings { survey: Survey, barred: Barred }
 
-// `folder` is `root`, opened.
+// `folder` is `root`, opened. With `may_redo`, wanted files that came out wrong count as spoiled.
 pub fn inspect(
   root: Path,
   folder: io.Folder,
   record: Record,
   earlier: Instructions,
   wanted: [Text],
+  may_redo: Bool,
 ) -> Findings {
   claim if succeeds { result.survey.is_truthful(record) }
 
   var survey = library.take_quick_survey(root, folder, record, sources_in(earlier.files))
+  if may_redo {
+    for path in wanted { survey.mark_if_spoiled(folder, record, path) }
+  }
+
   var barred = faults.edited_or_stranded(record, survey, earlier)
+  spoiled = wanted.filter(path => survey.is_spoiled(path) and not barred.has(path))
+  for path, cause in redo.without_free_names(folder, record, earlier, spoiled) {
+    barred[path] = cause
+  }
 
   // What's found from here on can only rule ways out, so no other file comes to matter.
   involved = ways.files_involved(record, survey, barred, wanted)
-  missing = involved.filter(path => survey.is_missing(path))
+  to_make = involved.filter(path => survey.has_room_for(path))
   for path in involved {
     invariant survey.is_truthful(record)
 
     survey.read_digest(folder, record, path)
   }
 
-  in_the_way = files_in_the_way(folder, missing)
+  in_the_way = files_in_the_way(folder, to_make)
   var digests = Map<Text, Text>()
-  for path in missing {
+  for path in to_make {
     if folders_above([path]).first_where(above => in_the_way.has(above)) is some(other) {
       barred[path] = :inside_file(other)
     }

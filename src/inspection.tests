@@ -1,13 +1,20 @@
 import codec
+import file_details { make_hard_link, make_pipe, make_symlink }
 import sha256
 import system { FakeDisk }
-import ./samples { episode_with_stems, recipe }
+import ./library { State }
+import ./samples { episode, episode_with_stems, recipe }
 import ./record { Recorded }
 
 with Fs, Disk, FileInfo, FileControl = FakeDisk.new()
 
 // Gives each file a digest, writes those that are `present`, and returns the ones that get read.
-fn files_read(take record: Record, present: [Text], wanted: [Text]) -> List<Text> {
+fn files_read(
+  take record: Record,
+  present: [Text],
+  wanted: [Text],
+  may_redo: Bool = false,
+) -> List<Text> {
   io.make_folders("audio")
   for path, edit file in record.files {
     file.sha256 = codec.hex(sha256.sha256("x".repeat(file.bytes)))
@@ -15,7 +22,8 @@ fn files_read(take record: Record, present: [Text], wanted: [Text]) -> List<Text
   }
 
   earlier = Instructions { files: Map() }
-  survey = inspect("audio", io.Folder.open_to_read("audio"), record, earlier, wanted).survey
+  survey =
+    inspect("audio", io.Folder.open_to_read("audio"), record, earlier, wanted, may_redo).survey
 
   // None of them has the right contents, which only reading it can show.
   expect present.all(path => survey.unread.has(path) == survey.is_intact(path))
@@ -48,4 +56,32 @@ test "a file isn't read for a way that can't be taken" {
   }
 
   expect files_read(record, ["upload", "stems"], ["listen"]) == ["stems"]
+}
+
+test "once a wanted file's digest shows that it has to be redone, its sources are read too" {
+  everything = episode_with_stems().files.keys()
+  expect files_read(episode_with_stems(), everything, ["mix"], may_redo: true)
+    == ["stems", "clean", "mix"]
+}
+
+test "only a wanted regular file with no other listed name counts as spoiled" {
+  io.make_folders("audio")
+  io.save("audio/upload", "cut short")
+  kind = each("file", "sound", "folder", "pipe", "symbolic link", "hard link")
+  match kind {
+    "file" => io.save("audio/mix", "cut short")
+    "sound" => io.save("audio/mix", "x".repeat(40))
+    "folder" => io.make_folders("audio/mix")
+    "pipe" => make_pipe("audio/mix", 0o600)
+    "symbolic link" => make_symlink("notes", "audio/mix")
+    else => make_hard_link("audio/upload", "audio/mix")
+  }
+
+  folder = io.Folder.open_to_read("audio")
+  earlier = Instructions { files: Map() }
+  var expected = inspect("audio", folder, episode(), earlier, ["mix"], false).survey.states
+  expect not expected.values().has(State.spoiled)
+
+  if kind == "file" { expected["mix"] = :spoiled }
+  expect inspect("audio", folder, episode(), earlier, ["mix"], true).survey.states == expected
 }

@@ -211,6 +211,12 @@ pub fn Survey.read_digest(edit self, folder: io.Folder, record: Record, path: St
   _ = @unread.swap_remove(path)
 }
 
+// Counts a regular file as spoiled if it doesn't match the record, by its size or its digest.
+pub fn Survey.mark_if_spoiled(edit self, folder: io.Folder, record: Record, path: Str) {
+  @read_digest(folder, record, path)
+  if @states.get(path) == :changed and @stats.get(path)?.kind == :file { @states[path] = :spoiled }
+}
+
 spec fn matches_record(path: Text, found: io.Stat?, recorded: Recorded) -> Bool {
   (found is some(stat) and stat.kind == :file and stat.size == recorded.bytes)
     and if recorded.sha256 is some(digest) {
