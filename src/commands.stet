@@ -106,7 +106,13 @@ pub fn apply_plan(root: Path, record_path: Path, plan_file: Path) -> Text {
   report.outcome(host_record, removed)
 }
 
-pub fn make_list(root: Path, record_path: Path, request: Request, as_json: Bool) -> Output {
+pub fn make_list(
+  root: Path,
+  record_path: Path,
+  request: Request,
+  may_redo: Bool,
+  as_json: Bool,
+) -> Output {
   claim never uses files except [files.read, io.Folder.lock]
 
   // It takes the library's lock before it reads anything that another run or the host may change.
@@ -137,9 +143,10 @@ pub fn make_list(root: Path, record_path: Path, request: Request, as_json: Bool)
   old_sources = sources_in(earlier.files)
   folders.refuse_inner_libraries(root, folder, host_record.files.keys() + old_sources.keys())
   wanted = request.files_in(host_record)
-  Findings { survey, barred } = inspect(root, folder, host_record, earlier, wanted, false)
+  Findings { survey, barred } = inspect(root, folder, host_record, earlier, wanted, may_redo)
   choice = ways.choose(host_record, survey, earlier, barred, wanted)
-  list = WorkList.new(host_record, wanted, choice.steps)
+  spoiled = Set.of(wanted.filter(path => survey.is_spoiled(path)))
+  list = WorkList.new(host_record, wanted, choice.steps, spoiled)
   promised = wanted.filter(path => not choice.lost.has(path))
   if not list_safety.passes(host_record, survey, earlier, promised, list) {
     panic("the list of work is unsound")

@@ -8,7 +8,7 @@ import ./plan { Fingerprint, sources_in }
 import ./record { Record }
 import ./redo
 import ./ways
-import ./worklist { WorkList }
+import ./worklist { Step, WorkList }
 
 pub data Findings { survey: Survey, barred: Barred }
 
@@ -94,7 +94,7 @@ fn differs_unrecorded(
 // Reading digests may take hours, in which a host that doesn't take the lock may write anywhere.
 pub fn look_again(folder: io.Folder, survey: Survey, promised: [Text], list: WorkList) {
   claim if succeeds {
-    every step in list.steps { was_seen_as(folder, step.recipe.output, none) }
+    every step in list.steps { was_seen_clear(folder, survey, step) }
   }
 
   for path in promised {
@@ -106,6 +106,18 @@ pub fn look_again(folder: io.Folder, survey: Survey, promised: [Text], list: Wor
       if survey.is_intact(input) { survey.confirm(folder, input) }
     }
 
-    if folder.stat(step.recipe.output) is not none { fail Disturbed { path: step.recipe.output } }
+    if step.rename_to is not none { survey.confirm(folder, step.recipe.output) }
+    vacant = step.rename_to else step.recipe.output
+    if folder.stat(vacant) is not none { fail Disturbed { path: vacant } }
+  }
+}
+
+// Nothing was where the step first writes, and a file that it renames was still as it was surveyed.
+spec fn was_seen_clear(folder: io.Folder, survey: Survey, step: Step) -> Bool {
+  if step.rename_to is some(name) {
+    was_seen_as(folder, name, none)
+      and was_seen_as(folder, step.recipe.output, survey.stats.get(step.recipe.output))
+  } else {
+    was_seen_as(folder, step.recipe.output, none)
   }
 }

@@ -44,6 +44,7 @@ data ApplyOptions {
 data RemakeOptions {
   record: cli.File,  // the host's record of files, recipes, tools and feeds
   feed: List<Text>,  // bring back this feed's files, whether or not it's live
+  redo: Bool,        // rename a wanted file that doesn't match the record, and make it again
   json: Bool,        // print the list as JSON
 }
 
@@ -62,7 +63,13 @@ fn run(command: Command) -> Output {
     :steps(library, files) => commands.show_steps(library.path(), files)
     :remake(library, names, options) => {
       request = Request { names, feeds: options.feed }
-      return commands.make_list(library.path(), options.record.path(), request, options.json)
+      return commands.make_list(
+        library.path(),
+        options.record.path(),
+        request,
+        options.redo,
+        options.json,
+      )
     }
   }
 
