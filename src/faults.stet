@@ -17,6 +17,7 @@ pub type Cause =
   | name_taken(Text)
   | name_in_use(Text)
   | name_too_long(Text)
+  | needed_by(Text)
 
 // `path` is the wanted file itself, or one that it would be made from.
 pub data Fault { path: Text, cause: Cause }
@@ -39,6 +40,7 @@ pub Fault is Shown {
       :name_in_use(name) =>
         "{@path} can't be renamed, since the record or the instructions use the name {name}"
       :name_too_long(name) => "{@path} can't be renamed, since the name {name} is too long"
+      :needed_by(other) => "{@path} can't be renamed, since the steps for {other} need it as it is"
     }
   }
 }

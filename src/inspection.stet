@@ -34,6 +34,9 @@ pub fn inspect(
     barred[path] = cause
   }
 
+  needed = redo.still_needed(root, folder, record, earlier, edit survey, spoiled)
+  for path, cause in needed { barred[path] = cause }
+
   // What's found from here on can only rule ways out, so no other file comes to matter.
   involved = ways.files_involved(record, survey, barred, wanted)
   to_make = involved.filter(path => survey.has_room_for(path))

@@ -1882,6 +1882,37 @@ test "a file that can't be redone gets no rename, and the others get theirs" wit
   })
 }
 
+test "--redo doesn't take away the old take that a stranded file's steps need" with scenarios {
+  var record = first_take()
+  record.files["mix.wav"] = Recorded { bytes: 6, sha256: codec.hex(sha256.sha256("mixed!")) }
+  record.files["clean.wav"] = Recorded {
+    bytes: each(8, 9),
+    sha256: codec.hex(sha256.sha256("new")),
+  }
+
+  with_files(record, [("up.wav", "take two")], () => {
+    source = Fingerprint {
+      path: "clean.wav",
+      bytes: 8,
+      sha256: codec.hex(sha256.sha256("take one")),
+    }
+
+    write_instructions("mix.wav", source, record.recipes[1..])
+    clean = each("take one", "take on?", "take")
+    write_file("audio/clean.wav", clean)
+    mix = each("gone", "mixed?", "mixed!")
+    if mix != "gone" { write_file("audio/mix.wav", mix) }
+
+    outcome = run_remake("--redo clean.wav")
+    if clean == "take one" and mix != "mixed!" {
+      reason = "clean.wav can't be renamed, since the steps for mix.wav need it as it is"
+      expect outcome == cannot_remake("clean.wav", reason)
+    } else {
+      expect outcome.exit_code == 0 and outcome.stdout.contains("1. rename clean.wav ->")
+    }
+  })
+}
+
 test "--redo prints no list if the file is mended, or its old name is taken, while it reads"
     with scenarios {
   with_files(episode_with_digest(), [("upload", "x".repeat(50)), ("clean", "cut short")], () => {

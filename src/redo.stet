@@ -3,6 +3,7 @@ import io
 import ./faults { Barred, Cause }
 import ./folders { folders_above }
 import ./instructions { Instructions, paths_in_use }
+import ./library { Survey }
 import ./record { Record }
 import ./worklist { old_name }
 
@@ -31,4 +32,37 @@ fn name_obstacle(folder: io.Folder, in_use: Set<Text>, name: Text) -> Cause? {
   found = folder.stat(name) catch io.Error { reason: :invalid, .. } { return :name_too_long(name) }
   if found is not none { return :name_taken(name) }
   if in_use.has(name) { :name_in_use(name) } else { none }
+}
+
+// The `spoiled` files that saved steps still need. The record has moved on to another take, so the
+// file that it would be replaced by couldn't bring back what was removed.
+pub fn still_needed(
+  root: Path,
+  folder: io.Folder,
+  record: Record,
+  earlier: Instructions,
+  edit survey: Survey,
+  spoiled: [Text],
+) -> Barred {
+  var barred = Barred(), digests = Map<Text, Text>()
+  if spoiled.is_empty() { return barred }
+
+  candidates = Set.of(spoiled)
+  for path, rebuild in earlier.files {
+    for source in rebuild.replaced_sources(record) {
+      saved = rebuild.fingerprint_of(source) else panic("a replaced source has a fingerprint")
+      if not candidates.has(source) or survey.stats.get(source)?.size != saved.bytes { continue }
+      is_other_take = saved.sha256 is not none
+        and saved.has_other_digest(
+          digests.get_or_insert_by(source, () => library.digest_through_links(root, source))
+        )
+      if is_other_take { continue }
+
+      // A file that's back needs its steps no longer.
+      survey.read_digest(folder, record, path)
+      if not survey.is_intact(path) { barred[source] = :needed_by(path) }
+    }
+  }
+
+  barred
 }
