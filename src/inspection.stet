@@ -47,7 +47,7 @@ pub fn inspect(
   }
 
   in_the_way = files_in_the_way(folder, to_make)
-  var digests = Map<Text, Text>()
+  var digests = Map<Text, Text>(), spoiled_sources = List<(Text, Text)>()
   for path in to_make {
     if folders_above([path]).first_where(above => in_the_way.has(above)) is some(other) {
       barred[path] = :inside_file(other)
@@ -55,13 +55,17 @@ pub fn inspect(
 
     if barred.has(path) { continue }
     for saved in earlier.files.get(path)?.fingerprints else continue {
-      if differs_unrecorded(root, record, survey, saved, edit digests) {
+      if not differs_unrecorded(root, record, survey, saved, edit digests) { continue }
+      if survey.is_spoiled(saved.path) {
+        spoiled_sources.push((path, saved.path))
+      } else {
         barred[path] = :stranded(saved.path)
         break
       }
     }
   }
 
+  redo.strand_unless_redone(record, survey, earlier, wanted, spoiled_sources, edit barred)
   Findings { survey, barred }
 }
 

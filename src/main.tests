@@ -1913,6 +1913,66 @@ test "--redo doesn't take away the old take that a stranded file's steps need" w
   })
 }
 
+test "a source that differs from a dropped digest only strands a file if it isn't redone"
+    with scenarios {
+  var record = first_take()
+  for name in ["up", "clean"] {
+    record.files["{name}.flac"] = Recorded { bytes: 4 }
+    record.recipes.push(recipe("{name}.wav", ["{name}.flac"], 1s))
+  }
+
+  with_files(record, [("up.wav", "take"), ("up.flac", "flac"), ("clean.flac", "flac")], () => {
+    write_instructions_with_digest()
+    stranded = cannot_remake("clean.wav", "clean.wav was made from up.wav, which has changed")
+    expect run_remake("--redo clean.wav") == stranded
+    expect run_remake("--redo clean.wav up.wav") == CommandResult {
+      stdout: """
+        To remake 2 files (16 B) in 2s, with 16 B free:
+          1. sox: clean.flac -> clean.wav (1s)
+          2. rename up.wav -> up.wav.old
+          3. sox: up.flac -> up.wav (1s)
+
+        """,
+    }
+
+    write_file("audio/up.wav.old", "")
+    taken = cannot_remake("up.wav", "up.wav can't be renamed, since up.wav.old is already there")
+    expect run_remake("--redo clean.wav up.wav")
+      == CommandResult { ..stranded, stderr: stranded.stderr + taken.stderr }
+  })
+}
+
+test "a file that's stranded that way may stop another redo, which strands the next"
+    with scenarios {
+  record = record_of(
+    [("upload", 1), ("a", 1), ("b", 1), ("c", 1), ("d", 1)],
+    [recipe("b", ["upload"], 1s), recipe("c", ["b"], 1s), recipe("d", ["upload"], 1s)],
+  )
+  with_files(record, [("upload", "x"), ("a", ""), ("c", "")], () => {
+    var saved = Instructions { files: Map() }
+    for (path, source) in [("d", "c"), ("b", "a")] {
+      fingerprints = [Fingerprint { path: source, bytes: 1, sha256: codec.hex(sha256.sha256("x")) }]
+      saved.files[path] = Rebuild {
+        sources: [source],
+        steps: [recipe(path, [source], 1s)],
+        fingerprints,
+      }
+    }
+
+    write_file("audio/rebuild-instructions.json", json.encode(saved))
+    expect run_remake("--redo a c d") == CommandResult {
+      exit_code: 1,
+      stdout: no_steps,
+      stderr: """
+        can't remake a: a doesn't match the record, and no recipe makes it from other files
+        can't remake c: b was made from a, which has changed
+        can't remake d: d was made from c, which has changed
+
+        """,
+    }
+  })
+}
+
 test "--redo prints no list if the file is mended, or its old name is taken, while it reads"
     with scenarios {
   with_files(episode_with_digest(), [("upload", "x".repeat(50)), ("clean", "cut short")], () => {

@@ -1,10 +1,11 @@
-// What may stand in the way of renaming a spoiled file, so that it can't be made again.
+// What stands in the way of redoing a spoiled file, and what follows if it has to stay.
 import io
 import ./faults { Barred, Cause }
 import ./folders { folders_above }
 import ./instructions { Instructions, paths_in_use }
 import ./library { Survey }
 import ./record { Record }
+import ./ways
 import ./worklist { old_name }
 
 // The `spoiled` files whose old names can't be used.
@@ -65,4 +66,26 @@ pub fn still_needed(
   }
 
   barred
+}
+
+// Each of `sources` is a removed file, and a spoiled source that differs from its dropped digest.
+// That strands nothing if the source is redone. But stranding one file may stop another redo.
+pub fn strand_unless_redone(
+  record: Record,
+  survey: Survey,
+  earlier: Instructions,
+  wanted: [Text],
+  sources: [(Text, Text)],
+  edit barred: Barred,
+) {
+  var is_settled = sources.is_empty()
+  while not is_settled {
+    is_settled = true
+    lost = ways.choose(record, survey, earlier, barred, wanted).lost
+    for (path, source) in sources {
+      if barred.has(path) or not lost.has(source) { continue }
+      barred[path] = :stranded(source)
+      is_settled = false
+    }
+  }
 }
