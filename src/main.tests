@@ -1997,6 +1997,7 @@ data ListedStep {
   inputs: List<Text>,
   seconds: Seconds,
   delete: List<Text>,
+  rename_to: Text?,
 }
 
 data Listed { seconds: Seconds, peak_bytes: Int, steps: List<ListedStep> }
@@ -2160,9 +2161,101 @@ test "whatever has happened to a library, its list is the model's, and brings ba
       expect list.seconds <= saved.sum(step => step.seconds)
     }
 
+    expect list.steps.all(step => step.rename_to is none)
     follow(record, list, wanted)
     expect wanted.all(path => lost.has(path) != matching_files(record).has(path))
     again = run_remake(wanted.join(" "))
+    expect again.stdout == no_steps and again.exit_code == outcome.exit_code
+  })
+}
+
+// A file that's still gone was made from just what's at this path, and the record has another take.
+fn is_old_take(record: Record, source: Str) -> Bool {
+  now = record.files.get(source) else panic("it's recorded")
+  saved_instructions().files.any((path, rebuild) => {
+    saved = rebuild.fingerprints.first_where(print => print.path == source) else return false
+    has_other_digest =
+      saved.sha256 is not none and now.sha256 is not none and saved.sha256 != now.sha256
+    not matching_files(record).has(path)
+      and matches(source, saved.bytes, saved.sha256)
+      and (now.bytes != saved.bytes or has_other_digest)
+  })
+}
+
+// Does what the host did before there was --redo, but puts back each file that can't be made again.
+fn move_away_by_hand(record: Record, wanted: [Text]) -> List<Text> {
+  var moved = wanted.filter(
+    path => io.exists("audio/{path}")
+      and not matching_files(record).has(path)
+      and not io.exists("audio/{path}.old")
+      and not is_old_take(record, path)
+  )
+  for path in moved { io.rename_new("audio/{path}", "audio/{path}.old") }
+  while moved.find_where(path => not obtainable_files(record).has(path)) is some(at) {
+    path = moved.remove(at)
+    io.rename_new("audio/{path}.old", "audio/{path}")
+  }
+
+  moved
+}
+
+fn is_true_redo_reason(record: Record, reason: Str) -> Bool {
+  record.files.any((path, _) => {
+    has_recipe = record.recipes.any(way => way.output == path)
+    why = reason.strip_prefix("{path} ") else return false
+    io.exists("audio/{path}")
+      and not matching_files(record).has(path)
+      and ((why.starts_with("doesn't match the record, and no recipe") and not has_recipe)
+        or (why.starts_with("doesn't match the record, and every way") and has_recipe)
+        or (why.ends_with("{path}.old is already there") and io.exists("audio/{path}.old"))
+        or (why.ends_with("need it as it is") and is_old_take(record, path)))
+  })
+}
+
+test "--redo gives the list that moving files away by hand would, and renames just those" (
+  seed: Int,
+) with scenarios {
+  var record = tangle(seed, max_recipes_each: 3, max_inputs: 2), rng = random.new(seed +% 1)
+  with_library(copy record, () => {
+    age_library(edit record, edit rng)
+    paths = record.files.keys()
+    for path in paths {
+      bytes = record.size_of(path)
+      match rng.below(12) {
+        0 | 1 => write_file("audio/{path}", "x".repeat(bytes - 1))
+        2 => write_file("audio/{path}", "z".repeat(bytes))
+        3 => record.files[path] = Recorded { bytes: bytes + 1 }
+        else => {}
+      }
+
+      if rng.below(8) == 0 { write_file("audio/{path}.old", "an earlier try") }
+    }
+
+    write_record(record)
+    wanted = Set.of(List.filled_by(1 + rng.below(9), _ => paths[rng.below(paths.size)])).keys()
+    outcome = run_remake("--redo --json {wanted.join(" ")}")
+    list = json.decode<Listed>(outcome.stdout)
+
+    moved = move_away_by_hand(record, wanted)
+    var expected = json.decode<Listed>(run_remake("--json {wanted.join(" ")}").stdout)
+    for edit step in expected.steps {
+      if moved.has(step.output) { step.rename_to = "{step.output}.old" }
+    }
+
+    expect list == expected
+
+    lost = wanted.sorted().filter(path => not obtainable_files(record).has(path))
+    lines = outcome.stderr.lines()
+    expect outcome.exit_code == if lost.is_empty() { 0 } else { 1 }
+    expect lines.size == lost.size
+    for at, path in lost {
+      expect lines[at].strip_prefix("can't remake {path}: ") is some(reason)
+        and (is_true_reason(record, reason) or is_true_redo_reason(record, reason))
+    }
+
+    follow(record, list, wanted)
+    expect wanted.all(path => lost.has(path) != matching_files(record).has(path))
+    again = run_remake("--redo {wanted.join(" ")}")
     expect again.stdout == no_steps and again.exit_code == outcome.exit_code
   })
 }
