@@ -1,6 +1,6 @@
 #!/usr/bin/env python3
 """Prunes a large library with the built program, and then follows all of its instructions, and
-one list that brings everything back.
+one list that brings everything back. Then it cuts those files short, and has them redone.
 
 Pass a number of episodes to try another size.
 """
@@ -112,3 +112,22 @@ for step in work["steps"]:
 assert len(made) > 2 * EPISODES and peak == work["peak_bytes"]
 assert {path for path in files if os.path.exists(f"audio/{path}")} == kept | set(archive)
 assert run(*remake) == b"There are no steps to run.\n"
+
+for path in archive:
+    os.truncate(f"audio/{path}", 1)
+steps = json.loads(run(*remake, "--redo", "--json"))["steps"]
+renames = [(step["output"], step["rename_to"]) for step in steps if "rename_to" in step]
+assert sorted(renames) == sorted((path, f"{path}.old") for path in archive)
+for step in steps:
+    output = step["output"]
+    if "rename_to" in step:
+        assert not os.path.exists(f"audio/{step['rename_to']}")
+        os.rename(f"audio/{output}", f"audio/{step['rename_to']}")
+    assert all(os.path.getsize(f"audio/{path}") == files[path]["bytes"] for path in step["inputs"])
+    assert not os.path.exists(f"audio/{output}")
+    add_file(output, files[output]["bytes"])
+    for path in step["delete"]:
+        os.remove(f"audio/{path}")
+
+assert {path for path in files if os.path.exists(f"audio/{path}")} == kept | set(archive)
+assert run(*remake, "--redo") == b"There are no steps to run.\n"
