@@ -28,14 +28,9 @@ pub fn inspect(
     for path in wanted { survey.mark_if_spoiled(folder, record, path) }
   }
 
-  var barred = faults.edited_or_stranded(record, survey, earlier)
-  spoiled = wanted.filter(path => survey.is_spoiled(path) and not barred.has(path))
-  for path, cause in redo.without_free_names(folder, record, earlier, spoiled) {
-    barred[path] = cause
-  }
-
-  needed = redo.still_needed(root, folder, record, earlier, edit survey, spoiled)
-  for path, cause in needed { barred[path] = cause }
+  // Where a file is barred twice, the reason that a missing one would have comes first.
+  var barred = redo.unmovable(root, folder, record, survey, earlier, wanted)
+  for path, cause in faults.edited_or_stranded(record, survey, earlier) { barred[path] = cause }
 
   // What's found from here on can only rule ways out, so no other file comes to matter.
   involved = ways.files_involved(record, survey, barred, wanted)

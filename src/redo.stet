@@ -8,19 +8,35 @@ import ./record { Record }
 import ./ways
 import ./worklist { old_name }
 
+// The wanted files that are spoiled, and mustn't be renamed.
+pub fn unmovable(
+  root: Path,
+  folder: io.Folder,
+  record: Record,
+  survey: Survey,
+  earlier: Instructions,
+  wanted: [Text],
+) -> Barred {
+  spoiled = wanted.filter(path => survey.is_spoiled(path))
+  if spoiled.is_empty() { return Barred() }
+
+  var barred = without_free_names(folder, record, earlier, spoiled)
+  for path, cause in still_needed(root, record, survey, earlier, spoiled) { barred[path] = cause }
+  barred
+}
+
 // The `spoiled` files whose old names can't be used.
-pub fn without_free_names(
+fn without_free_names(
   folder: io.Folder,
   record: Record,
   earlier: Instructions,
   spoiled: [Text],
 ) -> Barred {
-  var barred = Barred()
-  if spoiled.is_empty() { return barred }
-
   // Even where nothing is there yet, the spoiled file could pass for another, or block its steps.
   var in_use = paths_in_use(record, earlier)
   in_use.extend(folders_above(in_use.keys()))
+
+  var barred = Barred()
   for path in spoiled {
     if name_obstacle(folder, in_use, old_name(path)) is some(cause) { barred[path] = cause }
   }
@@ -37,35 +53,35 @@ fn name_obstacle(folder: io.Folder, in_use: Set<Text>, name: Text) -> Cause? {
 
 // The `spoiled` files that saved steps still need. The record has moved on to another take, so the
 // file that it would be replaced by couldn't bring back what was removed.
-pub fn still_needed(
+fn still_needed(
   root: Path,
-  folder: io.Folder,
   record: Record,
+  survey: Survey,
   earlier: Instructions,
-  edit survey: Survey,
   spoiled: [Text],
 ) -> Barred {
   var barred = Barred(), digests = Map<Text, Text>()
-  if spoiled.is_empty() { return barred }
-
   candidates = Set.of(spoiled)
   for path, rebuild in earlier.files {
     for source in rebuild.replaced_sources(record) {
       saved = rebuild.fingerprint_of(source) else panic("a replaced source has a fingerprint")
       if not candidates.has(source) or survey.stats.get(source)?.size != saved.bytes { continue }
-      is_other_take = saved.sha256 is not none
-        and saved.has_other_digest(
-          digests.get_or_insert_by(source, () => library.digest_through_links(root, source))
-        )
-      if is_other_take { continue }
+      if not has_digest(root, source, saved.sha256, edit digests) { continue }
 
       // A file that's back needs its steps no longer.
-      survey.read_digest(folder, record, path)
-      if not survey.is_intact(path) { barred[source] = :needed_by(path) }
+      is_back = survey.is_intact(path)
+        and has_digest(root, path, record.files.get(path)?.sha256, edit digests)
+      if not is_back { barred[source] = :needed_by(path) }
     }
   }
 
   barred
+}
+
+// Any file will do if no digest is `expected`. `digests` has those that were read before.
+fn has_digest(root: Path, path: Str, expected: Text?, edit digests: Map<Text, Text>) -> Bool {
+  expected is none
+    or expected == digests.get_or_insert_by(path, () => library.digest_through_links(root, path))
 }
 
 // Each of `sources` is a removed file, and a spoiled source that differs from its dropped digest.
