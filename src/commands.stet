@@ -132,6 +132,10 @@ pub fn make_list(
     }
   }
 
+  // A file is only renamed if that was asked for, and it's wanted.
+  claim before report.work_list(_, list) { renames_as_asked(may_redo, list) }
+  claim before report.work_list_json(list) { renames_as_asked(may_redo, list) }
+
   claim if succeeds and result.is_complete {
     any ways.choose(_, _, _, _, _) returned chosen { chosen.lost.is_empty() }
   }
@@ -150,6 +154,16 @@ pub fn make_list(
   promised = wanted.filter(path => not choice.lost.has(path))
   if not list_safety.passes(host_record, survey, earlier, promised, list) {
     panic("the list of work is unsound")
+  }
+
+  prove may_redo or survey.spoils_only([])
+  prove list_safety.all_allowed(host_record, survey, earlier, list.steps)
+  prove every step in list.steps {
+    if step.rename_to is not none { survey.is_spoiled(step.recipe.output) }
+  }
+
+  prove every step in list.steps {
+    if step.rename_to is not none { may_redo and wanted.has(step.recipe.output) }
   }
 
   look_again(folder, survey, promised, list)
@@ -171,6 +185,14 @@ spec fn was_checked(record_path: Path, list: WorkList) -> Bool {
         identical(listed, host_record) and identical(found.survey, survey)
       })
       and any look_again(_, _, _, seen) returned _ { identical(seen, list) }
+  }
+}
+
+spec fn renames_as_asked(may_redo: Bool, list: WorkList) -> Bool {
+  every step in list.steps {
+    if step.rename_to is not none {
+      may_redo and (any Request.files_in(_, _) returned files { files.has(step.recipe.output) })
+    }
   }
 }
 

@@ -22,10 +22,18 @@ pub fn inspect(
   may_redo: Bool,
 ) -> Findings {
   claim if succeeds { result.survey.is_truthful(record) }
+  claim if succeeds { result.survey.is_fair(record) }
+  claim if succeeds {
+    result.survey.spoils_only(wanted) and (may_redo or result.survey.spoils_only([]))
+  }
 
   var survey = library.take_quick_survey(root, folder, record, sources_in(earlier.files))
   if may_redo {
-    for path in wanted { survey.mark_if_spoiled(folder, record, path) }
+    for path in wanted {
+      invariant survey.is_truthful(record) and survey.is_fair(record) and survey.spoils_only(wanted)
+
+      survey.mark_if_spoiled(folder, record, path)
+    }
   }
 
   // Where a file is barred twice, the reason that a missing one would have comes first.
@@ -36,7 +44,8 @@ pub fn inspect(
   involved = ways.files_involved(record, survey, barred, wanted)
   to_make = involved.filter(path => survey.has_room_for(path))
   for path in involved {
-    invariant survey.is_truthful(record)
+    invariant survey.is_truthful(record) and survey.is_fair(record)
+    invariant survey.spoils_only(wanted) and (may_redo or survey.spoils_only([]))
 
     survey.read_digest(folder, record, path)
   }

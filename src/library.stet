@@ -97,6 +97,9 @@ pub fn take_survey(
     }
   }
 
+  // A changed file really differs from the record, and none is spoiled yet.
+  claim if succeeds { are_rightly_changed(result.states, result.stats, record) }
+
   // None of the other paths leads to an intact file.
   claim if succeeds { are_unshared(result.states, result.stats) }
 
@@ -160,6 +163,35 @@ pub spec fn Survey.is_truthful(self, record: Record) -> Bool {
   }
 }
 
+spec fn are_rightly_changed(
+  states: Map<Text, State>,
+  stats: Map<Text, io.Stat>,
+  record: Record,
+) -> Bool {
+  every path, state in states {
+    state != :spoiled
+      and if state == :changed { differs_from_record(record, path, stats.get(path)) }
+  }
+}
+
+// No sound file is blamed: a changed or spoiled one differs from the record, and a spoiled one is a
+// regular file. Only an intact file with a digest is waiting to be read.
+pub spec fn Survey.is_fair(self, record: Record) -> Bool {
+  (every path, state in @states {
+    (if state is :changed | :spoiled { differs_from_record(record, path, @stats.get(path)) })
+      and if state == :spoiled { @stats.get(path)?.kind == :file }
+  })
+    and every path in @unread {
+      @is_intact(path) and @stats.has(path) and record.files.get(path)?.sha256 is not none
+    }
+}
+
+pub spec fn Survey.spoils_only(self, paths: [Text]) -> Bool {
+  every path, state in @states {
+    if state == :spoiled { paths.has(path) }
+  }
+}
+
 // Reads no file, so a file with a digest can't be relied on until `read_digest` has compared it.
 pub fn take_quick_survey(
   root: Path,
@@ -168,6 +200,7 @@ pub fn take_quick_survey(
   old_sources: Set<Text>,
 ) -> Survey {
   claim if succeeds { result.is_truthful(record) }
+  claim if succeeds { result.is_fair(record) and result.spoils_only([]) }
 
   sizes = Record {
     files: without_digests(record.files),
@@ -182,6 +215,7 @@ pub fn take_quick_survey(
 
 fn without_digests(files: Map<Text, Recorded>) -> Map<Text, Recorded> {
   claim every path, file in result { files.get(path)?.bytes == file.bytes }
+  claim every _, file in result { file.sha256 is none }
 
   var sizes = Map<Text, Recorded>()
   for path, file in files { sizes[path] = Recorded { bytes: file.bytes } }
@@ -192,6 +226,10 @@ fn without_digests(files: Map<Text, Recorded>) -> Map<Text, Recorded> {
 fn with_digests(files: Map<Text, Recorded>, survey: Survey) -> Set<Text> {
   claim every path, file in files {
     if file.sha256 is not none and survey.is_intact(path) { result.has(path) }
+  }
+
+  claim every path in result {
+    survey.is_intact(path) and files.get(path)?.sha256 is not none
   }
 
   var paths = Set<Text>()
@@ -222,6 +260,18 @@ spec fn matches_record(path: Text, found: io.Stat?, recorded: Recorded) -> Bool 
     and if recorded.sha256 is some(digest) {
       any digest_of(_, name) returned actual { name == path and actual == digest }
     }
+}
+
+spec fn differs_from_record(record: Record, path: Text, found: io.Stat?) -> Bool {
+  record.files.get(path) is some(recorded) and differs(path, found, recorded)
+}
+
+spec fn differs(path: Text, found: io.Stat?, recorded: Recorded) -> Bool {
+  found is some(stat)
+    and (stat.kind != :file
+      or stat.size != recorded.bytes
+      or (recorded.sha256 is some(digest)
+        and any digest_of(_, name) returned actual { name == path and actual != digest }))
 }
 
 spec fn are_one_file(a: io.Stat?, b: io.Stat?) -> Bool {
@@ -283,6 +333,8 @@ fn state_of(folder: io.Folder, path: Str, found: io.Stat?, recorded: Recorded) -
         :changed
       }
   }
+
+  claim if succeeds and result == :changed { differs(path, found, recorded) }
 
   stat = found else return :missing
   if stat.kind is not :file or stat.size != recorded.bytes { return :changed }

@@ -133,6 +133,25 @@ pub proof fn touches_nothing_that_was_there(
   }
 }
 
+// A rename loses no file: nothing is written at the new name, and the old name has a file again at
+// the end. It needs every file that has a state to be listed, as a survey's are.
+pub proof fn renames_lose_nothing(
+  record: Record,
+  survey: Survey,
+  earlier: Instructions,
+  promised: [Text],
+  list: WorkList,
+) {
+  require is_sound(record, survey, earlier, promised, list)
+  require every path, _ in survey.states { record.files.has(path) }
+  claim every step in list.steps {
+    if step.rename_to is some(name) {
+      is_there(survey, list.steps, list.steps.size, step.recipe.output)
+        and every other in list.steps { other.recipe.output != name and not other.delete.has(name) }
+    }
+  }
+}
+
 pub fn passes(
   record: Record,
   survey: Survey,
