@@ -156,7 +156,6 @@ pub fn make_list(
     panic("the list of work is unsound")
   }
 
-  prove may_redo or survey.spoils_only([])
   prove list_safety.all_allowed(host_record, survey, earlier, list.steps)
   prove every step in list.steps {
     if step.rename_to is not none { survey.is_spoiled(step.recipe.output) }

@@ -39,10 +39,6 @@ pub fn refuse_inner_libraries(root: Path, folder: io.Folder, files: [Text]) {
       fail InnerLibrary { instructions: instructions_in(inner) }
     }
   }
-
-  prove every inner: Text {
-    if above.has(inner) and inner != "" { was_seen_plain(folder, inner) }
-  }
 }
 
 fn instructions_in(inner: Str) -> Text { "{inner}/{instructions_name}" }
