@@ -81,8 +81,7 @@
   time it has read the digests. Nor does it if the times or sizes are too large to add up, which
   takes 36,000 years or 9 exabytes.
 - With `--redo`, a wanted regular file that doesn't match the record counts as missing, so nothing is
-  made from it as it is. Like a missing file, it isn't made if it's stranded or was edited in place.
-  A folder or a pipe at its path is reported as it is without `--redo`.
+  made from it as it is. A folder or a pipe at its path is reported as it is without `--redo`.
 - FILE.old is taken if anything is there, even a dangling link. It's also taken if the record or the
   instructions name it, or a path below it, since the wrong file could pass for that one or block its
   steps. A name that's too long for the disk is reported too.

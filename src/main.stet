@@ -44,7 +44,7 @@ data ApplyOptions {
 data RemakeOptions {
   record: cli.File,  // the host's record of files, recipes, tools and feeds
   feed: List<Text>,  // bring back this feed's files, whether or not it's live
-  redo: Bool,        // rename a wanted file that doesn't match the record, and make it again
+  redo: Bool,        // list steps to rename and remake wanted files that don't match the record
   json: Bool,        // print the list as JSON
 }
 
