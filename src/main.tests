@@ -1191,6 +1191,74 @@ test "a digest that's added or dropped is no change, and a dropped file gets no 
   })
 }
 
+fn recorded_as(contents: Str) -> Recorded {
+  Recorded { bytes: contents.size, sha256: codec.hex(sha256.sha256(contents)) }
+}
+
+// A record of these files, with their digests.
+fn record_with(files: [(Text, Text)], recipes: [Recipe]) -> Record {
+  Record {
+    files: Map.of(files, ((path, contents)) => (path, recorded_as(contents))),
+    recipes: copy recipes,
+    available_tools: ["denoise", "ffmpeg", "flac", "lame", "sox"],
+    feeds: [],
+  }
+}
+
+const nothing_to_remove = "Nothing can be removed within a limit of 1h.\n"
+
+test "a file that's restored after its source was replaced stays, until it's made from the new take"
+    with scenarios {
+  files: List<(Text, Text)> = [("up.wav", "take 1"), ("mix.wav", "mix of 1")]
+  var record = record_with(files, [recipe("mix.wav", ["up.wav"], 45s)])
+  with_files(copy record, files, () => {
+    prune("1h")
+    before = saved_instructions()
+    replace_file(edit record, "up.wav", each("second take", "take 2"))
+    write_file("audio/mix.wav", "mix of 1")
+    expect run_command(apply_command)
+      == unsafe_plan("mix.wav: it's back, and what it was made from has changed since it went")
+
+    for _ in 0..2 {
+      expect run_plan("1h") == CommandResult { stdout: nothing_to_remove }
+      expect run_command(apply_command).exit_code == 0
+      expect read_file("audio/mix.wav") == "mix of 1" and saved_instructions() == before
+    }
+
+    replace_file(edit record, "mix.wav", each("mix of 2", "mix of the second"))
+    prune("1h")
+    expect remaining(record) == ["up.wav"]
+    expect run_plan("1h") == CommandResult { stdout: nothing_to_remove }
+    expect run_remake("mix.wav").exit_code == 0
+  })
+}
+
+test "a restored file stays if older instructions can't tell what it was, and may be a source"
+    with scenarios {
+  files: List<(Text, Text)> = [
+    ("up.wav", "second take"),
+    ("mix.wav", each("mix of 1", "mix of 2")),
+    ("listen.mp3", "mp3"),
+  ]
+  record = record_with(files, [
+    recipe("mix.wav", ["up.wav"], 45s),
+    recipe("listen.mp3", ["mix.wav"], 60s, "lame"),
+  ])
+  with_files(record, files, () => {
+    source = Fingerprint { path: "up.wav", bytes: 6, sha256: recorded_as("take 1").sha256 }
+    write_instructions("mix.wav", source, record.recipes[..1])
+    expect run_plan("1h") == CommandResult {
+      stdout: """
+        REMOVE      SIZE  REBUILD  FROM
+        listen.mp3   3 B       1m  mix.wav
+
+        1 file (3 B) can go, each remakeable within 1h.
+
+        """,
+    }
+  })
+}
+
 test "apply refuses a record that isn't a regular file, and changes nothing" with scenarios {
   with_library(first_take(), () => {
     write_plan(240, "clean.wav", denoise)
