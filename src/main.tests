@@ -1259,6 +1259,102 @@ test "a restored file stays if older instructions can't tell what it was, and ma
   })
 }
 
+// What a file held when it went, and what the files that it was made from held.
+data Departure { contents: Text, made_from: List<(Text, Text)> }
+
+// A host that remembers its takes. `takes` has what the record stands for at each path.
+data Host { record: Record, takes: Map<Text, Text>, departures: Map<Text, Departure> = Map() }
+
+fn Host.take_at(self, path: Str) -> Text { @takes.get(path) else panic("it's recorded") }
+
+fn Host.replaced_in(self, path: Str) -> List<Text> {
+  (@departures.get(path)?.made_from else [])
+    .filter(((other, contents)) => @take_at(other) != contents)
+    .map(((other, _)) => other)
+}
+
+// It came from a take that has been replaced, and nothing new has been put in its place.
+fn Host.is_old_take(self, path: Str) -> Bool {
+  not @replaced_in(path).is_empty()
+    and (not io.exists("audio/{path}") or @departures.get(path)?.contents == @take_at(path))
+}
+
+// Applies whichever plan was saved last, and expects the old takes to be left just as they were.
+fn Host.apply(edit self) -> CommandResult {
+  earlier = saved_instructions()
+  present = remaining(@record)
+  old_takes = @departures.keys().filter(path => @is_old_take(path))
+  outcome = run_command(apply_command)
+  saved = saved_instructions()
+  went = present.filter(path => not io.exists("audio/{path}"))
+  for path in old_takes {
+    expect not went.has(path) and saved.files.get(path) == earlier.files.get(path)
+    for source in earlier.files.get(path)?.sources else [] { expect not went.has(source) }
+  }
+
+  for path, rebuild in saved.files {
+    if outcome.exit_code == 0 and io.exists("audio/{path}") { expect old_takes.has(path) }
+    if not went.has(path) and earlier.files.get(path)?.steps == rebuild.steps { continue }
+    expect not rebuild.steps.any(step => old_takes.has(step.output))
+    contents = if not went.has(path) and @departures.get(path) is some(first) {
+      copy first.contents
+    } else {
+      @take_at(path)
+    }
+
+    made_from = rebuild.sources.map(other => (other, @take_at(other)))
+    @departures[path] = Departure { contents, made_from }
+  }
+
+  @departures.retain((path, _) => saved.files.has(path))
+  outcome
+}
+
+// Restores a file, loses one, or records a new take. It favors the files that steps name.
+fn Host.act(edit self, edit rng: random.Rng, take_number: Int) {
+  named = @departures.map((path, went) => [path] + went.made_from.map(((other, _)) => other))
+  paths = if named.is_empty() { @takes.keys() } else { named[rng.below(named.size)] }
+  path = paths[rng.below(paths.size)]
+  match rng.below(5) {
+    0 | 1 => write_file("audio/{paths[0]}", @take_at(paths[0]))
+    2 => remove_file("audio/{path}")
+    else => {
+      // Only a digest can show a take of the same size.
+      growth = if @record.files.get(path)?.sha256 is none { 1 } else { rng.below(2) }
+      contents = take_number.to_radix(16, 1).repeat(@record.size_of(path) + growth)
+      replace_file(edit @record, path, contents)
+      @takes[path] = contents
+    }
+  }
+}
+
+test "however files are replaced and restored, no new take passes for an old one" (seed: Int)
+    with scenarios {
+  var record = tangle(seed, max_recipes_each: 3, max_inputs: 2), rng = random.new(seed +% 1)
+  takes = Map.of(record.files.keys(), path => (path, "x".repeat(record.size_of(path))))
+  for path, contents in takes {
+    if rng.below(2) == 0 { record.files[path] = recorded_as(contents) }
+  }
+
+  with_library(record, () => {
+    var host = Host { record, takes }
+    for round in 0..4 {
+      gone = saved_instructions().files.keys().filter(path => not io.exists("audio/{path}"))
+      outcome = run_plan("{2 + round + rng.below(4)}s")
+      expect outcome.exit_code == 0
+      expect outcome.stderr.lines().filter(line => line.ends_with("has changed")).map(l => "{l}\n")
+        == gone.flat_map(path => host.replaced_in(path).map(other => changed_warning(path, other)))
+      expect host.apply().exit_code == 0
+
+      for turn in 0..3 { host.act(edit rng, 3 * round + turn) }
+      if rng.below(2) == 0 { _ = host.apply() }
+
+      list = json.decode<Listed>(run_remake("--json {takes.keys().join(" ")}").stdout)
+      expect not list.steps.any(step => host.is_old_take(step.output))
+    }
+  })
+}
+
 test "apply refuses a record that isn't a regular file, and changes nothing" with scenarios {
   with_library(first_take(), () => {
     write_plan(240, "clean.wav", denoise)
