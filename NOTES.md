@@ -1,11 +1,8 @@
 # Notes
 
 ## Open questions about the spec
-- **What should `--redo` do if FILE.old is taken?** The ticket gives no other name, and rule 11
-  forbids writing over it, so the file is reported. That includes a second redo of the same file.
-- **May `--redo` rename a stranded file's source, if that's still the take that its steps need?** The
-  ticket says to redo any wanted file that doesn't match the record, but rule 6 is read as coming
-  first, so the source is reported.
+- **May `--redo` rename the old take that a held file was made from?** A held file keeps its sources,
+  so that take is reported, as a stranded file's is.
 
 ## Rules that must always hold
 1. Every file that's removed can be remade from files that are kept, by recorded recipes whose tools
@@ -19,7 +16,8 @@
    the one that it's given.
 7. A file that no longer matches the record is neither removed nor relied on.
 8. No new steps leave out a recorded edit.
-9. Once a removed file's source has been replaced, no run hides that or builds on that file.
+9. Once a removed file's source has been replaced, no run hides that or builds on that file while
+   it's gone. If it's restored, no run removes it or drops its instructions.
 10. A run never takes away what an inner library's instructions need.
 11. A list from `remake` never overwrites or deletes a file that was there when it was printed.
 12. A list can be followed in order, fits in the space that it gives, and brings back every wanted
@@ -54,7 +52,10 @@
   sizes, never do, and nor does a digest that the record adds or drops. A dropped one stays saved,
   even with new steps from that source, and `steps` and `remake` still compare it. `remake` follows
   links to do so, and a source that's missing can't differ.
-- Once a removed file is back and matches the record, the next `apply` drops its instructions.
+- Once a removed file is back and matches the record, the next `apply` drops its instructions,
+  unless it's held.
+- A held file only counts as made anew by what was saved of it when it went. New steps don't change
+  that, or add it to older instructions. A digest that the record adds or drops is no change.
 - Damaged instructions stop every command, and are never overwritten.
 - `--out` only replaces an earlier plan or an empty file. It can't lead to the instructions, or to a
   path that they or the record name, even if nothing is there.

@@ -30,22 +30,45 @@ pub fn Instructions.stranded_files(self, record: Record, survey: Survey) -> Set<
   stranded
 }
 
-// The instructions to leave once this plan is applied. Those for a file that's back are dropped.
+// The file is back, but would be stranded if it weren't, and the record doesn't show that it has
+// been made anew. So it may be the only copy of that audio.
+pub spec fn Instructions.is_held(self, record: Record, survey: Survey, path: Text) -> Bool {
+  survey.states.get(path) == :intact
+    and @files.get(path) is some(rebuild)
+    and (any print in rebuild.fingerprints { print.is_replaced(record) })
+    and not (rebuild.original is some(own) and own.is_replaced(record))
+}
+
+pub fn Instructions.held_files(self, record: Record, survey: Survey) -> Set<Text> {
+  claim every path: Text { result.has(path) == @is_held(record, survey, path) }
+
+  var held = Set<Text>()
+  for path, rebuild in @files {
+    if survey.is_intact(path) and rebuild.is_old_take(record) { held.add(path) }
+  }
+
+  held
+}
+
+// The instructions to leave once this plan is applied. Those for a file that's back are dropped,
+// unless it's held.
 pub fn Instructions.after(self, record: Record, survey: Survey, plan: Plan) -> Instructions {
   claim every path: Text {
     if (plan.remove.get(path) else plan.revise.get(path)) is some(rebuild) {
-      result.files.get(path) is some(saved) and is_saved_as(record, rebuild, saved)
-    } else if survey.states.get(path) == :intact {
+      result.files.get(path) is some(saved)
+        and is_saved_as(record, rebuild, saved)
+        and @remembers_original(record, survey, path, saved)
+    } else if survey.states.get(path) == :intact and not @is_held(record, survey, path) {
       not result.files.has(path)
     } else {
       result.files.get(path) == @files.get(path)
     }
   }
 
-  gone = @files.filter((path, _) => not survey.is_intact(path))
-  var files = copy gone
-  for path, rebuild in plan.revise { files[path] = fingerprinted(record, rebuild, gone.get(path)) }
-  for path, rebuild in plan.remove { files[path] = fingerprinted(record, rebuild, gone.get(path)) }
+  held = @held_files(record, survey)
+  var files = @files.filter((path, _) => not survey.is_intact(path) or held.has(path))
+  for path, rebuild in plan.revise { files[path] = @fingerprinted(record, survey, path, rebuild) }
+  for path, rebuild in plan.remove { files[path] = @fingerprinted(record, survey, path, rebuild) }
   Instructions { files }
 }
 
@@ -62,18 +85,50 @@ pub spec fn is_saved_as(record: Record, rebuild: Rebuild, saved: Rebuild) -> Boo
     }
 }
 
-// `replaced` is what was saved for the file, if it has already gone. A digest from there is kept
-// even if the record has dropped it, since nothing else could show that its source has changed.
-fn fingerprinted(record: Record, rebuild: Rebuild, replaced: read Rebuild?) -> Rebuild {
-  claim is_saved_as(record, rebuild, result)
+// `saved` says what the file was when it went, which new steps for it don't change.
+pub spec fn Instructions.remembers_original(
+  self,
+  record: Record,
+  survey: Survey,
+  path: Text,
+  saved: Rebuild,
+) -> Bool {
+  if survey.states.get(path) != :intact and @files.get(path) is some(gone) {
+    saved.original == gone.original
+  } else {
+    saved.original is some(own)
+      and own.path == path
+      and record.files.get(path) is some(file)
+      and own.bytes == file.bytes
+      and own.sha256 == file.sha256
+  }
+}
 
-  fingerprints = rebuild.sources.map(path => {
-    file = record.files.get(path) else panic("a checked plan's sources are recorded")
-    sha256 = file.sha256 else replaced?.fingerprint_of(path)?.sha256
-    Fingerprint { path, bytes: file.bytes, sha256 }
+// What to save of these new steps for a file.
+fn Instructions.fingerprinted(
+  self,
+  record: Record,
+  survey: Survey,
+  path: Text,
+  rebuild: Rebuild,
+) -> Rebuild {
+  claim is_saved_as(record, rebuild, result) and @remembers_original(record, survey, path, result)
+
+  // If the file has already gone, a saved digest is kept even if the record has dropped it, since
+  // nothing else could show that its source has changed.
+  gone: read Rebuild? = if survey.is_intact(path) { none } else { @files.get(path) }
+  fingerprints = rebuild.sources.map(source => {
+    print = fingerprint_in(record, source)
+    Fingerprint { ..print, sha256: print.sha256 else gone?.fingerprint_of(source)?.sha256 }
   })
 
-  Rebuild { ..rebuild, fingerprints }
+  original = if gone is some(saved) { saved.original } else { fingerprint_in(record, path) }
+  Rebuild { ..rebuild, fingerprints, original }
+}
+
+fn fingerprint_in(record: Record, path: Text) -> Fingerprint {
+  file = record.files.get(path) else panic("a checked plan only names recorded files")
+  Fingerprint { path, bytes: file.bytes, sha256: file.sha256 }
 }
 
 // The paths that the record or the instructions name, and that of the instructions themselves.

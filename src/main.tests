@@ -1151,8 +1151,7 @@ test "a path that can't be checked doesn't hide a source that has changed" with 
   })
 }
 
-test "a stranded file gets no new steps, and keeps its source, until either is back"
-    with scenarios {
+test "a stranded file gets no new steps, and keeps its source until it's made anew" with scenarios {
   with_library(episode(), () => {
     prune("1m")
     before = saved_instructions()
@@ -1172,7 +1171,11 @@ test "a stranded file gets no new steps, and keeps its source, until either is b
     (path, bytes) = each(("clean", 30), ("mix", 40))
     replace_file(edit record, path, "x".repeat(bytes))
     expect not run_plan("1h").stderr.contains("has changed")
-    expect path == "clean" or planned().has("clean")
+    expect path == "clean" or planned().is_empty()
+
+    // Once the mix is made from the new take, it holds on to nothing.
+    replace_file(edit record, "mix", "made from the other take")
+    expect run_plan("1h").exit_code == 0 and (path == "clean" or planned().has("clean"))
   })
 }
 
@@ -1193,6 +1196,10 @@ test "a digest that's added or dropped is no change, and a dropped file gets no 
 
 fn recorded_as(contents: Str) -> Recorded {
   Recorded { bytes: contents.size, sha256: codec.hex(sha256.sha256(contents)) }
+}
+
+fn fingerprint_for(path: Str, contents: Str) -> Fingerprint {
+  Fingerprint { path, bytes: contents.size, sha256: recorded_as(contents).sha256 }
 }
 
 // A record of these files, with their digests.
@@ -1245,8 +1252,7 @@ test "a restored file stays if older instructions can't tell what it was, and ma
     recipe("listen.mp3", ["mix.wav"], 60s, "lame"),
   ])
   with_files(record, files, () => {
-    source = Fingerprint { path: "up.wav", bytes: 6, sha256: recorded_as("take 1").sha256 }
-    write_instructions("mix.wav", source, record.recipes[..1])
+    write_instructions("mix.wav", fingerprint_for("up.wav", "take 1"), record.recipes[..1])
     expect run_plan("1h") == CommandResult {
       stdout: """
         REMOVE      SIZE  REBUILD  FROM
@@ -1256,6 +1262,34 @@ test "a restored file stays if older instructions can't tell what it was, and ma
 
         """,
     }
+  })
+}
+
+test "a plan can't take a held file's source" with scenarios {
+  with_library(episode(), () => {
+    prune("1m")
+    var record = episode()
+    replace_file(edit record, "clean", "another take")
+    write_file("audio/mix", "x".repeat(40))
+    rebuild = Rebuild { sources: ["upload"], steps: [record.recipes[0]] }
+    plan = Plan { limit: 1h, remove: Map.of_pairs([("clean", rebuild)]) }
+    write_file("plan.json", json.encode(plan))
+    expect run_command(apply_command)
+      == unsafe_plan("clean: the instructions for mix, which was removed earlier, need it")
+  })
+}
+
+test "a digest that's added or dropped doesn't show that a restored file is new" with scenarios {
+  (with_digest, without) = (recorded_as("x".repeat(40)), Recorded { bytes: 40 })
+  (before, after) = each((with_digest, without), (without, with_digest))
+  var record = episode()
+  record.files["mix"] = before
+  with_library(copy record, () => {
+    prune("1m")
+    record.files["mix"] = after
+    write_file("audio/mix", "x".repeat(40))
+    replace_file(edit record, "clean", "another take")
+    expect run_plan("1h") == CommandResult { stdout: nothing_to_remove }
   })
 }
 
@@ -1628,8 +1662,13 @@ test "a made file stays if it's live or marked keep, and a tool that has gone is
 }
 
 // Instructions that remake one file from one source.
-fn write_instructions(path: Str, source: Fingerprint, steps: [Recipe]) {
-  rebuild = Rebuild { sources: [source.path], steps: copy steps, fingerprints: [source] }
+fn write_instructions(
+  path: Str,
+  source: Fingerprint,
+  steps: [Recipe],
+  original: Fingerprint? = none,
+) {
+  rebuild = Rebuild { sources: [source.path], steps: copy steps, fingerprints: [source], original }
   saved = Instructions { files: Map.of_pairs([(path, rebuild)]) }
   write_file("audio/rebuild-instructions.json", json.encode(saved))
 }
@@ -2046,7 +2085,8 @@ test "a file that can't be redone gets no rename, and the others get theirs" wit
   })
 }
 
-test "--redo doesn't take away the old take that a stranded file's steps need" with scenarios {
+test "--redo doesn't take away the old take that a stranded or held file's steps need"
+    with scenarios {
   var record = first_take()
   record.files["mix.wav"] = Recorded { bytes: 6, sha256: codec.hex(sha256.sha256("mixed!")) }
   record.files["clean.wav"] = Recorded {
@@ -2061,14 +2101,17 @@ test "--redo doesn't take away the old take that a stranded file's steps need" w
       sha256: codec.hex(sha256.sha256("take one")),
     }
 
-    write_instructions("mix.wav", source, record.recipes[1..])
+    // The mix that went was the recorded one, or another, or the instructions don't say.
+    went_as: Text? = each("mixed!", "the first mix", none)
+    original = went_as.map(contents => fingerprint_for("mix.wav", contents))
+    write_instructions("mix.wav", source, record.recipes[1..], original)
     clean = each("take one", "take on?", "take")
     write_file("audio/clean.wav", clean)
     mix = each("gone", "mixed?", "mixed!")
     if mix != "gone" { write_file("audio/mix.wav", mix) }
 
     outcome = run_remake("--redo clean.wav")
-    if clean == "take one" and mix != "mixed!" {
+    if clean == "take one" and (mix != "mixed!" or went_as != "the first mix") {
       reason = "clean.wav can't be renamed, since the steps for mix.wav need it as it is"
       expect outcome == cannot_remake("clean.wav", reason)
     } else {
@@ -2333,16 +2376,21 @@ test "whatever has happened to a library, its list is the model's, and brings ba
   })
 }
 
-// A file that's still gone was made from just what's at this path, and the record has another take.
+fn has_other_take(record: Record, saved: Fingerprint) -> Bool {
+  now = record.files.get(saved.path) else panic("it's recorded")
+  now.bytes != saved.bytes
+    or (saved.sha256 is not none and now.sha256 is not none and saved.sha256 != now.sha256)
+}
+
+// A file that hasn't been made anew came from just what's at this path, and the record has another
+// take.
 fn is_old_take(record: Record, source: Str) -> Bool {
-  now = record.files.get(source) else panic("it's recorded")
   saved_instructions().files.any((path, rebuild) => {
     saved = rebuild.fingerprints.first_where(print => print.path == source) else return false
-    has_other_digest =
-      saved.sha256 is not none and now.sha256 is not none and saved.sha256 != now.sha256
-    not matching_files(record).has(path)
+    is_new = rebuild.original is some(own) and has_other_take(record, own)
+    not (is_new and matching_files(record).has(path))
       and matches(source, saved.bytes, saved.sha256)
-      and (now.bytes != saved.bytes or has_other_digest)
+      and has_other_take(record, saved)
   })
 }
 

@@ -2,14 +2,17 @@
 import json { Json }
 import ./record { Digest, Recipe, Record, Seconds }
 
-// A source as it was recorded when the steps that need it were saved.
+// A file as it was recorded when steps were saved.
 pub data Fingerprint { path: Text, bytes: Size, sha256: Digest? }
 
 // How to remake one file: begin with the sources, and run the steps in order.
 pub data Rebuild {
   sources: List<Text>,
   steps: List<Recipe>,
-  fingerprints: List<Fingerprint> = [],  // `apply` adds these, and older instructions have none
+
+  // `apply` adds these, and older instructions may lack them.
+  fingerprints: List<Fingerprint> = [],  // of the sources
+  original: Fingerprint? = none,         // of the file itself, when it went
 }
 
 pub data Plan {
@@ -26,22 +29,33 @@ pub fn Fingerprint.has_other_digest(self, digest: Text?) -> Bool {
   @sha256 is some(saved) and digest is some(now) and saved != now
 }
 
-// The record now gives this source another size, or another digest.
+// The record now gives this file another size, or another digest.
 pub spec fn Fingerprint.is_replaced(self, record: Record) -> Bool {
   record.files.get(@path) is some(file)
     and (file.bytes != @bytes
       or (@sha256 is not none and file.sha256 is not none and file.sha256 != @sha256))
 }
 
+fn Fingerprint.differs_from(self, record: Record) -> Bool {
+  claim result == @is_replaced(record)
+
+  record.files.get(@path) is some(file) and (file.bytes != @bytes or @has_other_digest(file.sha256))
+}
+
 pub fn Rebuild.replaced_sources(self, record: Record) -> List<Text> {
   claim result.is_empty() == not any print in @fingerprints { print.is_replaced(record) }
 
-  @fingerprints
-    .filter(
-      print => record.files.get(print.path) is some(file)
-        and (file.bytes != print.bytes or print.has_other_digest(file.sha256))
-    )
-    .map(print => print.path)
+  @fingerprints.filter(print => print.differs_from(record)).map(print => print.path)
+}
+
+// What the file was made from has been replaced, and nothing shows that the file itself has.
+pub fn Rebuild.is_old_take(self, record: Record) -> Bool {
+  claim result
+    == ((any print in @fingerprints { print.is_replaced(record) })
+      and not (@original is some(own) and own.is_replaced(record)))
+
+  not @replaced_sources(record).is_empty()
+    and not (@original is some(own) and own.differs_from(record))
 }
 
 pub fn Rebuild.fingerprint_of(self, source: Str) -> read Fingerprint? {

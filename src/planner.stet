@@ -14,9 +14,11 @@ pub fn propose(record: Record, survey: Survey, earlier: Instructions, limit: Sec
     .keys()
     .filter(recipe => not never_made.has(recipe.output) and not survey.is_spoiled(recipe.output))
   var planner = Planner.new(record, survey, recipes, limit)
-  var protected = record.live_files()
+  held = earlier.held_files(record, survey)
+  var protected = record.live_files().union(held)
   var owed = List<Text>()
   for path, rebuild in earlier.files {
+    if held.has(path) { protected.extend(rebuild.sources) }
     if survey.is_intact(path) { continue }
     if planner.numbers.get(path) is some(file) and planner.routes.try_owe(file) {
       owed.push(path)

@@ -68,10 +68,11 @@ fn still_needed(
       if not candidates.has(source) or survey.stats.get(source)?.size != saved.bytes { continue }
       if not has_digest(root, source, saved.sha256, edit digests) { continue }
 
-      // A file that's back needs its steps no longer.
-      is_back = survey.is_intact(path)
+      // A file that has been made from the new take needs its steps no longer.
+      is_remade = survey.is_intact(path)
+        and not rebuild.is_old_take(record)
         and has_digest(root, path, record.files.get(path)?.sha256, edit digests)
-      if not is_back { barred[source] = :needed_by(path) }
+      if not is_remade { barred[source] = :needed_by(path) }
     }
   }
 

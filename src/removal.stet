@@ -46,10 +46,21 @@ pub fn carry_out(
     }
   }
 
-  // A stranded file keeps its instructions as they are, and its sources stay.
+  // A file that's back doesn't go again while the record shows that it's from an old take.
+  claim before io.Folder.remove(_, path, _) { not earlier.is_held(record, survey, path) }
+
+  // The instructions say what it was when it went, so that a later run can tell.
+  claim before io.Folder.remove(_, path, _) {
+    any instructions.save(_, saved) returned _ {
+      saved.files.get(path) is some(entry)
+        and earlier.remembers_original(record, survey, path, entry)
+    }
+  }
+
+  // A stranded or held file keeps its instructions as they are, and its sources stay.
   claim before instructions.save(_, saved) {
     every path, rebuild in earlier.files {
-      if earlier.is_stranded(record, survey, path) {
+      if earlier.is_stranded(record, survey, path) or earlier.is_held(record, survey, path) {
         saved.files.get(path) == rebuild
           and every source in rebuild.sources { not plan.remove.has(source) }
       }
@@ -113,6 +124,9 @@ pub fn carry_out(
   ]
 
   safety.check(record, survey, earlier, plan)
+
+  // A held file is there and stays, so the plan can't have new steps for it.
+  prove every path, _ in plan.revise { safety.is_vacant(survey, plan, path) }
 
   // A file that was written a moment ago mustn't be lost to a power cut once its copy has gone, or
   // its steps have.
@@ -179,7 +193,7 @@ spec fn has_new_steps(
     and is_saved_as(record, rebuild, entry)
 }
 
-// It's one of the plan's sources, or it's back and so loses its instructions.
+// It's one of the plan's sources, or it's back and so may lose its instructions.
 spec fn is_relied_on(survey: Survey, earlier: Instructions, plan: Plan, path: Text) -> Bool {
   is_source_in(plan.remove, path)
     or is_source_in(plan.revise, path)

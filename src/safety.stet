@@ -76,6 +76,15 @@ pub spec fn avoids_stranded(
   }
 }
 
+// A held file stays, and so do its sources.
+pub spec fn spares_held(record: Record, survey: Survey, earlier: Instructions, plan: Plan) -> Bool {
+  every path, rebuild in earlier.files {
+    if earlier.is_held(record, survey, path) {
+      not plan.remove.has(path) and every source in rebuild.sources { not plan.remove.has(source) }
+    }
+  }
+}
+
 pub spec fn is_safe(record: Record, survey: Survey, earlier: Instructions, plan: Plan) -> Bool {
   all_may_go(record, plan)
     and all_remade(record, survey, plan, plan.remove)
@@ -83,6 +92,7 @@ pub spec fn is_safe(record: Record, survey: Survey, earlier: Instructions, plan:
     and avoids_stranded(record, survey, earlier, plan.remove)
     and avoids_stranded(record, survey, earlier, plan.revise)
     and spares(earlier, survey, plan)
+    and spares_held(record, survey, earlier, plan)
 }
 
 // No loop of conversions loses all of its files. `group` is any set of files that can only be made
@@ -130,6 +140,7 @@ proof fn starts_inside(rebuild: Rebuild, group: [Text], at: Int) {
 pub type Flaw =
   | live
   | marked_keep
+  | held
   | unrecorded
   | not_as_recorded
   | never_made
@@ -147,6 +158,7 @@ pub Flaw is Shown {
     match self {
       :live => "it's in a live feed"
       :marked_keep => "the record says to keep it"
+      :held => "it's back, and what it was made from has changed since it went"
       :unrecorded => "it isn't in the record"
       :not_as_recorded => "what's at its path isn't what the plan expects"
       :never_made => "its steps don't end by making it"
@@ -179,6 +191,7 @@ pub fn check(record: Record, survey: Survey, earlier: Instructions, plan: Plan) 
   check_stranded(record, survey, earlier, plan.remove)
   check_stranded(record, survey, earlier, plan.revise)
   check_earlier(earlier, survey, plan)
+  check_held(record, survey, earlier, plan)
 }
 
 fn check_removals(record: Record, plan: Plan) {
@@ -197,6 +210,19 @@ fn check_earlier(earlier: Instructions, survey: Survey, plan: Plan) {
 
   for path, rebuild in earlier.files {
     if survey.is_intact(path) or plan.remove.has(path) or plan.revise.has(path) { continue }
+    for source in rebuild.sources {
+      if plan.remove.has(source) { fail Unsafe { path: source, flaw: :needed_by(path) } }
+    }
+  }
+}
+
+fn check_held(record: Record, survey: Survey, earlier: Instructions, plan: Plan) {
+  claim succeeds == spares_held(record, survey, earlier, plan)
+
+  held = earlier.held_files(record, survey)
+  for path, rebuild in earlier.files {
+    if not held.has(path) { continue }
+    if plan.remove.has(path) { fail Unsafe { path, flaw: :held } }
     for source in rebuild.sources {
       if plan.remove.has(source) { fail Unsafe { path: source, flaw: :needed_by(path) } }
     }
