@@ -1293,6 +1293,70 @@ test "a digest that's added or dropped doesn't show that a restored file is new"
   })
 }
 
+test "of three removed mixes, one is held, one is stranded on its way, and one is made anew"
+    with scenarios {
+  var files: List<(Text, Text)> = [("b/up.flac", "fl")]
+  var recipes: List<Recipe> = [recipe("b/up.wav", ["b/up.flac"], 10s, "flac")]
+  for name in ["a", "b", "c"] {
+    files += [("{name}/up.wav", "take 1"), ("{name}/mix.wav", "mix of 1")]
+    recipes.push(recipe("{name}/mix.wav", ["{name}/up.wav"], 45s))
+  }
+
+  var record = record_with(files, recipes)
+  with_files(copy record, files, () => {
+    expect run_plan("1h") == CommandResult {
+      stdout: """
+        REMOVE     SIZE  REBUILD  FROM
+        a/mix.wav   8 B      45s  a/up.wav
+        b/mix.wav   8 B      55s  b/up.flac
+        b/up.wav    6 B      10s  b/up.flac
+        c/mix.wav   8 B      45s  c/up.wav
+
+        4 files (30 B) can go, each remakeable within 1h.
+
+        """,
+    }
+
+    expect run_command(apply_command).stdout.starts_with("Removed 4 files (30 B).")
+    before = saved_instructions()
+
+    record.recipes.remove(0)
+    for name in ["a", "b", "c"] { replace_file(edit record, "{name}/up.wav", "second take") }
+    write_file("audio/a/mix.wav", "mix of 1")
+    replace_file(edit record, "c/mix.wav", "mix of 2")
+    stderr = changed_warning("b/mix.wav", "b/up.wav")
+      + "pruner: warning: \"b/mix.wav\" was removed earlier, and now the record "
+      + "has no available recipe like its flac step for b/up.wav\n"
+    stdout = """
+      REMOVE     SIZE  REBUILD  FROM
+      c/mix.wav   8 B      45s  c/up.wav
+
+      1 file (8 B) can go, each remakeable within 1h.
+
+      """
+    expect run_plan("1h") == CommandResult { stdout, stderr }
+    expect run_command(apply_command).stdout.starts_with("Removed 1 file (8 B).")
+    expect run_plan("1h") == CommandResult { stdout: nothing_to_remove, stderr }
+    for path in ["a/mix.wav", "b/mix.wav"] {
+      expect saved_instructions().files.get(path) == before.files.get(path)
+    }
+
+    record.files["a/listen.mp3"] = recorded_as("mp3")
+    record.recipes.push(recipe("a/listen.mp3", ["a/mix.wav"], 60s, "lame"))
+    write_record(record)
+    expect run_remake("a/mix.wav a/listen.mp3 b/mix.wav c/mix.wav") == cannot_remake(
+      "b/mix.wav",
+      "b/mix.wav was made from b/up.wav, which has changed",
+      """
+        To remake 2 files (11 B) in 1m45s, with 11 B free:
+          1. lame: a/mix.wav -> a/listen.mp3 (1m)
+          2. sox: c/up.wav -> c/mix.wav (45s)
+
+        """,
+    )
+  })
+}
+
 // What a file held when it went, and what the files that it was made from held.
 data Departure { contents: Text, made_from: List<(Text, Text)> }
 
