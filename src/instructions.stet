@@ -56,7 +56,7 @@ pub fn Instructions.after(self, record: Record, survey: Survey, plan: Plan) -> I
   claim every path: Text {
     if (plan.remove.get(path) else plan.revise.get(path)) is some(rebuild) {
       result.files.get(path) is some(saved)
-        and is_saved_as(record, rebuild, saved)
+        and is_saved_as(record, path, rebuild, saved)
         and @remembers_original(record, survey, path, saved)
     } else if survey.states.get(path) == :intact and not @is_held(record, survey, path) {
       not result.files.has(path)
@@ -72,14 +72,16 @@ pub fn Instructions.after(self, record: Record, survey: Survey, plan: Plan) -> I
   Instructions { files }
 }
 
-// `saved` has these steps, with each source's recorded size, and its digest if it has one.
-pub spec fn is_saved_as(record: Record, rebuild: Rebuild, saved: Rebuild) -> Bool {
+// `saved` has these steps for `path`. It has the recorded size of each file that they start from or
+// make on the way, and its digest if it has one.
+pub spec fn is_saved_as(record: Record, path: Text, rebuild: Rebuild, saved: Rebuild) -> Bool {
   saved.sources == rebuild.sources
     and saved.steps == rebuild.steps
-    and saved.fingerprints.size == saved.sources.size
-    and every at, print in saved.fingerprints {
-      print.path == saved.sources[at]
-        and record.files.get(print.path) is some(file)
+    and (every other: Text {
+      rebuild.passes_through(path, other) == any print in saved.fingerprints { print.path == other }
+    })
+    and every print in saved.fingerprints {
+      record.files.get(print.path) is some(file)
         and print.bytes == file.bytes
         and (file.sha256 is none or print.sha256 == file.sha256)
     }
@@ -112,7 +114,8 @@ fn Instructions.fingerprinted(
   path: Text,
   rebuild: Rebuild,
 ) -> Rebuild {
-  claim is_saved_as(record, rebuild, result) and @remembers_original(record, survey, path, result)
+  claim is_saved_as(record, path, rebuild, result)
+    and @remembers_original(record, survey, path, result)
 
   // If the file has already gone, a saved digest is kept even if the record has dropped it, since
   // nothing else could show that its source has changed.

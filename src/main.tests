@@ -1400,7 +1400,8 @@ fn Host.apply(edit self) -> CommandResult {
       @take_at(path)
     }
 
-    made_from = rebuild.sources.map(other => (other, @take_at(other)))
+    inputs = Set.of(rebuild.sources + rebuild.steps.flat_map(step => step.inputs))
+    made_from = inputs.map(other => (other, @take_at(other)))
     @departures[path] = Departure { contents, made_from }
   }
 
@@ -1440,8 +1441,11 @@ test "however files are replaced and restored, no new take passes for an old one
       gone = saved_instructions().files.keys().filter(path => not io.exists("audio/{path}"))
       outcome = run_plan("{2 + round + rng.below(4)}s")
       expect outcome.exit_code == 0
-      expect outcome.stderr.lines().filter(line => line.ends_with("has changed")).map(l => "{l}\n")
-        == gone.flat_map(path => host.replaced_in(path).map(other => changed_warning(path, other)))
+      warned = outcome.stderr.lines().filter(line => line.ends_with("has changed"))
+      expect warned.map(line => "{line}\n").sorted()
+        == gone
+          .flat_map(path => host.replaced_in(path).map(other => changed_warning(path, other)))
+          .sorted()
       expect host.apply().exit_code == 0
 
       for turn in 0..3 { host.act(edit rng, 3 * round + turn) }

@@ -58,6 +58,11 @@ pub fn Rebuild.is_old_take(self, record: Record) -> Bool {
     and not (@original is some(own) and own.differs_from(record))
 }
 
+// These steps for `path` start from `other`, or make it on the way.
+pub spec fn Rebuild.passes_through(self, path: Text, other: Text) -> Bool {
+  @sources.has(other) or (other != path and any step in @steps { step.output == other })
+}
+
 pub fn Rebuild.fingerprint_of(self, source: Str) -> read Fingerprint? {
   @fingerprints.first_where(print => print.path == source)
 }

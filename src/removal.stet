@@ -190,7 +190,7 @@ spec fn has_new_steps(
 ) -> Bool {
   planned.get(path) is some(rebuild)
     and saved.files.get(path) is some(entry)
-    and is_saved_as(record, rebuild, entry)
+    and is_saved_as(record, path, rebuild, entry)
 }
 
 // It's one of the plan's sources, or it's back and so may lose its instructions.
