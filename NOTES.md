@@ -3,6 +3,8 @@
 ## Open questions about the spec
 - **May `--redo` rename the old take that a held file was made from?** A held file keeps its sources,
   so that take is reported, as a stranded file's is.
+- **Should a new take of a file on the way stay, as a stranded file's sources do?** The saved steps
+  don't need it, and recipes are trusted, so it may go if the record still has a recipe for it.
 
 ## Rules that must always hold
 1. Every file that's removed can be remade from files that are kept, by recorded recipes whose tools
@@ -16,8 +18,9 @@
    the one that it's given.
 7. A file that no longer matches the record is neither removed nor relied on.
 8. No new steps leave out a recorded edit.
-9. Once a removed file's source has been replaced, no run hides that or builds on that file while
-   it's gone. If it's restored, no run removes it or drops its instructions.
+9. Once the record shows that a removed file's source, or a file that its steps make on the way, has
+   been replaced, no run hides that, remakes the file or builds on it while it's gone. If it's
+   restored, no run removes it or drops its instructions.
 10. A run never takes away what an inner library's instructions need.
 11. A list from `remake` never overwrites or deletes a file that was there when it was printed.
 12. A list can be followed in order, fits in the space that it gives, and brings back every wanted
@@ -48,10 +51,11 @@
 - If an edit in place is recorded for a file that has gone, saved steps that make it count as no
   longer working.
 - `plan` warns of a stranded file until it's back, even if something else is at its path.
-- A source only counts as changed by what was saved of it. So older instructions, which have no
-  sizes, never do, and nor does a digest that the record adds or drops. A dropped one stays saved,
-  even with new steps from that source, and `steps` and `remake` still compare it. `remake` follows
-  links to do so, and a source that's missing can't differ.
+- A source, or a file on the way, only counts as changed by what was saved of it with those steps.
+  So it never does if older instructions lack that, and nor does a digest that the record adds or
+  drops. A dropped one stays saved, even with new steps through that file. `remake` still compares
+  it, and so does `steps` for a source. `remake` follows links to do so, and a file that's missing
+  can't differ.
 - Once a removed file is back and matches the record, the next `apply` drops its instructions,
   unless it's held.
 - A held file only counts as made anew by what was saved of it when it went. New steps don't change

@@ -52,7 +52,7 @@ pub fn edited_or_stranded(record: Record, survey: Survey, earlier: Instructions)
   var barred = Barred()
   for path in record.edited_files() { barred[path] = :edited }
   for path, rebuild in earlier.files {
-    if rebuild.replaced_sources(record).first() is some(source) { barred[path] = :stranded(source) }
+    if rebuild.replaced_inputs(record).first() is some(source) { barred[path] = :stranded(source) }
   }
 
   barred.filter((path, _) => survey.has_room_for(path))

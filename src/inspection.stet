@@ -83,7 +83,7 @@ fn files_in_the_way(folder: io.Folder, missing: [Text]) -> Set<Text> {
   )
 }
 
-// The record has dropped this source's digest, and what's at its path doesn't have the saved one.
+// The record has dropped this file's digest, and what's at its path doesn't have the saved one.
 // `digests` has those that were read before, since many files may share a source.
 fn differs_unrecorded(
   root: Path,

@@ -9,8 +9,8 @@ pub data Instructions { files: Map<Text, Rebuild> }
 
 pub Instructions is Json { is_saved = true }
 
-// The file is still gone, and one of its sources has been replaced. So neither its steps nor any
-// new ones can be trusted to bring back the audio that was removed.
+// The file is still gone, and a source or a file that its steps make on the way has been replaced.
+// So neither its steps nor any new ones can be trusted to bring back the audio that was removed.
 pub spec fn Instructions.is_stranded(self, record: Record, survey: Survey, path: Text) -> Bool {
   survey.states.get(path) != :intact
     and @files.get(path) is some(rebuild)
@@ -22,7 +22,7 @@ pub fn Instructions.stranded_files(self, record: Record, survey: Survey) -> Set<
 
   var stranded = Set<Text>()
   for path, rebuild in @files {
-    if not survey.is_intact(path) and not rebuild.replaced_sources(record).is_empty() {
+    if not survey.is_intact(path) and not rebuild.replaced_inputs(record).is_empty() {
       stranded.add(path)
     }
   }
@@ -118,11 +118,13 @@ fn Instructions.fingerprinted(
     and @remembers_original(record, survey, path, result)
 
   // If the file has already gone, a saved digest is kept even if the record has dropped it, since
-  // nothing else could show that its source has changed.
+  // nothing else could show that what it was made from has changed.
   gone: read Rebuild? = if survey.is_intact(path) { none } else { @files.get(path) }
-  fingerprints = rebuild.sources.map(source => {
-    print = fingerprint_in(record, source)
-    Fingerprint { ..print, sha256: print.sha256 else gone?.fingerprint_of(source)?.sha256 }
+  digests =
+    Map.of_pairs((gone?.fingerprints else []).filter_map(print => (print.path, try print.sha256)))
+  fingerprints = rebuild.files_on_way_to(path).map(other => {
+    print = fingerprint_in(record, other)
+    Fingerprint { ..print, sha256: print.sha256 else digests.get(other) }
   })
 
   original = if gone is some(saved) { saved.original } else { fingerprint_in(record, path) }

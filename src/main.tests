@@ -1066,7 +1066,7 @@ fn saved_fingerprints(path: Str) -> List<Fingerprint>? {
   saved_instructions().files.get(path)?.fingerprints
 }
 
-test "new steps are saved with their sources as recorded, whatever the plan says" with scenarios {
+test "new steps are saved with their files as recorded, whatever the plan says" with scenarios {
   with_library(episode_with_digest(), () => {
     prune("1m")
     expect saved_fingerprints("mix") == [Fingerprint { path: "clean", bytes: 30, sha256: none }]
@@ -1076,9 +1076,10 @@ test "new steps are saved with their sources as recorded, whatever the plan says
     write_file("plan.json", io.read_text("plan.json").replace(`"sources"`, forged))
     expect run_command(apply_command).exit_code == 0
     sha256 = episode_with_digest().files.get("upload")?.sha256
-    for path in ["clean", "mix"] {
-      expect saved_fingerprints(path) == [Fingerprint { path: "upload", bytes: 50, sha256 }]
-    }
+    upload = Fingerprint { path: "upload", bytes: 50, sha256 }
+    expect saved_fingerprints("clean") == [upload]
+    expect saved_fingerprints("mix")
+      == [upload, Fingerprint { path: "clean", bytes: 30, sha256: none }]
   })
 }
 
@@ -1354,6 +1355,70 @@ test "of three removed mixes, one is held, one is stranded on its way, and one i
 
         """,
     )
+  })
+}
+
+// Both WAVs go, with the steps up.flac -> up.wav -> mix.wav.
+fn with_pruned_flac(scene: fn(Record)) {
+  files: List<(Text, Text)> = [("up.flac", "fl"), ("up.wav", "take 1"), ("mix.wav", "mix of 1")]
+  recipes = [recipe("up.wav", ["up.flac"], 10s, "flac"), recipe("mix.wav", ["up.wav"], 45s)]
+  record = record_with(files, recipes)
+  with_files(record, files, () => {
+    prune("1h")
+    scene(record)
+  })
+}
+
+fn stranded_mix() -> CommandResult {
+  cannot_remake("mix.wav", "mix.wav was made from up.wav, which has changed")
+}
+
+test "a file that comes out differently on the way strands the next, and README.md's ways out work"
+    with scenarios {
+  with_pruned_flac(first => {
+    var record = copy first
+    replace_file(edit record, "up.wav", "take I")
+    expect run_remake("mix.wav") == stranded_mix()
+
+    if each(false, true) {
+      expect run_command("steps audio mix.wav").stdout.contains("2. sox: up.wav -> mix.wav")
+      replace_file(edit record, "mix.wav", "mix of I")
+      expect run_plan("1h").stderr == "" and planned() == ["mix.wav", "up.wav"]
+    } else {
+      remove_file("audio/up.wav")
+      write_record(first)
+    }
+
+    expect run_remake("mix.wav").exit_code == 0
+  })
+}
+
+test "remake compares a dropped digest of a file on the way, even once it's a source"
+    with scenarios {
+  with_pruned_flac(first => {
+    var record = copy first
+    record.files["up.wav"] = Recorded { bytes: 6, keep: true }
+    replace_file(edit record, "up.wav", "take 1")
+    if each(false, true) { prune("1h") }
+    expect run_remake("mix.wav").exit_code == 0
+
+    write_file("audio/up.wav", "take 2")
+    expect run_remake("mix.wav") == stranded_mix()
+  })
+}
+
+test "a file on the way doesn't count as changed if older instructions saved nothing of it"
+    with scenarios {
+  with_pruned_flac(first => {
+    write_instructions("mix.wav", fingerprint_for("up.flac", "fl"), first.recipes)
+    var record = copy first
+    record.recipes.remove(0)
+    replace_file(edit record, "up.wav", "second take")
+    expect run_remake("mix.wav").exit_code == 0 and run_plan("1h").stderr == ""
+
+    // Nor can new steps say what the mix was when it went.
+    expect run_command(apply_command).exit_code == 0 and saved_steps("mix.wav") == ["mix.wav"]
+    expect saved_instructions().files.get("mix.wav")?.original is none
   })
 }
 

@@ -11,7 +11,7 @@ pub data Rebuild {
   steps: List<Recipe>,
 
   // `apply` adds these, and older instructions may lack them.
-  fingerprints: List<Fingerprint> = [],  // of the sources
+  fingerprints: List<Fingerprint> = [],  // of the sources, and the files made on the way
   original: Fingerprint? = none,         // of the file itself, when it went
 }
 
@@ -42,7 +42,7 @@ fn Fingerprint.differs_from(self, record: Record) -> Bool {
   record.files.get(@path) is some(file) and (file.bytes != @bytes or @has_other_digest(file.sha256))
 }
 
-pub fn Rebuild.replaced_sources(self, record: Record) -> List<Text> {
+pub fn Rebuild.replaced_inputs(self, record: Record) -> List<Text> {
   claim result.is_empty() == not any print in @fingerprints { print.is_replaced(record) }
 
   @fingerprints.filter(print => print.differs_from(record)).map(print => print.path)
@@ -54,13 +54,19 @@ pub fn Rebuild.is_old_take(self, record: Record) -> Bool {
     == ((any print in @fingerprints { print.is_replaced(record) })
       and not (@original is some(own) and own.is_replaced(record)))
 
-  not @replaced_sources(record).is_empty()
+  not @replaced_inputs(record).is_empty()
     and not (@original is some(own) and own.differs_from(record))
 }
 
 // These steps for `path` start from `other`, or make it on the way.
 pub spec fn Rebuild.passes_through(self, path: Text, other: Text) -> Bool {
   @sources.has(other) or (other != path and any step in @steps { step.output == other })
+}
+
+pub fn Rebuild.files_on_way_to(self, path: Text) -> List<Text> {
+  claim every other: Text { result.has(other) == @passes_through(path, other) }
+
+  @sources + @steps.map(step => step.output).filter(output => output != path)
 }
 
 pub fn Rebuild.fingerprint_of(self, source: Str) -> read Fingerprint? {

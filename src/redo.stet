@@ -63,7 +63,7 @@ fn still_needed(
   var barred = Barred(), digests = Map<Text, Text>()
   candidates = Set.of(spoiled)
   for path, rebuild in earlier.files {
-    for source in rebuild.replaced_sources(record) {
+    for source in rebuild.replaced_inputs(record) {
       saved = rebuild.fingerprint_of(source) else panic("a replaced source has a fingerprint")
       if not candidates.has(source) or survey.stats.get(source)?.size != saved.bytes { continue }
       if not has_digest(root, source, saved.sha256, edit digests) { continue }

@@ -134,7 +134,7 @@ pub fn warnings(
   edited = record.edited_files()
   for path, rebuild in earlier.files {
     if survey.is_intact(path) or not record.files.has(path) { continue }
-    for source in rebuild.replaced_sources(record) {
+    for source in rebuild.replaced_inputs(record) {
       lines.push("the steps for {path} need {source}, which has changed")
     }
 
