@@ -1422,6 +1422,21 @@ test "a file on the way doesn't count as changed if older instructions saved not
   })
 }
 
+test "either of README.md's ways to record a new take keeps both takes" with scenarios {
+  files: List<(Text, Text)> = [("up.flac", "fl"), ("up.wav", "take 1"), ("mix.wav", "mix of 1")]
+  var record = record_with(files, flac_and_mix().recipes)
+  with_files(copy record, files, () => {
+    prune(each("0s", "1h"))
+    path: Text = each("up2.wav", "up.wav")
+    record.files[path] = recorded_as("second take")
+    record.recipes.retain(way => way.output != path and not way.inputs.has(path))
+    replace_file(edit record, path, "second take")
+    prune("1h")
+    expect read_file("audio/{path}") == "second take" and read_file("audio/up.flac") == "fl"
+    expect not saved_instructions().files.any((_, rebuild) => rebuild.sources.has(path))
+  })
+}
+
 // What a file held when it went, and what the files that it was made from held.
 data Departure { contents: Text, made_from: List<(Text, Text)> }
 
