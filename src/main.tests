@@ -2036,6 +2036,36 @@ test "no step needs a folder where there's a file, or where the list makes one" 
   })
 }
 
+test "a file doesn't go by steps that need a folder where there's a file" with scenarios {
+  files: List<(Text, Text)> = [("up.wav", "take 1"), ("mix.wav", "mix of 1"), ("clip.wav", "clip")]
+  record = record_with(files + [("work/clean.wav", "clean")], [
+    recipe("work/clean.wav", ["up.wav"], 1s, "denoise"),
+    recipe("mix.wav", ["work/clean.wav"], 1s),
+    recipe("clip.wav", ["work/clean.wav"], 1s),
+    recipe("clip.wav", ["up.wav"], 30s, "ffmpeg"),
+  ])
+  with_files(record, files, () => {
+    // A folder that isn't there yet is no obstacle.
+    expect run_plan("1h").exit_code == 0 and planned() == ["clip.wav", "mix.wav"]
+
+    write_file("audio/work", "not a folder")
+    expect run_command(apply_command) == unsafe_plan(
+      "clip.wav: its steps make work/clean.wav, but the folder work would be blocked by a file"
+    )
+    expect remaining(record).size == 3 and saved_instructions().files.is_empty()
+
+    expect run_plan("1h").stdout == """
+      REMOVE    SIZE  REBUILD  FROM
+      clip.wav   4 B      30s  up.wav
+
+      1 file (4 B) can go, each remakeable within 1h.
+
+      """
+    expect run_command(apply_command).exit_code == 0
+    expect run_remake("clip.wav mix.wav").exit_code == 0
+  })
+}
+
 test "remake prints no list if a file that matters is written while it reads" with scenarios {
   var record = episode()
   record.files["notes"] = Recorded { bytes: 1 }
