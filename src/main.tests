@@ -2066,6 +2066,70 @@ test "a file doesn't go by steps that need a folder where there's a file" with s
   })
 }
 
+// A tangle in which some files need folders where others are, or where the instructions will be.
+fn nested_tangle(seed: Int) -> Record {
+  names = Map.of_pairs<Text, Text>([
+    ("c", "b/c"),
+    ("d", "b/sub/d"),
+    ("e", "work/sub/e"),
+    ("f", "rebuild-instructions.json/f"),
+  ])
+  flat = tangle(seed, max_recipes_each: 3, max_inputs: 2)
+  record_of(
+    flat.files.map((path, file) => (names.get(path) else path, Int(file.bytes))),
+    flat.recipes.map(way => Recipe {
+      ..way,
+      output: names.get(way.output) else way.output,
+      inputs: way.inputs.map(input => names.get(input) else input),
+    }),
+  )
+}
+
+// Returns false if a file or a folder is in the way.
+fn try_to_write(path: Str, contents: Str) -> Bool {
+  library = io.Folder.open_or_create("audio")
+  {
+    if path.cut_last('/') is (folder, some(_)) { library.make_folders(folder) }
+    library.save_new(path, contents)
+  } catch io.Error { reason: :exists | :not_folder | :is_folder, .. } {
+    return false
+  }
+
+  true
+}
+
+test "wherever files stand in the way of folders, what goes can be remade" (seed: Int)
+    with scenarios {
+  record = nested_tangle(seed)
+  with_files(record, [("notes", "")], () => {
+    var rng = random.new(seed +% 1)
+    for path, file in record.files {
+      if path.ends_with("/f") or rng.below(3) == 0 { continue }
+      _ = try_to_write(path, "x".repeat(file.bytes))
+    }
+
+    blocker = ["b", "b/sub", "work", "work/sub"][rng.below(4)]
+    is_stale = rng.below(2) == 0
+    if not is_stale { _ = try_to_write(blocker, "not a folder") }
+    expect run_plan("1h").exit_code == 0
+    if is_stale { _ = try_to_write(blocker, "not a folder") }
+
+    present = remaining(record)
+    if run_command(apply_command).exit_code != 0 {
+      expect is_stale and remaining(record) == present
+      return
+    }
+
+    if planned().is_empty() { return }
+    expect run_remake(planned().join(" ")).exit_code == 0
+
+    path = planned()[rng.below(planned().size)]
+    for step in saved_instructions().files.get(path)?.steps else panic("{path} has no steps") {
+      expect try_to_write(step.output, "x")
+    }
+  })
+}
+
 test "remake prints no list if a file that matters is written while it reads" with scenarios {
   var record = episode()
   record.files["notes"] = Recorded { bytes: 1 }
