@@ -5,6 +5,8 @@
   so that take is reported, as a stranded file's is.
 - **Should a new take of a file on the way stay, as a stranded file's sources do?** The saved steps
   don't need it, and recipes are trusted, so it may go if the record still has a recipe for it.
+- **Is a folder blocked if the record also lists a missing file by its name?** `remake` only finds it
+  so if the same list might make that file. Some list might, so `plan` and `apply` always do.
 
 ## Rules that must always hold
 1. Every file that's removed can be remade from files that are kept, by recorded recipes whose tools
@@ -12,7 +14,8 @@
 2. Remaking a removed file takes no longer than the limit, counting the steps in between.
 3. A file in a live feed always stays, unless it's renamed and made again under rule 13.
 4. Of files that can only be made from each other, at least one survives.
-5. No file goes until its rebuilding instructions are saved, in an order that can be followed.
+5. No file goes until its rebuilding instructions are saved, in an order that can be followed in the
+   library as `apply` leaves it.
 6. A later run never takes away what an earlier run's instructions need, unless it replaces them with
    instructions that work. The one exception is that a run can't see instructions in a folder above
    the one that it's given.
@@ -82,6 +85,8 @@
   Those whose files are back are left out.
 - `remake` doesn't make a file if another stands where one of its folders has to be, or might be
   made there by the same list.
+- For new steps, a folder is blocked by a file that stands there, even one that the plan removes. So
+  it is by a missing file that the record lists there, and by the name of the instructions.
 - `remake` prints no list if a wanted file, or one that the list reads or makes, has changed by the
   time it has read the digests. Nor does it if the times or sizes are too large to add up, which
   takes 36,000 years or 9 exabytes.

@@ -1,5 +1,5 @@
 // The folders on the way to the library's files. None of them may be a library of its own, since
-// its instructions may need any file below it.
+// its instructions may need any file below it. Nor may a file stand where a step needs one.
 import io
 import ./library
 import ./record { instructions_name }
@@ -69,6 +69,75 @@ pub fn lock_folders_above(folder: io.Folder, path: Text) -> List<io.Lock> {
   }
 
   locks
+}
+
+// Each folder on the way to the path was looked at, and either was a folder or wasn't there.
+pub spec fn was_seen_unblocked(folder: io.Folder, path: Text) -> Bool {
+  every at, byte in path.bytes {
+    if byte == '/' { was_seen_free(folder, path[..at]) }
+  }
+}
+
+spec fn was_seen_free(folder: io.Folder, inner: Text) -> Bool {
+  any io.Folder.stat(looked_in, name) returned found {
+    looked_in.name == folder.name and name == inner and (found is none or found?.kind == :folder)
+  }
+}
+
+// The files that can't be made, because they need a folder where another file stands, or where one
+// of these is to be made. Each comes with the first such path.
+pub fn blocked_files(folder: io.Folder, to_make: [Text]) -> Map<Text, Text> {
+  claim if succeeds {
+    every path in to_make { result.has(path) or was_seen_unblocked(folder, path) }
+  }
+
+  in_the_way = files_in_the_way(folder, to_make)
+  var blocked = Map<Text, Text>()
+  for done, path in to_make {
+    invariant every other in to_make[..done] { blocked.has(other) or is_outside(in_the_way, other) }
+
+    if first_above(in_the_way, path) is some(other) { blocked[path] = other }
+  }
+
+  blocked
+}
+
+fn files_in_the_way(folder: io.Folder, to_make: [Text]) -> Set<Text> {
+  claim if succeeds {
+    every path in to_make {
+      if is_outside(result, path) { was_seen_unblocked(folder, path) }
+    }
+  }
+
+  files = Set.of(to_make)
+  above = folders_above(to_make)
+  var in_the_way = Set<Text>()
+  for done, inner in above {
+    invariant every other in above[..done] { in_the_way.has(other) or was_seen_free(folder, other) }
+
+    if files.has(inner) or (folder.stat(inner) is some(found) and found.kind != :folder) {
+      in_the_way.add(inner)
+    }
+  }
+
+  in_the_way
+}
+
+// None of these files has the name of a folder on the way to the path.
+spec fn is_outside(files: Set<Text>, path: Text) -> Bool {
+  every at, byte in path.bytes {
+    if byte == '/' { not files.has(path[..at]) }
+  }
+}
+
+fn first_above(files: Set<Text>, path: Text) -> Text? {
+  claim (result is none) == is_outside(files, path)
+
+  for at, byte in path.bytes {
+    if byte == '/' and files.has(path[..at]) { return path[..at] }
+  }
+
+  none
 }
 
 pub spec fn has_folders_above(paths: [Text], path: Text) -> Bool {

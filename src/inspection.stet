@@ -1,7 +1,7 @@
 // What `remake` has to find out from the disk. Digests are slow, so it reads as little as it can.
 import io
 import ./faults { Barred }
-import ./folders { folders_above }
+import ./folders { blocked_files }
 import ./instructions { Instructions }
 import ./library { Disturbed, Survey, was_seen_as }
 import ./plan { Fingerprint, sources_in }
@@ -50,13 +50,9 @@ pub fn inspect(
     survey.read_digest(folder, record, path)
   }
 
-  in_the_way = files_in_the_way(folder, to_make)
+  for path, other in blocked_files(folder, to_make) { barred[path] = :inside_file(other) }
   var digests = Map<Text, Text>(), spoiled_sources = List<(Text, Text)>()
   for path in to_make {
-    if folders_above([path]).first_where(above => in_the_way.has(above)) is some(other) {
-      barred[path] = :inside_file(other)
-    }
-
     if barred.has(path) { continue }
     for saved in earlier.files.get(path)?.fingerprints else continue {
       if not differs_unrecorded(root, record, survey, saved, edit digests) { continue }
@@ -71,16 +67,6 @@ pub fn inspect(
 
   redo.strand_unless_redone(record, survey, earlier, wanted, spoiled_sources, edit barred)
   Findings { survey, barred }
-}
-
-// The paths where these files need folders, but another file stands, or one of these is to be made.
-fn files_in_the_way(folder: io.Folder, missing: [Text]) -> Set<Text> {
-  files = Set.of(missing)
-  Set.of(
-    folders_above(missing).filter(
-      above => files.has(above) or (folder.stat(above) is some(found) and found.kind != :folder)
-    )
-  )
 }
 
 // The record has dropped this file's digest, and what's at its path doesn't have the saved one.

@@ -2,7 +2,8 @@
 import codec
 import io
 import sha256
-import ./record { Record, Recorded }
+import ./folders { blocked_files, was_seen_unblocked }
+import ./record { Record, Recorded, instructions_name }
 
 pub type State =
   | intact   // It's there, and matches the record.
@@ -15,6 +16,7 @@ pub data Survey {
   states: Map<Text, State>,  // of each recorded file
   stats: Map<Text, io.Stat> = Map(),  // of those that were found, taken before they were read
   unread: Set<Text> = Set(),  // those that only count as intact by their size, and have a digest
+  blocked: Map<Text, Text> = Map(),  // missing ones that a plan can't make, with what's in the way
 }
 
 pub fn Survey.is_intact(self, path: Str) -> Bool { @states.get(path) == :intact }
@@ -110,6 +112,13 @@ pub fn take_survey(
     }
   }
 
+  // A missing file that isn't blocked can have its folders.
+  claim if succeeds {
+    every path, state in result.states {
+      if state == :missing and not result.blocked.has(path) { was_seen_unblocked(folder, path) }
+    }
+  }
+
   var states = Map<Text, State>(), stats = Map<Text, io.Stat>()
   var first_names = Map<(Int, Int), Text>()
   for path, recorded in record.files {
@@ -148,7 +157,9 @@ pub fn take_survey(
     if first_names.get((found.device, found.inode)) is some(first) { states[first] = :linked }
   }
 
-  Survey { states, stats }
+  // A list may make any missing file, and `apply` leaves the instructions.
+  missing = states.keys().filter(path => states.get(path) == :missing)
+  Survey { states, stats, blocked: blocked_files(folder, missing + [instructions_name]) }
 }
 
 // Each intact file has its recorded size, and its recorded digest too unless it's unread.

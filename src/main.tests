@@ -2066,6 +2066,27 @@ test "a file doesn't go by steps that need a folder where there's a file" with s
   })
 }
 
+test "saved steps whose folder is blocked get another way, or else a warning" with scenarios {
+  record = record_of(
+    [("upload", 5), ("work/clean", 4), ("mix", 3)],
+    [
+      recipe("work/clean", ["upload"], 1s),
+      recipe("mix", ["work/clean"], 1s),
+      recipe("mix", ["upload"], 30s),
+    ],
+  )
+  with_library(record, () => {
+    prune("1m")
+    io.remove_tree("audio/work")
+    write_file("audio/work", "not a folder")
+    flaw = "its steps make work/clean, but the folder work would be blocked by a file"
+    expect run_plan("1m").stderr
+      == "pruner: warning: \"work/clean\" was removed earlier, and now {flaw}\n"
+    expect run_command(apply_command).exit_code == 0
+    expect saved_steps("mix") == ["mix"] and saved_steps("work/clean") == ["work/clean"]
+  })
+}
+
 // A tangle in which some files need folders where others are, or where the instructions will be.
 fn nested_tangle(seed: Int) -> Record {
   names = Map.of_pairs<Text, Text>([

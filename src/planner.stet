@@ -7,7 +7,8 @@ import ./routes { Routes, Rule }
 
 // Tries each file once, the largest first, and removes it if everything can still be remade.
 pub fn propose(record: Record, survey: Survey, earlier: Instructions, limit: Seconds) -> Plan {
-  never_made = record.edited_files().union(earlier.stranded_files(record, survey))
+  var never_made = record.edited_files().union(earlier.stranded_files(record, survey))
+  never_made.extend(survey.blocked.keys())
 
   // A plan's steps rename nothing, so they'd write over a spoiled file.
   recipes = record.runnable_recipes()

@@ -9,10 +9,12 @@ pub spec fn is_kept(survey: Survey, plan: Plan, path: Text) -> Bool {
   survey.states.get(path) == :intact and not plan.remove.has(path)
 }
 
-// Nothing will be at this path once the plan is applied, so a step may write there.
+// Nothing will be at this path once the plan is applied, or in the way of its folders, so a step
+// may write there.
 pub spec fn is_vacant(survey: Survey, plan: Plan, path: Text) -> Bool {
-  survey.states.get(path) == :missing
-    or (survey.states.get(path) == :intact and plan.remove.has(path))
+  (survey.states.get(path) == :missing
+      or (survey.states.get(path) == :intact and plan.remove.has(path)))
+    and not survey.blocked.has(path)
 }
 
 // Each step needs only the sources and what earlier steps made.
@@ -149,6 +151,7 @@ pub type Flaw =
   | loses_edit(Text)
   | makes_stranded(Text)
   | overwrites(Text)
+  | blocked(path: Text, folder: Text)
   | out_of_order
   | too_slow
   | needed_by(Text)
@@ -169,6 +172,8 @@ pub Flaw is Shown {
       :loses_edit(path) => "its steps would leave out the edit that was made to {path} in place"
       :makes_stranded(path) => "its steps make {path}, whose source has changed since it went"
       :overwrites(path) => "its steps would overwrite {path}, which has to stay"
+      :blocked(path, folder) =>
+        "its steps make {path}, but the folder {folder} would be blocked by a file"
       :out_of_order => "one of its steps needs a file that hasn't been made yet"
       :too_slow => "remaking it would take longer than the limit"
       :needed_by(path) => "the instructions for {path}, which was removed earlier, need it"
@@ -282,6 +287,8 @@ pub fn find_flaw(
     if not is_removed and not survey.is_missing(step.output) {
       return if step.output == path { :not_as_recorded } else { :overwrites(step.output) }
     }
+
+    if survey.blocked.get(step.output) is some(other) { return :blocked(step.output, other) }
   }
 
   if not can_follow(rebuild) { return :out_of_order }
