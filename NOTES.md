@@ -70,6 +70,7 @@
   file's turn comes.
 - `apply` also stops if a source, or a file that's back, has changed by the time it would save the
   instructions, or if a file or one of its sources has changed when its turn comes.
+- At both times, it stops if something has come in the way of a missing file that the steps make.
 - Before it saves the instructions, `apply` looks at each listed path and earlier source again, and
   stops if one now leads to a file that would go.
 - `apply` holds an exclusive `flock` on the library's folder, and `plan` and `remake` a shared one.

@@ -2,7 +2,7 @@
 import io
 import json { Json }
 import ./library { Survey }
-import ./plan { Fingerprint, Plan, Rebuild, sources_in }
+import ./plan { Fingerprint, Plan, Rebuild, outputs_in, sources_in }
 import ./record { Record, instructions_name }
 
 pub data Instructions { files: Map<Text, Rebuild> }
@@ -139,7 +139,7 @@ fn fingerprint_in(record: Record, path: Text) -> Fingerprint {
 // The paths that the record or the instructions name, and that of the instructions themselves.
 pub fn paths_in_use(record: Record, earlier: Instructions) -> Set<Text> {
   var paths = sources_in(earlier.files)
-  for _, rebuild in earlier.files { paths.extend(rebuild.steps.map(step => step.output)) }
+  paths.add_all(outputs_in(earlier.files))
   paths.extend(record.files.keys())
   paths.add(instructions_name)
   paths

@@ -46,6 +46,29 @@ pub fn Survey.confirm(self, folder: io.Folder, path: Str) {
   if folder.stat(path) != @stats.get(path) { fail Disturbed { path } }
 }
 
+// If the survey found the file missing, nothing has come to be at its path or in its folders' way.
+pub spec fn Survey.was_seen_with_room(self, folder: io.Folder, path: Text) -> Bool {
+  if @states.get(path) == :missing {
+    was_seen_as(folder, path, none) and was_seen_unblocked(folder, path)
+  }
+}
+
+// Looks again at the places where steps would have to make these files.
+pub fn Survey.confirm_room(self, folder: io.Folder, outputs: [Text]) {
+  claim if succeeds {
+    every path in outputs { @was_seen_with_room(folder, path) }
+  }
+
+  missing = outputs.filter(path => @is_missing(path))
+  if missing.is_empty() { return }
+
+  blocked = blocked_files(folder, missing)
+  for path in missing {
+    if blocked.get(path) is some(other) { fail Disturbed { path: other } }
+    if folder.stat(path) is not none { fail Disturbed { path } }
+  }
+}
+
 // The path was looked at, and led to none of these files.
 pub spec fn Survey.was_seen_apart(self, path: Text, files: [Text]) -> Bool {
   any look_at(_, _, name) returned seen {

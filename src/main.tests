@@ -2087,6 +2087,51 @@ test "saved steps whose folder is blocked get another way, or else a warning" wi
   })
 }
 
+test "whenever a step's way is blocked during apply, at most the file in hand still goes"
+    with scenarios {
+  outputs: List<Text> = ["a", "b", "c"]
+  record = record_of(
+    [("upload", 5), ("work/clean", 1), ("a", 1), ("b", 1), ("c", 1)],
+    [recipe("work/clean", ["upload"], 1s)] + outputs.map(path => recipe(path, ["work/clean"], 1s)),
+  )
+  with_library(record, () => {
+    io.remove_tree("audio/work")
+    _ = run_plan("1h")
+    blocker = each("work", "work/clean")
+    operation = each(1..=last_operation)
+    (outcome, left_then) = sim.pause_at_file_operation(
+      operation,
+      1m,
+      () => run_command(apply_command),
+      _ => {
+        write_file("audio/{blocker}", "in the way")
+        outputs.count(path => io.exists("audio/{path}"))
+      },
+    )
+
+    if operation == last_operation { expect left_then is none }  // So none was left out.
+    if left_then is some(count) {
+      left = outputs.count(path => io.exists("audio/{path}"))
+      expect left >= count - 1 and outcome.exit_code == if left == 0 { 0 } else { 1 }
+    }
+  })
+}
+
+test "steps that work aren't replaced by ones whose way is blocked meanwhile" with scenarios {
+  var record = record_of([("upload", 5), ("mix", 3)], [recipe("mix", ["upload"], 30s)])
+  with_library(copy record, () => {
+    prune("1m")
+    before = saved_instructions()
+    record.files["work/clean"] = Recorded { bytes: 4 }
+    record.recipes += [recipe("work/clean", ["upload"], 1s), recipe("mix", ["work/clean"], 1s)]
+    write_record(record)
+    expect run_plan("1m").stdout.ends_with("The steps change for 1 file removed earlier.\n")
+    expect apply_held_at("upload", () => write_file("audio/work", "not a folder"))
+      == refused("stopped early, because work changed during the run")
+    expect saved_instructions() == before
+  })
+}
+
 // A tangle in which some files need folders where others are, or where the instructions will be.
 fn nested_tangle(seed: Int) -> Record {
   names = Map.of_pairs<Text, Text>([

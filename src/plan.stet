@@ -77,6 +77,23 @@ pub fn Rebuild.has_same_steps(self, other: Rebuild) -> Bool {
   @sources == other.sources and @steps == other.steps
 }
 
+pub spec fn is_output_in(files: Map<Text, Rebuild>, path: Text) -> Bool {
+  any _, rebuild in files {
+    any step in rebuild.steps { step.output == path }
+  }
+}
+
+pub fn outputs_in(files: Map<Text, Rebuild>) -> Set<Text> {
+  claim every path: Text {
+    if is_output_in(files, path) { result.has(path) }
+  }
+
+  var outputs = Set<Text>()
+  for _, rebuild in files { outputs.extend(rebuild.steps.map(step => step.output)) }
+
+  outputs
+}
+
 pub spec fn is_source_in(files: Map<Text, Rebuild>, path: Text) -> Bool {
   any _, rebuild in files { rebuild.sources.has(path) }
 }

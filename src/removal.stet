@@ -3,7 +3,7 @@ import io
 import ./folders { folders_above, has_folders_above, was_seen_unnested }
 import ./instructions { Instructions, is_saved_as }
 import ./library { Survey, was_seen_as }
-import ./plan { Plan, Rebuild, is_source_in, sources_in }
+import ./plan { Plan, Rebuild, is_output_in, is_source_in, outputs_in, sources_in }
 import ./record { Record }
 import ./record_file { RecordFile }
 import ./safety
@@ -69,13 +69,13 @@ pub fn carry_out(
 
   // A file only goes if it was intact, and only by `remove_file`, which takes a last look.
   claim never uses io.Folder.remove except [remove_file]
-  claim before remove_file(_, from, watched, surveyed, path, sources) {
+  claim before remove_file(_, from, watched, surveyed, path, followed) {
     from.name == folder.name
       and identical(watched, record_file)
       and identical(surveyed, survey)
       and survey.states.get(path) == :intact
       and plan.remove.get(path) is some(rebuild)
-      and sources == rebuild.sources
+      and followed == rebuild
       and instructions.save returned _
   }
 
@@ -90,6 +90,13 @@ pub fn carry_out(
 
   // So is the record, which says that their tools are available.
   claim before instructions.save(_, _) { record_file.was_seen_unchanged() }
+
+  // Nothing has come in the way of their steps.
+  claim before instructions.save(_, _) {
+    every path: Text {
+      if is_made_in(plan, path) { survey.was_seen_with_room(folder, path) }
+    }
+  }
 
   // No path that stays has come to lead to one of the plan's files.
   claim before instructions.save(_, _) {
@@ -138,13 +145,14 @@ pub fn carry_out(
 
   // Saving gives up earlier steps, so what takes their place has to be there still.
   for path in needed { survey.confirm(folder, path) }
+  survey.confirm_room(folder, made_in(plan))
   record_file.confirm()
   instructions.save(folder, earlier.after(record, survey, plan))
 
   var removed = List<Text>()
   for path, rebuild in plan.remove {
     if not survey.is_intact(path) { continue }
-    remove_file(root, folder, record_file, survey, path, rebuild.sources)
+    remove_file(root, folder, record_file, survey, path, rebuild)
     removed.push(path)
   }
 
@@ -158,25 +166,31 @@ fn remove_file(
   record_file: RecordFile,
   survey: Survey,
   path: Str,
-  sources: [Text],
+  rebuild: Rebuild,
 ) {
   // The file and its sources are looked at again, and have to be as the survey found them.
   claim before io.Folder.remove(from, removed, _) {
     from.name == folder.name
       and removed == path
       and was_seen_as(folder, path, survey.stats.get(path))
-      and every source in sources { was_seen_as(folder, source, survey.stats.get(source)) }
+      and every source in rebuild.sources { was_seen_as(folder, source, survey.stats.get(source)) }
   }
 
   // So is the record, in which the file may have gone live since the last one was removed.
   claim before io.Folder.remove(_, _, _) { record_file.was_seen_unchanged() }
+
+  // So are the places where its steps would make missing files.
+  claim before io.Folder.remove(_, _, _) {
+    every step in rebuild.steps { survey.was_seen_with_room(folder, step.output) }
+  }
 
   // So are the folders above it, where another run may have left instructions that need it.
   claim before io.Folder.remove(_, _, _) { was_seen_unnested(folder, path) }
 
   _locks = folders.lock_folders_above(folder, path)
   folders.refuse_inner_libraries(root, folder, [path])
-  for source in sources { survey.confirm(folder, source) }
+  survey.confirm_room(folder, rebuild.steps.map(step => step.output))
+  for source in rebuild.sources { survey.confirm(folder, source) }
   record_file.confirm()
   survey.confirm(folder, path)
   folder.remove(path, durable: false)
@@ -209,6 +223,18 @@ fn relied_on(survey: Survey, earlier: Instructions, plan: Plan) -> List<Text> {
   files.add_all(sources_in(plan.remove))
   files.add_all(sources_in(plan.revise))
   files.keys()
+}
+
+spec fn is_made_in(plan: Plan, path: Text) -> Bool {
+  is_output_in(plan.remove, path) or is_output_in(plan.revise, path)
+}
+
+fn made_in(plan: Plan) -> List<Text> {
+  claim every path: Text {
+    if is_made_in(plan, path) { result.has(path) }
+  }
+
+  outputs_in(plan.remove).union(outputs_in(plan.revise)).keys()
 }
 
 // The record lists it or earlier instructions need it, and the plan doesn't remove it.
