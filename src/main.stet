@@ -17,6 +17,12 @@ claim never uses files except [
 // `apply_plan` has claims about what `carry_out` is given.
 claim never uses removal.carry_out except [commands.apply_plan]
 
+// A pipe may wait for something that needs the library's lock, so none is read once that's taken.
+claim before io.read_text(file, _) {
+  io.Folder.lock never called
+    or any io.stat(path) returned found { path == file and (found is none or found?.kind == :file) }
+}
+
 // Clears a podcast library's derived files, where recorded recipes can make them again.
 data Options { command: Command }
 
