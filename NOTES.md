@@ -30,6 +30,7 @@
     file that isn't reported.
 13. A list only renames a wanted file that doesn't match the record, and then makes it again.
 14. Without `--redo`, a list renames nothing, and no answer depends on what could be redone.
+15. No command holds the library's lock while it waits on a pipe.
 
 ## Other rules that a user would notice
 - The limit is for each file: the sum of all the steps that remake it from kept files, run one after
@@ -76,6 +77,9 @@
 - `apply` holds an exclusive `flock` on the library's folder, and `plan` and `remake` a shared one.
   They wait their turn, so a host can rule out such races by taking the lock while it publishes, as
   long as `--record` names the file that the host updates.
+- A record or a plan that isn't a regular file is read to its end before the lock is taken, so it may
+  be out of date by then. A regular one that has become a pipe during that wait is refused.
+- `plan` and `remake` let go of the lock before they print their warnings and results.
 - Inner instructions count above an earlier source too, and through a linked folder, unless that
   leads back to the top. `apply` looks for them again before it saves, and when a file's turn comes.
   It then holds a shared `flock` on each folder above that file, so it waits for a run on one.

@@ -7,6 +7,7 @@ import ./inspection { Findings, inspect, look_again }
 import ./instructions { paths_in_use }
 import ./library
 import ./list_safety
+import ./pipes { came_from, is_text_of, read_if_piped, read_unless_piped }
 import ./plan { Plan, Rebuild, is_source_in, sources_in }
 import ./planner
 import ./record { Record, Seconds }
@@ -25,8 +26,9 @@ pub fn make_plan(root: Path, record_path: Path, limit: Seconds, out: Path?) -> T
   claim io.Folder.remove never called
 
   folder = io.Folder.open_to_read(root)
-  _lock = folder.lock(shared: true)
-  host_record = read_record(record_path)
+  piped = read_if_piped(record_path)
+  lock = folder.lock(shared: true)
+  host_record = read_record(record_path, piped)
   earlier = instructions.load(folder)
   old_sources = sources_in(earlier.files)
   folders.refuse_inner_libraries(root, folder, host_record.files.keys() + old_sources.keys())
@@ -36,15 +38,22 @@ pub fn make_plan(root: Path, record_path: Path, limit: Seconds, out: Path?) -> T
     panic("the planner's plan is unsafe: {e}")
   }
 
-  for warning in report.warnings(host_record, survey, earlier, proposed) {
-    Log.line("pruner: warning: {warning}")
-  }
-
+  warnings = report.warnings(host_record, survey, earlier, proposed)
   if out is some(file) {
-    save_plan(file, proposed, root, paths_in_use(host_record, earlier))
+    save_plan(file, proposed, root, paths_in_use(host_record, earlier)) catch e {
+      unlock_and_warn(lock, warnings)
+      fail e
+    }
   }
 
+  unlock_and_warn(lock, warnings)
   report.proposal(host_record, proposed)
+}
+
+// Standard error may be a pipe that nobody is reading yet.
+fn unlock_and_warn(take lock: io.Lock, warnings: [LogLine]) {
+  _ = take lock
+  for warning in warnings { Log.line("pruner: warning: {warning}") }
 }
 
 // The plan is judged by the record and the library as they are now, and not as they were.
@@ -52,12 +61,15 @@ pub fn apply_plan(root: Path, record_path: Path, plan_file: Path) -> Text {
   // It carries out the plan in the file, by the record and the instructions that it has just read.
   claim before removal.carry_out(_, folder, _, host_record, _, earlier, proposed) {
     (any io.Folder.open_to_edit(top) returned opened { top == root and opened.name == folder.name })
-      and (last read_plan(plan_file) returned saved and identical(saved, proposed))
-      and (last read_record(record_path) returned current and identical(current, host_record))
+      and (last read_plan(plan_file, _) returned saved and identical(saved, proposed))
+      and (last read_record(record_path, none) returned current and identical(current, host_record))
       and (last instructions.load(from) returned loaded
         and from.name == folder.name
         and identical(loaded, earlier))
   }
+
+  // Only a plan that came through a pipe is read before the lock.
+  claim before read_plan(file, piped) { came_from(file, piped) }
 
   // The survey is the one that it has just taken, of that record and those instructions' sources.
   claim before removal.carry_out(library_root, folder, _, host_record, survey, earlier, _) {
@@ -73,12 +85,12 @@ pub fn apply_plan(root: Path, record_path: Path, plan_file: Path) -> Text {
   }
 
   // It takes the library's lock before it reads anything that another run or the host may change.
-  claim before read_record(_) { io.Folder.lock(shared: false) returned _ }
+  claim before read_record(_, _) { io.Folder.lock(shared: false) returned _ }
   claim before instructions.load(_) { io.Folder.lock(shared: false) returned _ }
   claim before library.take_survey(_, _, _, _) { io.Folder.lock(shared: false) returned _ }
 
   // The record's time is noted before it's read, so that a change in between isn't missed.
-  claim before read_record(_) { io.stat(record_path) returned _ }
+  claim before read_record(_, _) { io.stat(record_path) returned _ }
   claim before removal.carry_out(_, _, record_file, _, _, _, _) {
     record_file.path == record_path
       and any io.stat(path) returned found { path == record_path and found == record_file.stat }
@@ -89,10 +101,11 @@ pub fn apply_plan(root: Path, record_path: Path, plan_file: Path) -> Text {
   claim removal.carry_out.calls.size <= 1
 
   folder = io.Folder.open_to_edit(root)
+  piped = read_if_piped(plan_file)
   _lock = folder.lock()
-  proposed = read_plan(plan_file)
+  proposed = read_plan(plan_file, piped)
   record_file = watch_record(record_path)
-  host_record = read_record(record_path)
+  host_record = read_record(record_path, piped: none)
   earlier = instructions.load(folder)
   old_sources = sources_in(earlier.files)
   folders.refuse_inner_libraries(root, folder, host_record.files.keys() + old_sources.keys())
@@ -115,8 +128,9 @@ pub fn make_list(
 ) -> Output {
   claim never uses files except [files.read, io.Folder.lock]
 
-  // It takes the library's lock before it reads anything that another run or the host may change.
-  claim before read_record(_) { io.Folder.lock returned _ }
+  // It takes the library's lock before it reads anything that another run or the host may change,
+  // apart from a record that comes through a pipe.
+  claim before read_record(file, piped) { io.Folder.lock returned _ and came_from(file, piped) }
   claim before instructions.load(_) { io.Folder.lock returned _ }
   claim before inspect(_, _, _, _, _, _) { io.Folder.lock returned _ }
 
@@ -141,8 +155,9 @@ pub fn make_list(
   }
 
   folder = io.Folder.open_to_read(root)
-  _lock = folder.lock(shared: true)
-  host_record = read_record(record_path)
+  piped = read_if_piped(record_path)
+  lock = folder.lock(shared: true)
+  host_record = read_record(record_path, piped)
   earlier = instructions.load(folder)
   old_sources = sources_in(earlier.files)
   folders.refuse_inner_libraries(root, folder, host_record.files.keys() + old_sources.keys())
@@ -167,6 +182,8 @@ pub fn make_list(
 
   look_again(folder, survey, promised, list)
 
+  // Standard error may be a pipe that nobody is reading yet.
+  _ = take lock
   for path, fault in choice.lost { io.print_error(report.loss(path, fault)) }
   text = if as_json { report.work_list_json(list) } else { report.work_list(host_record, list) }
   Output { text, is_complete: choice.lost.is_empty() }
@@ -176,7 +193,7 @@ spec fn was_checked(record_path: Path, list: WorkList) -> Bool {
   any list_safety.passes(host_record, survey, earlier, _, checked) returned is_sound {
     is_sound
       and identical(checked, list)
-      and (any read_record(from) returned current {
+      and (any read_record(from, _) returned current {
         from == record_path and identical(current, host_record)
       })
       and (any instructions.load(_) returned loaded { identical(loaded, earlier) })
@@ -270,28 +287,28 @@ pub Refusal is Shown {
   fn text(self) -> LogLine { @message }
 }
 
-fn read_record(file: Path) -> Record {
+fn read_record(file: Path, take piped: Text?) -> Record {
   claim if succeeds {
-    any io.read_text(from, _) returned text {
-      from == file
-        and any record.parse(given) returned parsed { given == text and identical(parsed, result) }
+    any record.parse(text) returned parsed {
+      is_text_of(file, old piped, text) and identical(parsed, result)
     }
   }
 
-  text = io.read_text(file)
+  text = read_unless_piped(file, piped)
   record.parse(text) catch e { fail Refusal { message: "the record is invalid: {e}" } }
 }
 
-fn read_plan(file: Path) -> Plan {
+fn read_plan(file: Path, take piped: Text?) -> Plan {
   claim if succeeds {
-    any io.read_text(from, _) returned text {
-      from == file and any json.decode_strict<Plan>(given, _, _) returned decoded {
-        given == text.bytes and identical(decoded, result)
-      }
+    any read_unless_piped(_, _) returned text {
+      is_text_of(file, old piped, text)
+        and any json.decode_strict<Plan>(given, _, _) returned decoded {
+          given == text.bytes and identical(decoded, result)
+        }
     }
   }
 
-  text = io.read_text(file)
+  text = read_unless_piped(file, piped)
   json.decode_strict<Plan>(text) catch e { fail Refusal { message: "the plan is invalid: {e}" } }
 }
 

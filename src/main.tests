@@ -1900,6 +1900,19 @@ test "remake waits for a host that publishes under the lock, but not for a reade
   })
 }
 
+test "a regular record is read under the lock, and a pipe that has taken its place isn't"
+    with scenarios {
+  with_library(episode(), () => {
+    lock = io.Folder.open_to_edit("audio").lock()
+    process = start_command("{each("plan --limit 1h", "remake")} audio --record record.json")
+    wait(1s)
+    remove_file("record.json")
+    make_pipe("record.json", 0o600)
+    _ = take lock
+    expect process.wait_for_exit(1m) == 1 and process.stderr().contains("it's a pipe")
+  })
+}
+
 test "--json prints one object, even with no steps or a file that can't come back" with scenarios {
   var record = episode()
   record.recipes[1].settings = "-n"

@@ -87,6 +87,6 @@ read_late 0 plan audio --record record.json --limit 1h
 read_late 1 plan audio --record record.json --limit 1h --out record.json
 feed_late record.json plan audio --record pipe --limit 1h --out plan.json
 feed_late plan.json apply audio --record record.json --plan pipe
-grep -q '^Removed 5000 files' out
+grep -q '^Removed 5,000 files' out
 feed_late record.json remake audio --record pipe mix0.wav
 read_late 1 remake audio --record record.json --feed all
