@@ -5,7 +5,7 @@ import json
 import ./folders
 import ./inspection { Findings, inspect, look_again }
 import ./instructions { paths_in_use }
-import ./library
+import ./library { Survey }
 import ./list_safety
 import ./pipes { came_from, is_text_of, read_if_piped, read_unless_piped }
 import ./plan { Plan, Rebuild, is_source_in, sources_in }
@@ -32,7 +32,8 @@ pub fn make_plan(root: Path, record_path: Path, limit: Seconds, out: Path?) -> T
   earlier = instructions.load(folder)
   old_sources = sources_in(earlier.files)
   folders.refuse_inner_libraries(root, folder, host_record.files.keys() + old_sources.keys())
-  survey = library.take_survey(root, folder, host_record, old_sources)
+  var survey = library.take_survey(root, folder, host_record, old_sources)
+  survey.find_blocked(folder)
   proposed = planner.propose(host_record, survey, earlier, limit)
   safety.check(host_record, survey, earlier, proposed) catch e {
     panic("the planner's plan is unsafe: {e}")
@@ -74,7 +75,8 @@ pub fn apply_plan(root: Path, record_path: Path, plan_file: Path) -> Text {
   // The survey is the one that it has just taken, of that record and those instructions' sources.
   claim before removal.carry_out(library_root, folder, _, host_record, survey, earlier, _) {
     last library.take_survey(top, surveyed, listed, old_sources) returned taken
-      and identical(taken, survey)
+      and identical(Survey { ..taken, blocked: survey.blocked }, survey)
+      and survey.knows_blocked(folder)
       and top == root
       and library_root == root
       and surveyed.name == folder.name
@@ -109,7 +111,8 @@ pub fn apply_plan(root: Path, record_path: Path, plan_file: Path) -> Text {
   earlier = instructions.load(folder)
   old_sources = sources_in(earlier.files)
   folders.refuse_inner_libraries(root, folder, host_record.files.keys() + old_sources.keys())
-  survey = library.take_survey(root, folder, host_record, old_sources)
+  var survey = library.take_survey(root, folder, host_record, old_sources)
+  survey.find_blocked(folder)
   removed = removal.carry_out(
     root, folder, record_file, host_record, survey, earlier, proposed,
   ) catch safety.Unsafe(e) {

@@ -135,13 +135,6 @@ pub fn take_survey(
     }
   }
 
-  // A missing file that isn't blocked can have its folders.
-  claim if succeeds {
-    every path, state in result.states {
-      if state == :missing and not result.blocked.has(path) { was_seen_unblocked(folder, path) }
-    }
-  }
-
   var states = Map<Text, State>(), stats = Map<Text, io.Stat>()
   var first_names = Map<(Int, Int), Text>()
   for path, recorded in record.files {
@@ -180,9 +173,24 @@ pub fn take_survey(
     if first_names.get((found.device, found.inode)) is some(first) { states[first] = :linked }
   }
 
-  // A list may make any missing file, and `apply` leaves the instructions.
-  missing = states.keys().filter(path => states.get(path) == :missing)
-  Survey { states, stats, blocked: blocked_files(folder, missing + [instructions_name]) }
+  Survey { states, stats }
+}
+
+// A missing file that isn't blocked can have its folders.
+pub spec fn Survey.knows_blocked(self, folder: io.Folder) -> Bool {
+  every path, state in @states {
+    if state == :missing and not @blocked.has(path) { was_seen_unblocked(folder, path) }
+  }
+}
+
+// A plan's steps may be followed in any list, which may make any missing file. By then `apply` has
+// left the instructions too.
+pub fn Survey.find_blocked(edit self, folder: io.Folder) {
+  claim identical(self, Survey { ..old self, blocked: @blocked })
+  claim if succeeds { @knows_blocked(folder) }
+
+  missing = @states.keys().filter(path => @is_missing(path))
+  @blocked = blocked_files(folder, missing + [instructions_name])
 }
 
 // Each intact file has its recorded size, and its recorded digest too unless it's unread.
