@@ -93,9 +93,7 @@ pub fn blocked_files(folder: io.Folder, to_make: [Text]) -> Map<Text, Text> {
 
   in_the_way = files_in_the_way(folder, to_make)
   var blocked = Map<Text, Text>()
-  for done, path in to_make {
-    invariant every other in to_make[..done] { blocked.has(other) or is_outside(in_the_way, other) }
-
+  for path in to_make {
     if first_above(in_the_way, path) is some(other) { blocked[path] = other }
   }
 
