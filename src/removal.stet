@@ -144,7 +144,13 @@ pub fn carry_out(
   survey.confirm_apart(root, folder, stays, plan.remove.keys())
 
   // Saving gives up earlier steps, so what takes their place has to be there still.
-  for path in needed { survey.confirm(folder, path) }
+  for done, path in needed {
+    // Stating this saves the prover a long search.
+    invariant every other in needed[..done] { was_seen_as(folder, other, survey.stats.get(other)) }
+
+    survey.confirm(folder, path)
+  }
+
   survey.confirm_room(folder, made_in(plan))
   record_file.confirm()
   instructions.save(folder, earlier.after(record, survey, plan))
