@@ -1,25 +1,21 @@
-import codec
 import file_details { make_hard_link, make_pipe, make_symlink }
-import sha256
 import system { FakeDisk }
 import ./library { State }
-import ./samples { episode, episode_with_stems, recipe }
+import ./samples { episode, episode_with_stems, recipe, with_digests }
 import ./record { Recorded }
 
 with Fs, Disk, FileInfo, FileControl = FakeDisk.new()
 
 // Gives each file a digest, writes those that are `present`, and returns the ones that get read.
 fn files_read(
-  take record: Record,
+  sizes: Record,
   present: [Text],
   wanted: [Text],
   may_redo: Bool = false,
 ) -> List<Text> {
   io.make_folders("audio")
-  for path, edit file in record.files {
-    file.sha256 = codec.hex(sha256.sha256("x".repeat(file.bytes)))
-    if present.has(path) { io.save("audio/{path}", "y".repeat(file.bytes)) }
-  }
+  record = with_digests(sizes, sizes.files.keys())
+  for path in present { io.save("audio/{path}", "y".repeat(record.size_of(path))) }
 
   earlier = Instructions { files: Map() }
   survey =

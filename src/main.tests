@@ -1,10 +1,8 @@
 // These tests run the real main on a simulated machine.
-import codec
 import file_details { make_hard_link, make_pipe, make_symlink, make_symlink_below }
 import io
 import json
 import random
-import sha256
 import sim
 import server/scenarios {
   CommandResult, check_concurrent, main_host, power_loss, read_file, remove_file, run_command,
@@ -14,16 +12,23 @@ import ./instructions { Instructions }
 import ./plan { Fingerprint, Plan, Rebuild }
 import ./record { Feed, Recipe, Record, Recorded, Seconds }
 import ./samples {
-  episode, episode_with_stems, first_take, has_edit, pair, recipe, record_of, stereo, tangle,
+  episode, episode_with_digest, episode_with_stems, filler, fingerprint_for, first_take, has_edit,
+  pair, recipe, record_of, record_with, recorded_as, stereo, tangle, with_digests,
+  with_some_digests,
 }
 
-// Runs a test on a machine that has this record, and all of its files in the folder audio.
-fn with_library(record: Record, scene: fn()) {
+// Runs a test on a machine that has this record, and just these files in the folder audio.
+fn with_files(record: Record, files: [(Text, Text)], scene: fn()) {
   scenarios.run(main, autostart: false, () => {
     write_record(record)
-    for path, file in record.files { write_file("audio/{path}", "x".repeat(file.bytes)) }
+    for (path, contents) in files { write_file("audio/{path}", contents) }
     scene()
   })
+}
+
+// The same, with filler in every file that the record lists.
+fn with_library(record: Record, scene: fn()) {
+  with_files(record, record.files.map((path, _) => (path, filler(record, path))), scene)
 }
 
 fn write_record(record: Record) { write_file("record.json", json.encode(record)) }
@@ -387,9 +392,7 @@ test "damaged instructions are never replaced" with scenarios {
 }
 
 test "a digest catches an edit that keeps the size" with scenarios {
-  var record = episode()
-  digest = "bd913ff68243d41b9611b2690dfbf2b0f6e42ea14536a98232af60e9f64ffdaa"  // of 40 x's
-  if edit record.files.get("mix") is some(file) { file.sha256 = digest }
+  record = with_digests(episode(), ["mix"])
   with_library(record, () => {
     _ = run_plan("2m")
     expect planned() == ["clean", "mix"]
@@ -403,10 +406,8 @@ test "a digest catches an edit that keeps the size" with scenarios {
 }
 
 // Holds apply up as it reads the last file of its survey, and lets the host do something meanwhile.
-fn apply_while(take record: Record, limit: Str, host_acts: fn()) -> CommandResult {
-  digest = "eaf16bc07968e013f3f94ab1342472434a39fc3475f11cf341a6c3965974f8e9"  // of 5 x's
-  if edit record.files.get("listen") is some(file) { file.sha256 = digest }
-  write_record(record)
+fn apply_while(record: Record, limit: Str, host_acts: fn()) -> CommandResult {
+  write_record(with_digests(record, ["listen"]))
   _ = run_plan(limit)
   apply_held_at("listen", host_acts)
 }
@@ -574,13 +575,11 @@ const last_operation = 100
 test "whenever a source is written during apply, at most the file in hand still goes"
     with scenarios {
   outputs: List<Text> = ["a", "b", "c"]
-  var record = record_of(
+  record = record_of(
     [("upload", 5), ("a", 1), ("b", 1), ("c", 1)],
     outputs.map(path => recipe(path, ["upload"], 1s)),
   )
-  digest = codec.hex(sha256.sha256("xxxxx"))
-  if edit record.files.get("upload") is some(file) { file.sha256 = digest }
-  with_library(record, () => {
+  with_library(with_digests(record, ["upload"]), () => {
     _ = run_plan("1h")
     operation = each(1..=last_operation)
     (outcome, present_then) = sim.pause_at_file_operation(
@@ -634,8 +633,7 @@ test "whatever interrupts apply, all can come back, and a second try finishes" w
 fn write_unsynced(record: Record, path: Str) {
   library = io.Folder.open_to_edit("audio")
   if path.cut_last('/') is (folder, some(_)) { library.make_folders(folder, durable: false) }
-  bytes = record.files.get(path)?.bytes else panic("it's recorded")
-  library.open_to_write(path, durable: false).add("x".repeat(bytes))
+  library.open_to_write(path, durable: false).add(filler(record, path))
 }
 
 fn lose_all_unsynced() { main_host().edit_disk(disk => disk.restart(0)) }
@@ -956,7 +954,7 @@ fn replace_file(edit record: Record, path: Str, contents: Str) {
   write_file("audio/{path}", contents)
   edit file = record.files.get(path) else panic("it's recorded")
   file.bytes = contents.size
-  if file.sha256 is not none { file.sha256 = codec.hex(sha256.sha256(contents)) }
+  if file.sha256 is not none { file.sha256 = recorded_as(contents).sha256 }
   write_record(record)
 }
 
@@ -1025,13 +1023,8 @@ fn apply_and_note(edit takes: Takes) -> CommandResult {
 
 test "however sources are replaced, no run hides it or builds on what they made" (seed: Int)
     with scenarios {
-  var record = tangle(seed, max_recipes_each: 3, max_inputs: 2), rng = random.new(seed +% 1)
-  for _, edit file in record.files {
-    if rng.below(2) == 0 {
-      file.sha256 = codec.hex(sha256.sha256("x".repeat(file.bytes)))
-    }
-  }
-
+  var rng = random.new(seed +% 1)
+  var record = with_some_digests(tangle(seed, max_recipes_each: 3, max_inputs: 2), edit rng)
   with_library(copy record, () => {
     var takes = Takes()
     for round in 0..4 {
@@ -1053,13 +1046,6 @@ test "however sources are replaced, no run hides it or builds on what they made"
       }
     }
   })
-}
-
-// The episode, with a digest for its upload.
-fn episode_with_digest() -> Record {
-  var record = episode()
-  record.files["upload"] = Recorded { bytes: 50, sha256: codec.hex(sha256.sha256("x".repeat(50))) }
-  record
 }
 
 fn saved_fingerprints(path: Str) -> List<Fingerprint>? {
@@ -1193,24 +1179,6 @@ test "a digest that's added or dropped is no change, and a dropped file gets no 
     replace_file(edit record, "upload", "another take")
     expect run_plan("2m").stderr == ""
   })
-}
-
-fn recorded_as(contents: Str) -> Recorded {
-  Recorded { bytes: contents.size, sha256: codec.hex(sha256.sha256(contents)) }
-}
-
-fn fingerprint_for(path: Str, contents: Str) -> Fingerprint {
-  Fingerprint { path, bytes: contents.size, sha256: recorded_as(contents).sha256 }
-}
-
-// A record of these files, with their digests.
-fn record_with(files: [(Text, Text)], recipes: [Recipe]) -> Record {
-  Record {
-    files: Map.of(files, ((path, contents)) => (path, recorded_as(contents))),
-    recipes: copy recipes,
-    available_tools: ["denoise", "ffmpeg", "flac", "lame", "sox"],
-    feeds: [],
-  }
 }
 
 const nothing_to_remove = "Nothing can be removed within a limit of 1h.\n"
@@ -1509,12 +1477,9 @@ fn Host.act(edit self, edit rng: random.Rng, take_number: Int) {
 
 test "however files are replaced and restored, no new take passes for an old one" (seed: Int)
     with scenarios {
-  var record = tangle(seed, max_recipes_each: 3, max_inputs: 2), rng = random.new(seed +% 1)
-  takes = Map.of(record.files.keys(), path => (path, "x".repeat(record.size_of(path))))
-  for path, contents in takes {
-    if rng.below(2) == 0 { record.files[path] = recorded_as(contents) }
-  }
-
+  var rng = random.new(seed +% 1)
+  record = with_some_digests(tangle(seed, max_recipes_each: 3, max_inputs: 2), edit rng)
+  takes = Map.of(record.files.keys(), path => (path, filler(record, path)))
   with_library(record, () => {
     var host = Host { record, takes }
     for round in 0..4 {
@@ -1645,19 +1610,12 @@ test "runs on an inner and an outer folder at once don't both go ahead" with sce
 }
 
 test "plan warns once of all the proposed files that have no digest" with scenarios {
-  (with_digests, stderr): (List<Text>, Text) = each(
+  (digested, stderr): (List<Text>, Text) = each(
     (["upload", "listen"], digest_warning(2)),
     (["mix"], digest_warning(1)),
     (["clean", "mix"], ""),
   )
-  var record = episode()
-  for path, edit file in record.files {
-    if with_digests.has(path) {
-      file.sha256 = codec.hex(sha256.sha256("x".repeat(file.bytes)))
-    }
-  }
-
-  with_library(record, () => {
+  with_library(with_digests(episode(), digested), () => {
     expect run_plan("1s").stderr == ""
     expect run_plan("2m").stderr == stderr and planned() == ["clean", "mix"]
     expect run_command(apply_command).stderr == ""
@@ -1666,15 +1624,6 @@ test "plan warns once of all the proposed files that have no digest" with scenar
 
 fn run_remake(arguments: Str = "") -> CommandResult {
   run_command("remake audio --record record.json {arguments}")
-}
-
-// Runs a test on a machine that has this record, and just these files in the folder audio.
-fn with_files(record: Record, files: [(Text, Text)], scene: fn()) {
-  scenarios.run(main, autostart: false, () => {
-    write_record(record)
-    for (path, contents) in files { write_file("audio/{path}", contents) }
-    scene()
-  })
 }
 
 const no_steps = "There are no steps to run.\n"
@@ -1708,7 +1657,7 @@ fn archive() -> Record {
       recipe("ep2/listen.mp3", ["ep2/mix.wav"], 50s, "lame"),
     ],
   )
-  record.files["ep2/listen.mp3"] = Recorded { bytes: 4, sha256: codec.hex(sha256.sha256("mp3!")) }
+  record.files["ep2/listen.mp3"] = recorded_as("mp3!")
   record.available_tools += ["flac", "lame", "opus"]
   files: List<Text> = ["ep2/listen.mp3", "ep1/listen.opus", "ep1/listen.mp3"]
   Record { ..record, feeds: [Feed { name: "archive", live: false, files }] }
@@ -1956,7 +1905,7 @@ test "a list for one file is no slower than its saved steps" with scenarios {
 
 // The cleaned track was removed when its upload, "take one", still had a digest in the record.
 fn write_instructions_with_digest() {
-  source = Fingerprint { path: "up.wav", bytes: 8, sha256: codec.hex(sha256.sha256("take one")) }
+  source = fingerprint_for("up.wav", "take one")
   write_instructions("clean.wav", source, first_take().recipes[..1])
 }
 
@@ -2213,7 +2162,7 @@ test "remake prints no list if a file that matters is written while it reads" wi
   var record = episode()
   record.files["notes"] = Recorded { bytes: 1 }
   record.files["spare"] = Recorded { bytes: 1 }
-  record.files["slow"] = Recorded { bytes: 1, sha256: codec.hex(sha256.sha256("x")) }
+  record.files["slow"] = recorded_as("x")
   with_files(record, [("upload", "x".repeat(50)), ("notes", "x"), ("slow", "x")], () => {
     undisturbed = run_remake("listen notes slow")
     set_disk_fault(:stalled("audio/slow"))
@@ -2289,13 +2238,7 @@ test "--redo makes a live file again if only its digest is wrong" with scenarios
     ("ep1/listen.mp3", "mp3"),
     ("ep1/listen.opus", "op"),
   ]
-  for (path, contents) in files {
-    record.files[path] = Recorded {
-      bytes: contents.size,
-      sha256: codec.hex(sha256.sha256(contents)),
-    }
-  }
-
+  for (path, contents) in files { record.files[path] = recorded_as(contents) }
   with_files(record, files, () => {
     expect run_remake("--redo") == CommandResult { stdout: no_steps }
 
@@ -2409,18 +2352,10 @@ test "a file that can't be redone gets no rename, and the others get theirs" wit
 test "--redo doesn't take away the old take that a stranded or held file's steps need"
     with scenarios {
   var record = first_take()
-  record.files["mix.wav"] = Recorded { bytes: 6, sha256: codec.hex(sha256.sha256("mixed!")) }
-  record.files["clean.wav"] = Recorded {
-    bytes: each(8, 9),
-    sha256: codec.hex(sha256.sha256("new")),
-  }
-
+  record.files["mix.wav"] = recorded_as("mixed!")
+  record.files["clean.wav"] = Recorded { ..recorded_as("new"), bytes: each(8, 9) }
   with_files(record, [("up.wav", "take two")], () => {
-    source = Fingerprint {
-      path: "clean.wav",
-      bytes: 8,
-      sha256: codec.hex(sha256.sha256("take one")),
-    }
+    source = fingerprint_for("clean.wav", "take one")
 
     // The mix that went was the recorded one, or another, or the instructions don't say.
     went_as: Text? = each("mixed!", "the first mix", none)
@@ -2479,7 +2414,7 @@ test "a file that's stranded that way may stop another redo, which strands the n
   with_files(record, [("upload", "x"), ("a", ""), ("c", "")], () => {
     var saved = Instructions { files: Map() }
     for (path, source) in [("d", "c"), ("b", "a")] {
-      fingerprints = [Fingerprint { path: source, bytes: 1, sha256: codec.hex(sha256.sha256("x")) }]
+      fingerprints = [fingerprint_for(source, "x")]
       saved.files[path] = Rebuild {
         sources: [source],
         steps: [recipe(path, [source], 1s)],
@@ -2534,7 +2469,7 @@ Listed is json.Json
 
 fn matches(path: Str, bytes: Int, digest: Text?) -> Bool {
   contents = read_file("audio/{path}") else return false
-  contents.size == bytes and (digest is none or digest == codec.hex(sha256.sha256(contents)))
+  contents.size == bytes and (digest is none or digest == recorded_as(contents).sha256)
 }
 
 fn matching_files(record: Record) -> List<Text> {
@@ -2587,7 +2522,7 @@ fn follow(record: Record, list: Listed, wanted: [Text]) {
     expect allowed.has(recipe(step.output, step.inputs, step.seconds, step.tool))
     expect step.inputs.all(input => matching_files(record).has(input))
     expect not io.exists("audio/{step.output}")
-    write_file("audio/{step.output}", "x".repeat(record.size_of(step.output)))
+    write_file("audio/{step.output}", filler(record, step.output))
     made.push(step.output)
     peak = max(peak, made.sum(path => record.size_of(path)))
 
@@ -2627,12 +2562,7 @@ fn is_true_reason(record: Record, reason: Str) -> Bool {
 
 // Half of the files have digests, and some of those are dropped or belied after the pruning.
 fn age_library(edit record: Record, edit rng: random.Rng) {
-  for _, edit file in record.files {
-    if rng.below(2) == 0 {
-      file.sha256 = codec.hex(sha256.sha256("x".repeat(file.bytes)))
-    }
-  }
-
+  record = with_some_digests(record, edit rng)
   write_record(record)
   prune("{rng.below(9)}s")
   actions = HostAction.all.filter(action => action != :link_from_feed)

@@ -1,6 +1,9 @@
 // Small libraries for the tests.
+import codec
 import random
+import sha256
 import ./library { State, Survey }
+import ./plan { Fingerprint }
 import ./record { Feed, Recipe, Record, Recorded }
 
 pub fn recipe(output: Str, inputs: [Text], seconds: Duration, tool: Str = "sox") -> Recipe {
@@ -15,6 +18,41 @@ pub fn record_of(sizes: [(Text, Int)], recipes: [Recipe], live: [Text] = []) -> 
     available_tools: ["sox"],
     feeds: [Feed { name: "main", live: true, files: copy live }],
   }
+}
+
+pub fn recorded_as(contents: Str) -> Recorded {
+  Recorded { bytes: contents.size, sha256: codec.hex(sha256.sha256(contents)) }
+}
+
+pub fn fingerprint_for(path: Str, contents: Str) -> Fingerprint {
+  Fingerprint { path, bytes: contents.size, sha256: recorded_as(contents).sha256 }
+}
+
+// A record of these files, with their digests.
+pub fn record_with(files: [(Text, Text)], recipes: [Recipe]) -> Record {
+  Record {
+    files: Map.of(files, ((path, contents)) => (path, recorded_as(contents))),
+    recipes: copy recipes,
+    available_tools: ["denoise", "ffmpeg", "flac", "lame", "sox"],
+    feeds: [],
+  }
+}
+
+// What a file holds in a test that only gives its size.
+pub fn filler(record: Record, path: Str) -> Text { "x".repeat(record.size_of(path)) }
+
+// Gives each of these files the digest of its filler.
+pub fn with_digests(take record: Record, paths: [Text]) -> Record {
+  for path in paths {
+    digest = recorded_as(filler(record, path)).sha256
+    if edit record.files.get(path) is some(file) { file.sha256 = digest }
+  }
+
+  record
+}
+
+pub fn with_some_digests(record: Record, edit rng: random.Rng) -> Record {
+  with_digests(record, record.files.keys().filter(_ => rng.below(2) == 0))
 }
 
 pub fn all_intact(record: Record) -> Survey {
@@ -33,6 +71,9 @@ pub fn episode() -> Record {
     live: ["listen"],
   )
 }
+
+// The episode, with a digest for its upload.
+pub fn episode_with_digest() -> Record { with_digests(episode(), ["upload"]) }
 
 // The episode with its stems, which are a quicker way to the mix than the upload is.
 pub fn episode_with_stems() -> Record {
