@@ -409,18 +409,18 @@ test "a digest catches an edit that keeps the size" with scenarios {
 fn apply_while(record: Record, limit: Str, host_acts: fn()) -> CommandResult {
   write_record(with_digests(record, ["listen"]))
   _ = run_plan(limit)
-  apply_held_at("listen", host_acts)
+  run_stalled_at(apply_command, "listen", host_acts)
 }
 
-// Holds apply up as it reads or syncs this file, and lets the host do something meanwhile.
-fn apply_held_at(path: Str, host_acts: fn()) -> CommandResult {
+// Holds a command up as it reads or syncs this file, and lets the host do something meanwhile.
+fn run_stalled_at(command: Str, path: Str, host_acts: fn()) -> CommandResult {
   set_disk_fault(:stalled("audio/{path}"))
-  process = start_command(apply_command)
+  process = start_command(command)
   wait(1s)
   expect process.exit_code() is none
   host_acts()
   set_disk_fault(:ok)
-  exit_code = process.wait_for_exit(1m) else panic("apply should have ended")
+  exit_code = process.wait_for_exit(1m) else panic("the command should have ended")
   CommandResult { exit_code, stdout: process.stdout(), stderr: process.stderr() }
 }
 
@@ -482,7 +482,7 @@ test "a file stays if it goes live while apply syncs the sources" with scenarios
     _ = run_plan("2m")
     var published = episode()
     published.feeds[0].files.push("mix")
-    outcome = apply_held_at("upload", () => write_record(published))
+    outcome = run_stalled_at(apply_command, "upload", () => write_record(published))
     expect remaining(episode()).size == 4 and saved_instructions().files.is_empty()
     expect outcome == refused("stopped early, because the record changed during the run")
   })
@@ -496,7 +496,7 @@ test "a file stays if a live path is linked to it while apply runs" with scenari
     record.feeds[0].files.push("latest")
     write_record(record)
     _ = run_plan("2m")
-    outcome = apply_held_at("upload", () => make_symlink("mix", "audio/latest"))
+    outcome = run_stalled_at(apply_command, "upload", () => make_symlink("mix", "audio/latest"))
     expect read_file("audio/mix") is not none
     expect outcome == refused("stopped early, because latest changed during the run")
   })
@@ -530,7 +530,7 @@ test "a path that's needed keeps its file, however it's linked while apply runs"
     _ = run_plan("1h")
     link = each(Link.all)
     target = each("planned", "spare")
-    outcome = apply_held_at("upload", () => {
+    outcome = run_stalled_at(apply_command, "upload", () => {
       io.remove_tree("audio/feed")
       library = io.Folder.open_to_edit("audio")
       if link != :folder { library.make_folders("feed") }
@@ -570,33 +570,45 @@ test "plan and apply wait for a host that publishes under the lock" with scenari
   })
 }
 
+const outputs: List<Text> = ["a", "b", "c"]
+
+// Each of the `outputs` is made from `input`.
+fn three_outputs(input: Text = "upload") -> Record {
+  record_of(
+    [("upload", 5), ("a", 1), ("b", 1), ("c", 1)],
+    outputs.map(path => recipe(path, [input], 1s)),
+  )
+}
+
+fn outputs_left() -> Int { outputs.count(path => io.exists("audio/{path}")) }
+
 const last_operation = 100
+
+// Plans to remove the `outputs`, and lets the host act at each of apply's file operations in turn.
+fn expect_apply_stops_after(host_acts: fn()) {
+  _ = run_plan("1h")
+  operation = each(1..=last_operation)
+  (outcome, left_then) = sim.pause_at_file_operation(
+    operation,
+    1m,
+    () => run_command(apply_command),
+    _ => {
+      host_acts()
+      outputs_left()
+    },
+  )
+
+  if operation == last_operation { expect left_then is none }  // So none was left out.
+  if left_then is some(count) {
+    expect outputs_left() >= count - 1 and io.exists("audio/upload")
+    expect outcome.exit_code == if outputs_left() == 0 { 0 } else { 1 }
+  }
+}
 
 test "whenever a source is written during apply, at most the file in hand still goes"
     with scenarios {
-  outputs: List<Text> = ["a", "b", "c"]
-  record = record_of(
-    [("upload", 5), ("a", 1), ("b", 1), ("c", 1)],
-    outputs.map(path => recipe(path, ["upload"], 1s)),
-  )
-  with_library(with_digests(record, ["upload"]), () => {
-    _ = run_plan("1h")
-    operation = each(1..=last_operation)
-    (outcome, present_then) = sim.pause_at_file_operation(
-      operation,
-      1m,
-      () => run_command(apply_command),
-      _ => {
-        write_file("audio/upload", "yyyyy")
-        remaining(record).size
-      },
-    )
-
-    if operation == last_operation { expect present_then is none }  // So none was left out.
-    if present_then is some(count) {
-      expect remaining(record).size >= count - 1
-      expect outcome.exit_code == if remaining(record) == ["upload"] { 0 } else { 1 }
-    }
+  with_library(with_digests(three_outputs(), ["upload"]), () => {
+    expect_apply_stops_after(() => write_file("audio/upload", "yyyyy"))
   })
 }
 
@@ -835,32 +847,14 @@ test "whatever the host does between commands, no run loses a file for good" (se
 
 test "whenever the record comes to protect files during apply, at most the file in hand still goes"
     with scenarios {
-  outputs: List<Text> = ["a", "b", "c"]
-  start = record_of(
-    [("upload", 5), ("a", 1), ("b", 1), ("c", 1)],
-    outputs.map(path => recipe(path, ["upload"], 1s)),
-  )
-  with_library(start, () => {
-    _ = run_plan("1h")
+  with_library(three_outputs(), () => {
     action = each(HostAction.publish, HostAction.mark_keep, HostAction.retire_recipes)
-    operation = each(1..=last_operation)
-    (outcome, present_then) = sim.pause_at_file_operation(
-      operation,
-      1m,
-      () => run_command(apply_command),
-      _ => {
-        var record = copy start
-        for path in outputs { host_does(edit record, action, path) }
-        remaining(start).size
-      },
-    )
+    expect_apply_stops_after(() => {
+      var record = three_outputs()
+      for path in outputs { host_does(edit record, action, path) }
+    })
 
-    if operation == last_operation { expect present_then is none }  // So none was left out.
-    if present_then is some(count) {
-      expect remaining(start).size >= count - 1
-      expect outcome.exit_code == if remaining(start) == ["upload"] { 0 } else { 1 }
-      expect_all_can_come_back(start)
-    }
+    expect_all_can_come_back(three_outputs())
   })
 }
 
@@ -2051,31 +2045,13 @@ test "saved steps whose folder is blocked get another way, or else a warning" wi
 
 test "whenever a step's way is blocked during apply, at most the file in hand still goes"
     with scenarios {
-  outputs: List<Text> = ["a", "b", "c"]
-  record = record_of(
-    [("upload", 5), ("work/clean", 1), ("a", 1), ("b", 1), ("c", 1)],
-    [recipe("work/clean", ["upload"], 1s)] + outputs.map(path => recipe(path, ["work/clean"], 1s)),
-  )
+  var record = three_outputs(input: "work/clean")
+  record.files["work/clean"] = Recorded { bytes: 1 }
+  record.recipes.push(recipe("work/clean", ["upload"], 1s))
   with_library(record, () => {
     io.remove_tree("audio/work")
-    _ = run_plan("1h")
     blocker = each("work", "work/clean")
-    operation = each(1..=last_operation)
-    (outcome, left_then) = sim.pause_at_file_operation(
-      operation,
-      1m,
-      () => run_command(apply_command),
-      _ => {
-        write_file("audio/{blocker}", "in the way")
-        outputs.count(path => io.exists("audio/{path}"))
-      },
-    )
-
-    if operation == last_operation { expect left_then is none }  // So none was left out.
-    if left_then is some(count) {
-      left = outputs.count(path => io.exists("audio/{path}"))
-      expect left >= count - 1 and outcome.exit_code == if left == 0 { 0 } else { 1 }
-    }
+    expect_apply_stops_after(() => write_file("audio/{blocker}", "in the way"))
   })
 }
 
@@ -2088,7 +2064,7 @@ test "steps that work aren't replaced by ones whose way is blocked meanwhile" wi
     record.recipes += [recipe("work/clean", ["upload"], 1s), recipe("mix", ["work/clean"], 1s)]
     write_record(record)
     expect run_plan("1m").stdout.ends_with("The steps change for 1 file removed earlier.\n")
-    expect apply_held_at("upload", () => write_file("audio/work", "not a folder"))
+    expect run_stalled_at(apply_command, "upload", () => write_file("audio/work", "not a folder"))
       == refused("stopped early, because work changed during the run")
     expect saved_instructions() == before
   })
@@ -2165,16 +2141,9 @@ test "remake prints no list if a file that matters is written while it reads" wi
   record.files["slow"] = recorded_as("x")
   with_files(record, [("upload", "x".repeat(50)), ("notes", "x"), ("slow", "x")], () => {
     undisturbed = run_remake("listen notes slow")
-    set_disk_fault(:stalled("audio/slow"))
-    process = start_command("remake audio --record record.json listen notes slow")
-    wait(1s)
-    expect process.exit_code() is none
-
     path = each("upload", "mix", "listen", "notes", "spare")
-    write_file("audio/{path}", "made by hand")
-    set_disk_fault(:ok)
-    exit_code = process.wait_for_exit(1m) else panic("remake should have ended")
-    expect CommandResult { exit_code, stdout: process.stdout(), stderr: process.stderr() }
+    command = "remake audio --record record.json listen notes slow"
+    expect run_stalled_at(command, "slow", () => write_file("audio/{path}", "made by hand"))
       == if path == "spare" {
         undisturbed
       } else {
@@ -2439,16 +2408,9 @@ test "a file that's stranded that way may stop another redo, which strands the n
 test "--redo prints no list if the file is mended, or its old name is taken, while it reads"
     with scenarios {
   with_files(episode_with_digest(), [("upload", "x".repeat(50)), ("clean", "cut short")], () => {
-    set_disk_fault(:stalled("audio/upload"))
-    process = start_command("remake audio --record record.json --redo clean")
-    wait(1s)
-    expect process.exit_code() is none
-
     path = each("clean", "clean.old")
-    write_file("audio/{path}", "x".repeat(30))
-    set_disk_fault(:ok)
-    exit_code = process.wait_for_exit(1m) else panic("remake should have ended")
-    expect CommandResult { exit_code, stdout: process.stdout(), stderr: process.stderr() }
+    command = "remake audio --record record.json --redo clean"
+    expect run_stalled_at(command, "upload", () => write_file("audio/{path}", "x".repeat(30)))
       == refused("stopped early, because {path} changed during the run")
   })
 }
