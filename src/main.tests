@@ -1,4 +1,5 @@
-// These tests run the real main on a simulated machine.
+// Runs the real main on a simulated machine. These helpers are shared by the tests in scenes/,
+// which has a file for each subject.
 import file_details { make_hard_link, make_pipe, make_symlink, make_symlink_below }
 import io
 import json
@@ -12,13 +13,18 @@ import ./instructions { Instructions }
 import ./plan { Fingerprint, Plan, Rebuild, sources_in }
 import ./record { Feed, Recipe, Record, Recorded, Seconds }
 import ./samples {
-  episode, episode_with_digest, episode_with_stems, filler, fingerprint_for, first_take, has_edit,
-  pair, recipe, record_of, record_with, recorded_as, stereo, tangle, with_digests,
-  with_some_digests,
+  episode, episode_with_digest, episode_with_stems, filler, fingerprint_for, first_take,
+  flac_and_mix, has_edit, pair, recipe, record_of, record_with, recorded_as, show_record, stereo,
+  tangle, with_digests, with_some_digests,
+}
+import ./scenes/host {
+  HostAction, expect_all_can_come_back, host_does, replace_file, sound_files, working_steps,
 }
 
+pub fn write_record(record: Record) { write_file("record.json", json.encode(record)) }
+
 // Runs a test on a machine that has this record, and just these files in the folder audio.
-fn with_files(record: Record, files: [(Text, Text)], scene: fn()) {
+pub fn with_files(record: Record, files: [(Text, Text)], scene: fn()) {
   scenarios.run(main, autostart: false, () => {
     write_record(record)
     for (path, contents) in files { write_file("audio/{path}", contents) }
@@ -27,51 +33,114 @@ fn with_files(record: Record, files: [(Text, Text)], scene: fn()) {
 }
 
 // The same, with filler in every file that the record lists.
-fn with_library(record: Record, scene: fn()) {
+pub fn with_library(record: Record, scene: fn()) {
   with_files(record, record.files.map((path, _) => (path, filler(record, path))), scene)
 }
 
-fn write_record(record: Record) { write_file("record.json", json.encode(record)) }
+pub const apply_command = "apply audio --record record.json --plan plan.json"
 
-fn run_plan(limit: Str, out: Str = "plan.json") -> CommandResult {
+pub fn run_plan(limit: Str, out: Str = "plan.json") -> CommandResult {
   run_command("plan audio --record record.json --limit {limit} --out {out}")
 }
 
-const apply_command = "apply audio --record record.json --plan plan.json"
+pub fn run_remake(arguments: Str = "") -> CommandResult {
+  run_command("remake audio --record record.json {arguments}")
+}
 
-fn prune(limit: Str) {
+pub fn prune(limit: Str) {
   expect run_plan(limit).exit_code == 0
   expect run_command(apply_command).exit_code == 0
 }
 
-fn saved_instructions() -> Instructions {
+pub fn planned() -> List<Text> {
+  json.decode<Plan>(read_file("plan.json") else panic("no plan was saved")).remove.keys()
+}
+
+pub fn remaining(record: Record) -> List<Text> {
+  record.files.keys().filter(path => read_file("audio/{path}") is not none)
+}
+
+pub fn saved_instructions() -> Instructions {
   text = read_file("audio/rebuild-instructions.json") else return Instructions { files: Map() }
   json.decode<Instructions>(text)
 }
 
-fn saved_steps(path: Str) -> List<Text>? {
+pub fn saved_steps(path: Str) -> List<Text>? {
   saved_instructions().files.get(path).map(rebuild => rebuild.steps.map(step => step.output))
 }
 
-fn unsafe_plan(why: Str) -> CommandResult {
-  refused("the plan isn't safe for {why}. Nothing was removed, so make a new plan")
+pub fn saved_fingerprints(path: Str) -> List<Fingerprint>? {
+  saved_instructions().files.get(path)?.fingerprints
 }
 
-fn planned() -> List<Text> {
-  json.decode<Plan>(read_file("plan.json") else panic("no plan was saved")).remove.keys()
+// What `remake --json` prints.
+pub data ListedStep {
+  output: Text,
+  tool: Text,
+  inputs: List<Text>,
+  seconds: Seconds,
+  delete: List<Text>,
+  rename_to: Text?,
 }
 
-fn remaining(record: Record) -> List<Text> {
-  record.files.keys().filter(path => read_file("audio/{path}") is not none)
+pub data Listed { seconds: Seconds, peak_bytes: Int, steps: List<ListedStep> }
+
+pub Listed is json.Json
+
+pub const denoise =
+  `{"output": "clean.wav", "tool": "denoise", "inputs": ["up.wav"], "seconds": 240}`
+
+pub const mix_down = `{"output": "mix.wav", "tool": "sox", "inputs": ["clean.wav"], "seconds": 45}`
+
+// A plan as it's saved, which removes one of `first_take`'s files by these steps from its upload.
+pub fn write_plan(limit: Int, path: Str, steps: Str) {
+  rebuild = `{"sources": ["up.wav"], "steps": [` + steps + "]}"
+  write_file(
+    "plan.json",
+    "\{\"limit_seconds\": {limit}, \"remove\": \{\"{path}\": {rebuild}}, \"revise\": \{}}",
+  )
 }
 
-fn refused(message: Str, after: Str = "") -> CommandResult {
+// The way back to clean.wav, as it was saved before sources had fingerprints.
+pub fn older_instructions() -> Text {
+  `{"files": {"clean.wav": {"sources": ["up.wav"], "steps": [` + denoise + "]}}}"
+}
+
+// Instructions that remake one file from one source.
+pub fn write_instructions(
+  path: Str,
+  source: Fingerprint,
+  steps: [Recipe],
+  original: Fingerprint? = none,
+) {
+  rebuild = Rebuild { sources: [source.path], steps: copy steps, fingerprints: [source], original }
+  saved = Instructions { files: Map.of_pairs([(path, rebuild)]) }
+  write_file("audio/rebuild-instructions.json", json.encode(saved))
+}
+
+pub fn refused(message: Str, after: Str = "") -> CommandResult {
   CommandResult { exit_code: 1, stderr: "{after}pruner: {message}\n" }
 }
 
-fn digest_warning(count: Int) -> Text {
+pub fn unsafe_plan(why: Str) -> CommandResult {
+  refused("the plan isn't safe for {why}. Nothing was removed, so make a new plan")
+}
+
+pub fn digest_warning(count: Int) -> Text {
   "pruner: warning: the record has no sha256 for {count} of the proposed files, "
     + "so a hand edit that keeps a file's size would be lost\n"
+}
+
+pub fn changed_warning(path: Str, source: Str) -> Text {
+  "pruner: warning: the steps for {path} need {source}, which has changed\n"
+}
+
+pub const nothing_to_remove = "Nothing can be removed within a limit of 1h.\n"
+
+pub const no_steps = "There are no steps to run.\n"
+
+pub fn cannot_remake(path: Str, reason: Str, stdout: Str = no_steps) -> CommandResult {
+  CommandResult { exit_code: 1, stdout, stderr: "can't remake {path}: {reason}\n" }
 }
 
 test "plan lists what can go, and removes nothing" with scenarios {
@@ -612,21 +681,6 @@ test "whenever a source is written during apply, at most the file in hand still 
   })
 }
 
-// Follows the saved instructions for each file that has gone, as the host would.
-fn expect_all_can_come_back(record: Record) {
-  present = remaining(record)
-  for path, _ in record.files {
-    if present.has(path) { continue }
-    var at_hand = copy present
-    for step in saved_instructions().files.get(path)?.steps else [] {
-      expect record.recipes.has(step) and step.inputs.all(input => at_hand.has(input))
-      at_hand.push(step.output)
-    }
-
-    expect at_hand.has(path)
-  }
-}
-
 test "whatever interrupts apply, all can come back, and a second try finishes" with scenarios {
   with_library(episode(), () => {
     prune(each("0s", "1m"))  // With 1m the mix goes first, so its steps have to be revised.
@@ -738,61 +792,6 @@ test "rival plans that run at once leave one of a pair" with scenarios {
     expect not remaining(pair()).is_empty()
     expect_all_can_come_back(pair())
   })
-}
-
-// What a host may do to a file between two commands.
-type HostAction =
-  | publish
-  | mark_keep
-  | retire_recipes
-  | record_edit
-  | grow
-  | delete
-  | restore
-  | link_from_feed
-
-fn host_does(edit record: Record, action: HostAction, path: Str) {
-  bytes = record.files.get(path)?.bytes else panic("it's recorded")
-  match action {
-    :publish => record.feeds[0].files.push(path)
-    :mark_keep => if edit record.files.get(path) is some(file) { file.keep = true }
-    :retire_recipes => for edit way in record.recipes {
-      if way.output == path { way.tool = "retired" }
-    }
-    :record_edit => record.recipes.push(recipe(path, [path], 1s))
-    :grow => write_file("audio/{path}", "x".repeat(bytes + 1))
-    :delete => remove_file("audio/{path}")
-    :restore => write_file("audio/{path}", "x".repeat(bytes))
-    :link_from_feed => if not record.files.has("live-{path}") {
-      make_symlink_below(io.Folder.open_to_edit("audio"), "live-{path}", path)
-      record.files = Map.of_pairs(
-        [("live-{path}", Recorded { bytes })] + record.files.map((name, file) => (name, file))
-      )
-      record.feeds[0].files.push("live-{path}")
-    }
-  }
-
-  write_record(record)
-}
-
-// The files that can be read, by any link too, and have their recorded size.
-fn sound_files(record: Record) -> List<Text> {
-  record.files.filter((path, file) => io.stat("audio/{path}")?.size == file.bytes).keys()
-}
-
-// The saved steps for a file, if they'd make it from the sound files without overwriting any file.
-fn working_steps(record: Record, path: Str) -> List<Recipe>? {
-  steps = try saved_instructions().files.get(path)?.steps
-  var at_hand = sound_files(record)
-  for step in steps {
-    if not step.inputs.all(input => at_hand.has(input)) or io.exists("audio/{step.output}") {
-      return none
-    }
-
-    at_hand.push(step.output)
-  }
-
-  if at_hand.has(path) { steps } else { none }
 }
 
 // Applies the saved plan, and judges what happened by the disk alone.
@@ -931,31 +930,6 @@ test "an edit that's recorded later stops the plan, or is reported if the file h
   })
 }
 
-// A plan as it's saved, which removes one of `first_take`'s files by these steps from its upload.
-fn write_plan(limit: Int, path: Str, steps: Str) {
-  rebuild = `{"sources": ["up.wav"], "steps": [` + steps + "]}"
-  write_file(
-    "plan.json",
-    "\{\"limit_seconds\": {limit}, \"remove\": \{\"{path}\": {rebuild}}, \"revise\": \{}}",
-  )
-}
-
-const denoise = `{"output": "clean.wav", "tool": "denoise", "inputs": ["up.wav"], "seconds": 240}`
-const mix_down = `{"output": "mix.wav", "tool": "sox", "inputs": ["clean.wav"], "seconds": 45}`
-
-// Writes a file, and records its size, and its digest if the record had one.
-fn replace_file(edit record: Record, path: Str, contents: Str) {
-  write_file("audio/{path}", contents)
-  edit file = record.files.get(path) else panic("it's recorded")
-  file.bytes = contents.size
-  if file.sha256 is not none { file.sha256 = recorded_as(contents).sha256 }
-  write_record(record)
-}
-
-fn changed_warning(path: Str, source: Str) -> Text {
-  "pruner: warning: the steps for {path} need {source}, which has changed\n"
-}
-
 test "a replaced source is reported, and the last copy of the first take stays" with scenarios {
   with_library(first_take(), () => {
     write_plan(240, "clean.wav", denoise)
@@ -979,10 +953,6 @@ test "a replaced source is reported, and the last copy of the first take stays" 
       == unsafe_plan("mix.wav: its steps make clean.wav, whose source has changed since it went")
     expect remaining(record) == ["up.wav", "mix.wav"]
   })
-}
-
-fn saved_fingerprints(path: Str) -> List<Fingerprint>? {
-  saved_instructions().files.get(path)?.fingerprints
 }
 
 test "new steps are saved with their files as recorded, whatever the plan says" with scenarios {
@@ -1015,11 +985,6 @@ test "a digest that the record drops stays saved until the file is back" with sc
     expect saved_fingerprints("mix") == before
     expect saved_fingerprints("clean") == [Fingerprint { path: "upload", bytes: 50, sha256: none }]
   })
-}
-
-// The way back to clean.wav, as it was saved before sources had fingerprints.
-fn older_instructions() -> Text {
-  `{"files": {"clean.wav": {"sources": ["up.wav"], "steps": [` + denoise + "]}}}"
 }
 
 test "older instructions stay as they are, and their sources never count as changed"
@@ -1113,8 +1078,6 @@ test "a digest that's added or dropped is no change, and a dropped file gets no 
     expect run_plan("2m").stderr == ""
   })
 }
-
-const nothing_to_remove = "Nothing can be removed within a limit of 1h.\n"
 
 test "a file that's restored after its source was replaced stays, until it's made from the new take"
     with scenarios {
@@ -1486,15 +1449,6 @@ test "apply refuses a record that isn't a regular file, and changes nothing" wit
   })
 }
 
-// One show's folder, in which the upload can be remade from a FLAC.
-fn show_record(prefix: Str) -> Record {
-  (wav, flac, clean) = ("{prefix}up.wav", "{prefix}up.flac", "{prefix}clean.wav")
-  record_of(
-    [(wav, 8), (flac, 4), (clean, 8)],
-    [recipe(clean, [wav], 240s), recipe(wav, [flac], 100s)],
-  )
-}
-
 fn has_inner_library(folder: Str) -> CommandResult {
   refused(
     "there's a library inside this one, "
@@ -1589,16 +1543,6 @@ test "plan warns once of all the proposed files that have no digest" with scenar
     expect run_plan("2m").stderr == stderr and planned() == ["clean", "mix"]
     expect run_command(apply_command).stderr == ""
   })
-}
-
-fn run_remake(arguments: Str = "") -> CommandResult {
-  run_command("remake audio --record record.json {arguments}")
-}
-
-const no_steps = "There are no steps to run.\n"
-
-fn cannot_remake(path: Str, reason: Str, stdout: Str = no_steps) -> CommandResult {
-  CommandResult { exit_code: 1, stdout, stderr: "can't remake {path}: {reason}\n" }
 }
 
 // Two episodes share a theme, and their feed isn't live.
@@ -1725,18 +1669,6 @@ test "a made file stays if it's live or marked keep, and a tool that has gone is
         """,
     }
   })
-}
-
-// Instructions that remake one file from one source.
-fn write_instructions(
-  path: Str,
-  source: Fingerprint,
-  steps: [Recipe],
-  original: Fingerprint? = none,
-) {
-  rebuild = Rebuild { sources: [source.path], steps: copy steps, fingerprints: [source], original }
-  saved = Instructions { files: Map.of_pairs([(path, rebuild)]) }
-  write_file("audio/rebuild-instructions.json", json.encode(saved))
 }
 
 test "each live file that can't come back gets a line, and the others get their steps"
@@ -2127,19 +2059,6 @@ test "remake prints no list if a file that matters is written while it reads" wi
   })
 }
 
-// The mix comes from an upload, which may be kept as a FLAC.
-fn flac_and_mix() -> Record {
-  record = record_of(
-    [("up.flac", 4), ("up.wav", 8), ("mix.wav", 6)],
-    [
-      recipe("up.flac", ["up.wav"], 25s, "flac"),
-      Recipe { ..recipe("up.wav", ["up.flac"], 10s, "flac"), settings: "-d" },
-      recipe("mix.wav", ["up.wav"], 45s),
-    ],
-  )
-  Record { ..record, available_tools: ["flac", "sox"] }
-}
-
 // An upload is mixed, and encoded twice.
 fn two_encodings(prefix: Str = "") -> Record {
   (up, mix) = ("{prefix}up.wav", "{prefix}mix.wav")
@@ -2389,20 +2308,6 @@ test "--redo prints no list if the file is mended, or its old name is taken, whi
       == refused("stopped early, because {path} changed during the run")
   })
 }
-
-// A slow model of `remake`, which goes by the ticket's words and the disk alone.
-data ListedStep {
-  output: Text,
-  tool: Text,
-  inputs: List<Text>,
-  seconds: Seconds,
-  delete: List<Text>,
-  rename_to: Text?,
-}
-
-data Listed { seconds: Seconds, peak_bytes: Int, steps: List<ListedStep> }
-
-Listed is json.Json
 
 fn matches(path: Str, bytes: Int, digest: Text?) -> Bool {
   contents = read_file("audio/{path}") else return false

@@ -154,3 +154,25 @@ pub fn stereo() -> Record {
   record.available_tools += ["denoise", "flac"]
   record
 }
+
+// One show's folder, in which the upload can be remade from a FLAC.
+pub fn show_record(prefix: Str) -> Record {
+  (wav, flac, clean) = ("{prefix}up.wav", "{prefix}up.flac", "{prefix}clean.wav")
+  record_of(
+    [(wav, 8), (flac, 4), (clean, 8)],
+    [recipe(clean, [wav], 240s), recipe(wav, [flac], 100s)],
+  )
+}
+
+// The mix comes from an upload, which may be kept as a FLAC.
+pub fn flac_and_mix() -> Record {
+  record = record_of(
+    [("up.flac", 4), ("up.wav", 8), ("mix.wav", 6)],
+    [
+      recipe("up.flac", ["up.wav"], 25s, "flac"),
+      Recipe { ..recipe("up.wav", ["up.flac"], 10s, "flac"), settings: "-d" },
+      recipe("mix.wav", ["up.wav"], 45s),
+    ],
+  )
+  Record { ..record, available_tools: ["flac", "sox"] }
+}
