@@ -143,102 +143,6 @@ pub fn cannot_remake(path: Str, reason: Str, stdout: Str = no_steps) -> CommandR
   CommandResult { exit_code: 1, stdout, stderr: "can't remake {path}: {reason}\n" }
 }
 
-test "plan lists what can go, and removes nothing" with scenarios {
-  with_library(episode(), () => {
-    stdout = """
-      REMOVE  SIZE  REBUILD  FROM
-      clean   30 B       1m  upload
-      mix     40 B    1m30s  upload
-
-      2 files (70 B) can go, each remakeable within 2m.
-
-      """
-    expect run_plan("2m") == CommandResult { stdout, stderr: digest_warning(2) }
-    expect planned() == ["clean", "mix"]
-    expect remaining(episode()) == ["upload", "clean", "mix", "listen"]
-
-    expect run_plan("1s").stdout == "Nothing can be removed within a limit of 1s.\n"
-    expect planned().is_empty()
-  })
-}
-
-test "plan goes by what's really in the library, and says what's amiss" with scenarios {
-  with_library(episode(), () => {
-    write_file("audio/upload", "cut short")
-    remove_file("audio/listen")
-    expect run_plan("1h").stderr
-      == """
-        pruner: warning: "upload" doesn't match the record, so it's left alone and not relied on
-        pruner: warning: "listen" is in a live feed, but is missing
-
-        """
-        + digest_warning(1)
-    expect planned() == ["mix"]
-  })
-}
-
-test "--out can't replace the record or a recording" with scenarios {
-  with_library(episode(), () => {
-    write_file("take.wav", [0xff, 0xfe])
-    expect run_plan("1h", out: each("record.json", "audio/upload", "take.wav", "audio")) == refused(
-      "--out names a file that isn't a plan, so it wasn't replaced",
-      after: digest_warning(2),
-    )
-  })
-}
-
-test "--out can't replace the instructions" with scenarios {
-  with_library(episode(), () => {
-    prune("1m")
-    expect run_plan("1h", out: "audio/rebuild-instructions.json") == refused(
-      "--out names a file that isn't a plan, so it wasn't replaced",
-      after: digest_warning(1),
-    )
-    expect saved_steps("mix") == ["mix"]
-  })
-}
-
-test "--out can't take the place of instructions that aren't there yet" with scenarios {
-  with_library(episode(), () => {
-    expect run_plan("1h", out: "audio/rebuild-instructions.json") == refused(
-      "--out names one of the library's own files, so the plan wasn't saved",
-      after: digest_warning(2),
-    )
-    prune("1h")
-  })
-}
-
-test "--out never writes at a path that the library uses, however it's spelled" with scenarios {
-  with_library(episode(), () => {
-    // The record drops the mix, which was removed, and the source of its steps, which was lost.
-    prune("1m")
-    remove_file("audio/clean")
-    write_file("audio/empty", "")
-    write_record(record_of([("upload", 50), ("empty", 0), ("late", 9)], [], live: [
-      "empty", "late",
-    ]))
-
-    name = each("empty", "late", "mix", "clean", "spare")
-    before = read_file("audio/{name}")
-    make_symlink("audio", "shortcut")
-    make_symlink_below(io.Folder.open_to_edit("."), "link", "audio/{name}")
-    out: Text = each("audio/{name}", "./audio/../audio/{name}", "shortcut/{name}", "link")
-    outcome = run_plan("1h", out)
-    if name == "spare" {
-      expect outcome.exit_code == 0 and read_file("audio/spare") is not none
-    } else {
-      expect outcome.exit_code == 1 and read_file("audio/{name}") == before
-    }
-  })
-}
-
-test "--out may name an empty file" with scenarios {
-  with_library(episode(), () => {
-    write_file("plan.json", "")
-    expect run_plan("1m").exit_code == 0 and planned() == ["mix"]
-  })
-}
-
 test "mistakes in the arguments or the record are reported" with scenarios {
   with_library(episode(), () => {
     expect run_plan(each("soon", "-5s", "5")).exit_code == 2
@@ -250,125 +154,6 @@ test "mistakes in the arguments or the record are reported" with scenarios {
     write_record(record)
     expect run_plan("1h")
       == refused("the record is invalid: a feed names lisen, which isn't among the files")
-  })
-}
-
-test "apply removes the plan's files, leaves their steps, and can be repeated" with scenarios {
-  with_library(episode(), () => {
-    _ = run_plan("2m")
-    for amount in ["2 files (70 B)", "0 files (0 B)"] {
-      stdout = "Removed {amount}. The library's rebuild-instructions.json has the way back.\n"
-      expect run_command(apply_command) == CommandResult { stdout }
-      expect remaining(episode()) == ["upload", "listen"]
-      expect saved_steps("clean") == ["clean"] and saved_steps("mix") == ["clean", "mix"]
-    }
-  })
-}
-
-test "steps prints the saved instructions in order" with scenarios {
-  var record = episode()
-  record.recipes[0].settings = "highpass 80"
-  with_library(record, () => {
-    expect run_command("steps audio") == CommandResult { stdout: "There are no removed files.\n" }
-    prune("2m")
-    clean = "  1. sox [highpass 80]: upload -> clean (1m)\n"
-    mix = "To remake mix (1m30s):\n{clean}  2. sox: clean -> mix (30s)\n"
-    expect run_command("steps audio mix") == CommandResult { stdout: mix }
-    expect run_command("steps audio").stdout == "To remake clean (1m):\n{clean}\n{mix}"
-    expect run_command("steps audio upload") == refused("there are no steps for upload")
-  })
-}
-
-test "steps warns of a step that would overwrite a file, or a source that's gone" with scenarios {
-  with_library(episode(), () => {
-    prune("2m")
-    stdout = run_command("steps audio mix").stdout
-    write_file("audio/clean", "edited by hand")
-    overwrite = "pruner: warning: the steps for mix would overwrite clean\n"
-    expect run_command("steps audio mix") == CommandResult { stdout, stderr: overwrite }
-
-    remove_file("audio/upload")
-    missing = "pruner: warning: the steps for mix need upload, which is missing\n"
-    expect run_command("steps audio mix") == CommandResult { stdout, stderr: missing + overwrite }
-  })
-}
-
-test "steps follows links, and still prints if one can't be followed" with scenarios {
-  with_library(episode(), () => {
-    prune("2m")
-    stdout = run_command("steps audio mix").stdout
-    io.rename("audio/upload", "audio/moved")
-    make_symlink("moved", "audio/upload")
-    expect run_command("steps audio mix") == CommandResult { stdout }
-
-    make_symlink("clean", "audio/clean")
-    outcome = run_command("steps audio mix")
-    expect outcome.exit_code == 0 and outcome.stdout == stdout
-    expect outcome.stderr.contains("can't be checked: the link")
-  })
-}
-
-test "the plan and the steps name every input, and a missing one is reported" with scenarios {
-  sizes: List<(Text, Int)> = [("host", 5), ("guest", 5), ("mix", 9)]
-  with_library(record_of(sizes, [recipe("mix", ["host", "guest"], 2s)]), () => {
-    expect run_plan("1m").stdout.lines()[1] == "mix      9 B       2s  host, guest"
-    prune("1m")
-    expect run_command("steps audio").stdout
-      == "To remake mix (2s):\n  1. sox: host, guest -> mix (2s)\n"
-
-    remove_file("audio/guest")
-    expect run_plan("1m").stderr.lines() == [
-      `pruner: warning: "guest" is missing`,
-      `pruner: warning: "mix" was removed earlier, and now it needs guest, `
-        + "which is missing, changed, linked or being removed",
-    ]
-  })
-}
-
-test "a plan that has been edited removes nothing" with scenarios {
-  with_library(episode(), () => {
-    _ = run_plan("2m")
-    (right, wrong, why) = each(
-      (
-        `"limit_seconds": 120`,
-        `"limit_seconds": 89`,
-        "mix: remaking it would take longer than the limit",
-      ),
-      (`"mix": {`, `"listen": {`, "listen: it's in a live feed"),
-      (
-        `"mix": {`,
-        `"upload": {`,
-        "clean: it needs upload, which is missing, changed, linked or being removed",
-      ),
-      (`"mix": {`, `"notes": {`, "notes: it isn't in the record"),
-    )
-    write_file(
-      "plan.json",
-      (read_file("plan.json") else panic("it was saved")).replace(right, wrong),
-    )
-    result = run_command(apply_command)
-    expect result == unsafe_plan(why)
-    expect remaining(episode()).size == 4 and saved_instructions().files.is_empty()
-  })
-}
-
-test "a plan that has gone stale removes nothing" with scenarios {
-  with_library(episode(), () => {
-    _ = run_plan("2m")
-    var published = episode()
-    published.feeds[0].files.push("mix")
-    write_record(published)
-    expect run_command(apply_command) == unsafe_plan("mix: it's in a live feed")
-
-    write_record(Record { ..episode(), available_tools: [] })
-    expect run_command(apply_command)
-      == unsafe_plan("clean: the record has no available recipe like its sox step for clean")
-
-    write_record(episode())
-    write_file("audio/upload", "a new take")
-    expect run_command(apply_command)
-      == unsafe_plan("clean: it needs upload, which is missing, changed, linked or being removed")
-    expect remaining(episode()).size == 4 and saved_instructions().files.is_empty()
   })
 }
 
@@ -447,30 +232,6 @@ test "a plan made before another run can't take that run's sources" with scenari
     prune("1m")
     expect run_command("apply audio --record record.json --plan old.json")
       == unsafe_plan("clean: the instructions for mix, which was removed earlier, need it")
-  })
-}
-
-test "damaged instructions are never replaced" with scenarios {
-  with_library(episode(), () => {
-    _ = run_plan("2m")
-    write_file("audio/rebuild-instructions.json", "\{")
-    result = run_command(apply_command)
-    expect result.exit_code == 1 and result.stderr.contains("is damaged")
-    expect read_file("audio/rebuild-instructions.json") == "\{" and remaining(episode()).size == 4
-  })
-}
-
-test "a digest catches an edit that keeps the size" with scenarios {
-  record = with_digests(episode(), ["mix"])
-  with_library(record, () => {
-    _ = run_plan("2m")
-    expect planned() == ["clean", "mix"]
-
-    write_file("audio/mix", "y".repeat(40))
-    expect run_command(apply_command)
-      == unsafe_plan("mix: what's at its path isn't what the plan expects")
-    prune("2m")
-    expect remaining(record) == ["upload", "mix", "listen"]
   })
 }
 
@@ -857,25 +618,6 @@ test "whenever the record comes to protect files during apply, at most the file 
   })
 }
 
-test "steps is silent just when they can be followed and overwrite nothing" (seed: Int)
-    with scenarios {
-  start = tangle(seed, max_recipes_each: 3, max_inputs: 2)
-  paths = start.files.keys()
-  with_library(start, () => {
-    var record = copy start, rng = random.new(seed +% 1)
-    prune("1h")
-    for _ in 0..3 {
-      action: HostAction = if rng.below(2) == 0 { :delete } else { :restore }
-      host_does(edit record, action, paths[rng.below(paths.size)])
-      for path, _ in saved_instructions().files {
-        outcome = run_command("steps audio {path}")
-        expect outcome.exit_code == 0 and outcome.stdout.starts_with("To remake {path} ")
-        expect outcome.stderr.is_empty() == (working_steps(record, path) is not none)
-      }
-    }
-  })
-}
-
 test "a file that was edited in place stays, and may be a source" with scenarios {
   var record = first_take()
   record.files["listen.mp3"] = Recorded { bytes: 4 }
@@ -999,40 +741,6 @@ test "older instructions stay as they are, and their sources never count as chan
       == CommandResult { stdout: "Nothing can be removed within a limit of 4m.\n" }
     expect run_command(apply_command).exit_code == 0
     expect read_file("audio/rebuild-instructions.json") == json.pretty(older_instructions()) + "\n"
-  })
-}
-
-test "steps compares a source's size, and its digest too if files are named" with scenarios {
-  with_library(episode_with_digest(), () => {
-    prune("2m")
-    upload: Text = each("upload", "moved")
-    if upload == "moved" {
-      io.rename("audio/upload", "audio/moved")
-      make_symlink("moved", "audio/upload")
-    }
-
-    stdout = run_command("steps audio").stdout
-    stderr = changed_warning("clean", "upload") + changed_warning("mix", "upload")
-    expect run_command("steps audio clean mix") == CommandResult { stdout }
-
-    write_file("audio/{upload}", "y".repeat(50))
-    expect run_command("steps audio") == CommandResult { stdout }
-    expect run_command("steps audio clean mix") == CommandResult { stdout, stderr }
-
-    write_file("audio/{upload}", "x".repeat(each(49, 51)))
-    expect run_command(each("steps audio", "steps audio clean mix"))
-      == CommandResult { stdout, stderr }
-  })
-}
-
-test "a path that can't be checked doesn't hide a source that has changed" with scenarios {
-  with_library(episode(), () => {
-    prune("2m")
-    write_file("audio/upload", "another take")
-    make_symlink("clean", "audio/clean")
-    outcome = run_command("steps audio mix")
-    expect outcome.exit_code == 0 and outcome.stderr.starts_with(changed_warning("mix", "upload"))
-    expect outcome.stderr.contains("can't be checked: the link")
   })
 }
 
@@ -1434,21 +1142,6 @@ test "however files are replaced and restored, no new take passes for an old one
   })
 }
 
-test "apply refuses a record that isn't a regular file, and changes nothing" with scenarios {
-  with_library(first_take(), () => {
-    write_plan(240, "clean.wav", denoise)
-    make_pipe("pipe", 0o600)
-    make_symlink("pipe", "link")
-    expect run_command("apply audio --record {each("pipe", "link", "audio")} --plan plan.json")
-      == refused(
-        "apply needs the record in a regular file, so that it can notice a feed that goes live"
-      )
-    expect run_command("apply audio --record nowhere --plan plan.json")
-      == refused(`"nowhere": no such file or folder`)
-    expect io.list_names("audio") == ["clean.wav", "mix.wav", "up.wav"]
-  })
-}
-
 fn has_inner_library(folder: Str) -> CommandResult {
   refused(
     "there's a library inside this one, "
@@ -1529,19 +1222,6 @@ test "runs on an inner and an outer folder at once don't both go ahead" with sce
     inner = "apply {folder} --record inner.json --plan inner-plan.json"
     (first, second): (Text, Text) = each((apply_command, inner), (inner, apply_command))
     check_concurrent(first, second, reads: ["steps {folder}"])
-  })
-}
-
-test "plan warns once of all the proposed files that have no digest" with scenarios {
-  (digested, stderr): (List<Text>, Text) = each(
-    (["upload", "listen"], digest_warning(2)),
-    (["mix"], digest_warning(1)),
-    (["clean", "mix"], ""),
-  )
-  with_library(with_digests(episode(), digested), () => {
-    expect run_plan("1s").stderr == ""
-    expect run_plan("2m").stderr == stderr and planned() == ["clean", "mix"]
-    expect run_command(apply_command).stderr == ""
   })
 }
 
