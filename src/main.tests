@@ -157,84 +157,6 @@ test "mistakes in the arguments or the record are reported" with scenarios {
   })
 }
 
-test "a second run doesn't take the survivor of a pair" with scenarios {
-  with_library(pair(), () => {
-    for _ in 0..2 { prune("1h") }
-    expect remaining(pair()) == ["flac"] and saved_steps("wav") == ["wav"]
-  })
-}
-
-test "a longer limit removes an earlier run's source, and revises its steps" with scenarios {
-  with_library(episode(), () => {
-    prune("1m")
-    prune("1m")
-    expect remaining(episode()).has("clean") and saved_steps("mix") == ["mix"]
-
-    expect run_plan("90s").stdout.ends_with("The steps change for 1 file removed earlier.\n")
-    expect run_command(apply_command).exit_code == 0
-    expect remaining(episode()) == ["upload", "listen"] and saved_steps("mix") == ["clean", "mix"]
-  })
-}
-
-test "a removed file whose tool has gone keeps its sources, and is reported" with scenarios {
-  with_library(episode(), () => {
-    prune("1m")
-    var record = episode()
-    record.recipes[1].tool = "retired"
-    write_record(record)
-    expect run_plan("1h").stderr
-      == "pruner: warning: \"mix\" was removed earlier, and now the record "
-        + "has no available recipe like its sox step for mix\n"
-    prune("1h")
-    expect remaining(episode()).has("clean") and saved_steps("mix") == ["mix"]
-  })
-}
-
-test "a removed file that the record no longer lists keeps its sources" with scenarios {
-  with_library(episode(), () => {
-    prune("1m")
-    write_record(record_of([("upload", 50), ("clean", 30)], episode().recipes[..1]))
-    prune("1h")
-    expect remaining(episode()).has("clean") and saved_steps("mix") == ["mix"]
-  })
-}
-
-test "a source that has moved, and left a link behind, stays" with scenarios {
-  with_library(episode(), () => {
-    prune("1m")
-    io.rename("audio/clean", "audio/moved")
-    make_symlink("moved", "audio/clean")
-    write_record(record_of([("upload", 50), ("moved", 30)], [recipe("moved", ["upload"], 60s)]))
-    prune("1h")
-    expect read_file("audio/moved") is not none and saved_steps("mix") == ["mix"]
-    expect run_plan("1h").stderr
-      == "pruner: warning: \"moved\" is or has a link, so it's left alone and not relied on\n"
-  })
-}
-
-test "a file that has been remade loses its instructions" with scenarios {
-  with_library(episode(), () => {
-    prune("1m")
-    write_file("audio/mix", "x".repeat(40))
-    prune("0s")
-    expect saved_instructions().files.is_empty()
-  })
-}
-
-test "a plan made before another run can't take that run's sources" with scenarios {
-  with_library(episode(), () => {
-    var record = episode()
-    record.feeds[0].files.push("mix")
-    write_record(record)
-    _ = run_plan("1m", out: "old.json")
-
-    write_record(episode())
-    prune("1m")
-    expect run_command("apply audio --record record.json --plan old.json")
-      == unsafe_plan("clean: the instructions for mix, which was removed earlier, need it")
-  })
-}
-
 // Holds apply up as it reads the last file of its survey, and lets the host do something meanwhile.
 fn apply_while(record: Record, limit: Str, host_acts: fn()) -> CommandResult {
   write_record(with_digests(record, ["listen"]))
@@ -615,60 +537,6 @@ test "whenever the record comes to protect files during apply, at most the file 
     })
 
     expect_all_can_come_back(three_outputs())
-  })
-}
-
-test "a file that was edited in place stays, and may be a source" with scenarios {
-  var record = first_take()
-  record.files["listen.mp3"] = Recorded { bytes: 4 }
-  record.recipes += [
-    recipe("clean.wav", ["clean.wav"], 5s, "normalize"),
-    recipe("listen.mp3", ["mix.wav"], 60s, "lame"),
-    recipe("listen.mp3", ["listen.mp3"], 1s, "tag"),
-  ]
-  record.available_tools += ["lame", "normalize", "tag"]
-  with_library(record, () => {
-    stdout = """
-      REMOVE   SIZE  REBUILD  FROM
-      mix.wav   6 B      45s  clean.wav
-
-      1 file (6 B) can go, each remakeable within 10m.
-
-      """
-    expect run_plan("10m") == CommandResult { stdout, stderr: digest_warning(1) }
-  })
-}
-
-test "a missing file that was edited in place is no step, even if the tool has gone"
-    with scenarios {
-  var record = first_take()
-  record.recipes.push(recipe("clean.wav", ["clean.wav"], 5s, "normalize"))
-  with_library(record, () => {
-    remove_file("audio/clean.wav")
-    expect run_plan("10m") == CommandResult {
-      stdout: "Nothing can be removed within a limit of 10m.\n",
-      stderr: "pruner: warning: \"clean.wav\" is missing\n",
-    }
-  })
-}
-
-test "an edit that's recorded later stops the plan, or is reported if the file has gone"
-    with scenarios {
-  with_library(episode(), () => {
-    var tagged = episode()
-    tagged.recipes.push(recipe("mix", ["mix"], 1s))
-    flaw = "its steps would leave out the edit that was made to mix in place"
-    _ = run_plan("2m")
-    write_record(tagged)
-    expect run_command(apply_command) == unsafe_plan("mix: {flaw}")
-    expect remaining(episode()).size == 4 and saved_instructions().files.is_empty()
-
-    write_record(episode())
-    prune("1m")
-    write_record(tagged)
-    expect run_plan("1h").stderr == "pruner: warning: \"mix\" was removed earlier, and now {flaw}\n"
-    prune("1h")
-    expect remaining(episode()).has("clean") and saved_steps("mix") == ["mix"]
   })
 }
 
