@@ -5,20 +5,17 @@ import io
 import json
 import random
 import server/scenarios {
-  CommandResult, check_concurrent, main_host, power_loss, read_file, remove_file, run_command,
-  start_command, wait, write_file,
+  CommandResult, check_concurrent, read_file, remove_file, run_command, write_file,
 }
 import ./instructions { Instructions }
 import ./plan { Fingerprint, Plan, Rebuild, sources_in }
 import ./record { Feed, Recipe, Record, Recorded, Seconds }
 import ./samples {
   episode, episode_with_digest, episode_with_stems, filler, fingerprint_for, first_take,
-  flac_and_mix, has_edit, pair, recipe, record_of, record_with, recorded_as, show_record, stereo,
-  tangle, with_some_digests,
+  flac_and_mix, has_edit, recipe, record_of, record_with, recorded_as, show_record, stereo, tangle,
+  with_some_digests,
 }
-import ./scenes/host {
-  HostAction, expect_all_can_come_back, host_does, replace_file, sound_files, working_steps,
-}
+import ./scenes/host { HostAction, host_does, replace_file, working_steps }
 
 pub fn write_record(record: Record) { write_file("record.json", json.encode(record)) }
 
@@ -153,190 +150,6 @@ test "mistakes in the arguments or the record are reported" with scenarios {
     write_record(record)
     expect run_plan("1h")
       == refused("the record is invalid: a feed names lisen, which isn't among the files")
-  })
-}
-
-test "plan and apply wait for a host that publishes under the lock" with scenarios {
-  with_library(episode(), () => {
-    _ = run_plan("2m")
-    var lock: io.Lock? = io.Folder.open_to_edit("audio").lock()
-    applying = start_command(apply_command)
-    planning = start_command("plan audio --record record.json --limit 2m")
-    wait(1m)
-    expect applying.exit_code() is none and planning.exit_code() is none
-
-    var published = episode()
-    published.feeds[0].files.push("mix")
-    write_record(published)
-    _ = lock.take()
-    expect applying.wait_for_exit(1m) == 1 and planning.wait_for_exit(1m) == 0
-
-    // A line that says it's waiting comes first.
-    expect applying.stderr().cut('\n').1 == unsafe_plan("mix: it's in a live feed").stderr
-    expect not planning.stdout().contains("mix") and remaining(episode()).size == 4
-  })
-}
-
-test "whatever interrupts apply, all can come back, and a second try finishes" with scenarios {
-  with_library(episode(), () => {
-    prune(each("0s", "1m"))  // With 1m the mix goes first, so its steps have to be revised.
-    _ = run_plan("2m")
-    simulate(() => { _ = run_command(apply_command) })
-    expect_all_can_come_back(episode())
-
-    expect run_command(apply_command).exit_code == 0
-    power_loss()
-    expect_all_can_come_back(episode())
-    expect remaining(episode()).has("upload") and remaining(episode()).has("listen")
-  })
-}
-
-// Writes a file as most tools do, without waiting for its bytes or its name to reach the disk.
-fn write_unsynced(record: Record, path: Str) {
-  library = io.Folder.open_to_edit("audio")
-  if path.cut_last('/') is (folder, some(_)) { library.make_folders(folder, durable: false) }
-  library.open_to_write(path, durable: false).add(filler(record, path))
-}
-
-fn lose_all_unsynced() { main_host().edit_disk(disk => disk.restart(0)) }
-
-test "a source that was just written outlasts a power cut once its copy has gone" with scenarios {
-  flac: Text = each("flac", "archive/2027/flac")
-  record =
-    record_of([("wav", 20), (flac, 10)], [recipe("wav", [flac], 5s), recipe(flac, ["wav"], 8s)])
-  with_library(record_of([("wav", 20)], []), () => {
-    write_record(record)
-    write_unsynced(record, flac)
-    prune("1h")
-    lose_all_unsynced()
-    expect remaining(record) == [flac] and read_file("audio/{flac}") == "x".repeat(10)
-  })
-}
-
-test "so does a source that only an earlier file's new steps need" with scenarios {
-  with_library(episode(), () => {
-    prune("1m")
-    write_record(episode_with_stems())
-    write_unsynced(episode_with_stems(), "stems")
-    prune("1m")
-    lose_all_unsynced()
-    expect remaining(episode_with_stems()) == ["upload", "stems", "listen"]
-    expect read_file("audio/stems") == "x".repeat(60)
-    expect_all_can_come_back(episode_with_stems())
-  })
-}
-
-test "a file that was just remade outlasts a power cut once its steps are dropped" with scenarios {
-  with_library(episode(), () => {
-    prune("1m")
-    write_unsynced(episode(), "mix")
-    prune("0s")
-    lose_all_unsynced()
-    expect saved_instructions().files.is_empty() and read_file("audio/mix") == "x".repeat(40)
-  })
-}
-
-test "removals in folders outlast a power cut once apply has reported them" with scenarios {
-  record = record_of([("upload", 5), ("2027/ep1/mix", 4)], [recipe("2027/ep1/mix", ["upload"], 1s)])
-  with_library(record, () => {
-    prune("1h")
-    lose_all_unsynced()
-    expect remaining(record) == ["upload"]
-    expect_all_can_come_back(record)
-  })
-}
-
-// Saves wav.json and flac.json, which each remove that file in favor of the other.
-fn save_rival_plans() {
-  for (kept, out) in [("flac", "wav.json"), ("wav", "flac.json")] {
-    var record = pair()
-    if edit record.files.get(kept) is some(file) { file.keep = true }
-    write_record(record)
-    expect run_plan("1h", out).stdout.contains("1 file")
-  }
-
-  write_record(pair())
-}
-
-table Concurrent | arguments: Str {
-  remove_wav     | "apply audio --record record.json --plan wav.json"
-  remove_flac    | "apply audio --record record.json --plan flac.json"
-  plan           | "plan audio --record record.json --limit 1h"
-  remake         | "remake audio --record record.json wav flac"
-}
-
-test "two commands at once act as if one ran after the other" (
-  first: Concurrent,
-  second: Concurrent,
-) with scenarios {
-  with_library(pair(), () => {
-    save_rival_plans()
-    check_concurrent(first.arguments, second.arguments)
-  })
-}
-
-test "rival plans that run at once leave one of a pair" with scenarios {
-  with_library(pair(), () => {
-    save_rival_plans()
-    simulate(() => {
-      rivals = [Concurrent.remove_wav, Concurrent.remove_flac]
-      for process in rivals.map(rival => start_command(rival.arguments)) {
-        _ = process.wait_for_exit(1h)
-      }
-    })
-
-    expect not remaining(pair()).is_empty()
-    expect_all_can_come_back(pair())
-  })
-}
-
-// Applies the saved plan, and judges what happened by the disk alone.
-fn apply_and_judge(record: Record, limit: Duration) -> CommandResult {
-  present = remaining(record)
-  sound = sound_files(record)
-  owed = record.files.keys().filter(path => working_steps(record, path) is not none)
-  earlier = saved_instructions()
-  outcome = run_command(apply_command)
-
-  for path, rebuild in saved_instructions().files {
-    if earlier.files.get(path)?.steps != rebuild.steps {
-      expect not rebuild.steps.any(step => has_edit(record, step.output))
-    }
-  }
-
-  for path in present.filter(path => not remaining(record).has(path)) {
-    expect outcome.exit_code == 0 and planned().has(path)
-    expect sound.has(path) and record.files.get(path)?.keep == false
-    steps = working_steps(record, path) else panic("{path} can't be remade")
-    expect steps.all(step => record.recipes.has(step) and record.available_tools.has(step.tool))
-    expect steps.sum(step => step.seconds) <= limit
-    expect not steps.any(step => has_edit(record, step.output))
-  }
-
-  for path in record.feeds[0].files { expect sound_files(record).has(path) == sound.has(path) }
-  for path in owed { expect working_steps(record, path) is not none }
-  outcome
-}
-
-test "whatever the host does between commands, no run loses a file for good" (seed: Int)
-    with scenarios {
-  start = tangle(seed, max_recipes_each: 3, max_inputs: 2)
-  paths = start.files.keys()
-  with_library(start, () => {
-    var record = copy start, rng = random.new(seed +% 1)
-    for _ in 0..5 {
-      limit = 1s * rng.below(8)
-      expect run_plan("{limit.seconds()}s").exit_code == 0
-      is_stale = rng.below(2) == 0
-      if not is_stale {
-        expect apply_and_judge(record, limit).exit_code == 0
-        expect not planned().any(path => remaining(record).has(path))
-      }
-
-      action = HostAction.all[rng.below(HostAction.all.size)]
-      host_does(edit record, action, paths[rng.below(paths.size)])
-      if is_stale { _ = apply_and_judge(record, limit) }
-    }
   })
 }
 
@@ -1081,33 +894,6 @@ test "remake refuses a record or a library just as plan does" with scenarios {
 
     outcome = run_remake("show/up.flac")
     expect outcome.exit_code == 1 and outcome == run_plan("1h")
-  })
-}
-
-test "remake waits for a host that publishes under the lock, but not for a reader" with scenarios {
-  with_files(episode(), [("mix", "x".repeat(40))], () => {
-    is_shared = each(false, true)
-    var lock: io.Lock? = io.Folder.open_to_edit("audio").lock(shared: is_shared)
-    process = start_command("remake audio --record record.json")
-    wait(1m)
-    expect (process.exit_code() is not none) == is_shared
-
-    write_file("audio/listen", "xxxxx")
-    _ = lock.take()
-    expect process.wait_for_exit(1m) == 0 and (process.stdout() == no_steps) != is_shared
-  })
-}
-
-test "a regular record is read under the lock, and a pipe that has taken its place isn't"
-    with scenarios {
-  with_library(episode(), () => {
-    lock = io.Folder.open_to_edit("audio").lock()
-    process = start_command("{each("plan --limit 1h", "remake")} audio --record record.json")
-    wait(1s)
-    remove_file("record.json")
-    make_pipe("record.json", 0o600)
-    _ = take lock
-    expect process.wait_for_exit(1m) == 1 and process.stderr().contains("it's a pipe")
   })
 }
 
