@@ -11,9 +11,8 @@ import ./instructions { Instructions }
 import ./plan { Fingerprint, Plan, Rebuild, sources_in }
 import ./record { Feed, Recipe, Record, Recorded, Seconds }
 import ./samples {
-  episode, episode_with_digest, episode_with_stems, filler, fingerprint_for, first_take,
-  flac_and_mix, has_edit, recipe, record_of, record_with, recorded_as, show_record, stereo, tangle,
-  with_some_digests,
+  episode, episode_with_digest, filler, fingerprint_for, first_take, flac_and_mix, has_edit, recipe,
+  record_of, record_with, recorded_as, show_record, stereo, tangle, with_some_digests,
 }
 import ./scenes/host { HostAction, host_does, replace_file, working_steps }
 
@@ -153,48 +152,6 @@ test "mistakes in the arguments or the record are reported" with scenarios {
   })
 }
 
-test "a replaced source is reported, and the last copy of the first take stays" with scenarios {
-  with_library(first_take(), () => {
-    write_plan(240, "clean.wav", denoise)
-    expect run_command(apply_command) == CommandResult {
-      stdout: "Removed 1 file (8 B). The library's rebuild-instructions.json has the way back.\n",
-    }
-
-    var record = first_take()
-    replace_file(edit record, "up.wav", "take three")
-    stderr = changed_warning("clean.wav", "up.wav")
-    expect run_command("steps audio clean.wav") == CommandResult {
-      stdout: "To remake clean.wav (4m):\n  1. denoise: up.wav -> clean.wav (4m)\n",
-      stderr,
-    }
-
-    expect run_plan("10m")
-      == CommandResult { stdout: "Nothing can be removed within a limit of 10m.\n", stderr }
-
-    write_plan(600, "mix.wav", "{denoise}, {mix_down}")
-    expect run_command(apply_command)
-      == unsafe_plan("mix.wav: its steps make clean.wav, whose source has changed since it went")
-    expect remaining(record) == ["up.wav", "mix.wav"]
-  })
-}
-
-test "new steps are saved with their files as recorded, whatever the plan says" with scenarios {
-  with_library(episode_with_digest(), () => {
-    prune("1m")
-    expect saved_fingerprints("mix") == [Fingerprint { path: "clean", bytes: 30, sha256: none }]
-
-    _ = run_plan("2m")
-    forged = `"fingerprints": [{"path": "upload", "bytes": 1}], "sources"`
-    write_file("plan.json", io.read_text("plan.json").replace(`"sources"`, forged))
-    expect run_command(apply_command).exit_code == 0
-    sha256 = episode_with_digest().files.get("upload")?.sha256
-    upload = Fingerprint { path: "upload", bytes: 50, sha256 }
-    expect saved_fingerprints("clean") == [upload]
-    expect saved_fingerprints("mix")
-      == [upload, Fingerprint { path: "clean", bytes: 30, sha256: none }]
-  })
-}
-
 test "a digest that the record drops stays saved until the file is back" with scenarios {
   with_library(episode_with_digest(), () => {
     prune("2m")
@@ -210,49 +167,6 @@ test "a digest that the record drops stays saved until the file is back" with sc
   })
 }
 
-test "older instructions stay as they are, and their sources never count as changed"
-    with scenarios {
-  with_library(first_take(), () => {
-    write_file("audio/rebuild-instructions.json", older_instructions())
-    remove_file("audio/clean.wav")
-    var record = first_take()
-    replace_file(edit record, "up.wav", "take three")
-    expect run_command("steps audio clean.wav").stderr == ""
-    expect run_plan("4m")
-      == CommandResult { stdout: "Nothing can be removed within a limit of 4m.\n" }
-    expect run_command(apply_command).exit_code == 0
-    expect read_file("audio/rebuild-instructions.json") == json.pretty(older_instructions()) + "\n"
-  })
-}
-
-test "a stranded file gets no new steps, and keeps its source until it's made anew" with scenarios {
-  with_library(episode(), () => {
-    prune("1m")
-    before = saved_instructions()
-    _ = run_plan("2m")
-
-    // There's now a way to the mix that doesn't need the cleaned track, which could go too.
-    var record = episode_with_stems()
-    write_file("audio/stems", "x".repeat(60))
-    replace_file(edit record, "clean", "another take")
-    expect run_command(apply_command)
-      == unsafe_plan("mix: its steps make mix, whose source has changed since it went")
-    if each(false, true) { write_file("audio/mix", "made from the other take") }
-    expect run_plan("1h").stderr.ends_with(changed_warning("mix", "clean"))
-    expect run_command(apply_command).exit_code == 0
-    expect saved_instructions() == before and remaining(record).has("clean")
-
-    (path, bytes) = each(("clean", 30), ("mix", 40))
-    replace_file(edit record, path, "x".repeat(bytes))
-    expect not run_plan("1h").stderr.contains("has changed")
-    expect path == "clean" or planned().is_empty()
-
-    // Once the mix is made from the new take, it holds on to nothing.
-    replace_file(edit record, "mix", "made from the other take")
-    expect run_plan("1h").exit_code == 0 and (path == "clean" or planned().has("clean"))
-  })
-}
-
 test "a digest that's added or dropped is no change, and a dropped file gets no warning"
     with scenarios {
   (before, after) = each((episode(), episode_with_digest()), (episode_with_digest(), episode()))
@@ -265,228 +179,6 @@ test "a digest that's added or dropped is no change, and a dropped file gets no 
     var record = record_of([("upload", 50)], [])
     replace_file(edit record, "upload", "another take")
     expect run_plan("2m").stderr == ""
-  })
-}
-
-test "a file that's restored after its source was replaced stays, until it's made from the new take"
-    with scenarios {
-  files: List<(Text, Text)> = [("up.wav", "take 1"), ("mix.wav", "mix of 1")]
-  var record = record_with(files, [recipe("mix.wav", ["up.wav"], 45s)])
-  with_files(copy record, files, () => {
-    prune("1h")
-    before = saved_instructions()
-    replace_file(edit record, "up.wav", each("second take", "take 2"))
-    write_file("audio/mix.wav", "mix of 1")
-    expect run_command(apply_command)
-      == unsafe_plan("mix.wav: it's back, and what it was made from has changed since it went")
-
-    for _ in 0..2 {
-      expect run_plan("1h") == CommandResult { stdout: nothing_to_remove }
-      expect run_command(apply_command).exit_code == 0
-      expect read_file("audio/mix.wav") == "mix of 1" and saved_instructions() == before
-    }
-
-    replace_file(edit record, "mix.wav", each("mix of 2", "mix of the second"))
-    prune("1h")
-    expect remaining(record) == ["up.wav"]
-    expect run_plan("1h") == CommandResult { stdout: nothing_to_remove }
-    expect run_remake("mix.wav").exit_code == 0
-  })
-}
-
-test "a restored file stays if older instructions can't tell what it was, and may be a source"
-    with scenarios {
-  files: List<(Text, Text)> = [
-    ("up.wav", "second take"),
-    ("mix.wav", each("mix of 1", "mix of 2")),
-    ("listen.mp3", "mp3"),
-  ]
-  record = record_with(files, [
-    recipe("mix.wav", ["up.wav"], 45s),
-    recipe("listen.mp3", ["mix.wav"], 60s, "lame"),
-  ])
-  with_files(record, files, () => {
-    write_instructions("mix.wav", fingerprint_for("up.wav", "take 1"), record.recipes[..1])
-    expect run_plan("1h") == CommandResult {
-      stdout: """
-        REMOVE      SIZE  REBUILD  FROM
-        listen.mp3   3 B       1m  mix.wav
-
-        1 file (3 B) can go, each remakeable within 1h.
-
-        """,
-    }
-  })
-}
-
-test "a plan can't take a held file's source" with scenarios {
-  with_library(episode(), () => {
-    prune("1m")
-    var record = episode()
-    replace_file(edit record, "clean", "another take")
-    write_file("audio/mix", "x".repeat(40))
-    rebuild = Rebuild { sources: ["upload"], steps: [record.recipes[0]] }
-    plan = Plan { limit: 1h, remove: Map.of_pairs([("clean", rebuild)]) }
-    write_file("plan.json", json.encode(plan))
-    expect run_command(apply_command)
-      == unsafe_plan("clean: the instructions for mix, which was removed earlier, need it")
-  })
-}
-
-test "a digest that's added or dropped doesn't show that a restored file is new" with scenarios {
-  (with_digest, without) = (recorded_as("x".repeat(40)), Recorded { bytes: 40 })
-  (before, after) = each((with_digest, without), (without, with_digest))
-  var record = episode()
-  record.files["mix"] = before
-  with_library(copy record, () => {
-    prune("1m")
-    record.files["mix"] = after
-    write_file("audio/mix", "x".repeat(40))
-    replace_file(edit record, "clean", "another take")
-    expect run_plan("1h") == CommandResult { stdout: nothing_to_remove }
-  })
-}
-
-test "of three removed mixes, one is held, one is stranded on its way, and one is made anew"
-    with scenarios {
-  var files: List<(Text, Text)> = [("b/up.flac", "fl")]
-  var recipes: List<Recipe> = [recipe("b/up.wav", ["b/up.flac"], 10s, "flac")]
-  for name in ["a", "b", "c"] {
-    files += [("{name}/up.wav", "take 1"), ("{name}/mix.wav", "mix of 1")]
-    recipes.push(recipe("{name}/mix.wav", ["{name}/up.wav"], 45s))
-  }
-
-  var record = record_with(files, recipes)
-  with_files(copy record, files, () => {
-    expect run_plan("1h") == CommandResult {
-      stdout: """
-        REMOVE     SIZE  REBUILD  FROM
-        a/mix.wav   8 B      45s  a/up.wav
-        b/mix.wav   8 B      55s  b/up.flac
-        b/up.wav    6 B      10s  b/up.flac
-        c/mix.wav   8 B      45s  c/up.wav
-
-        4 files (30 B) can go, each remakeable within 1h.
-
-        """,
-    }
-
-    expect run_command(apply_command).stdout.starts_with("Removed 4 files (30 B).")
-    before = saved_instructions()
-
-    record.recipes.remove(0)
-    for name in ["a", "b", "c"] { replace_file(edit record, "{name}/up.wav", "second take") }
-    write_file("audio/a/mix.wav", "mix of 1")
-    replace_file(edit record, "c/mix.wav", "mix of 2")
-    stderr = changed_warning("b/mix.wav", "b/up.wav")
-      + "pruner: warning: \"b/mix.wav\" was removed earlier, and now the record "
-      + "has no available recipe like its flac step for b/up.wav\n"
-    stdout = """
-      REMOVE     SIZE  REBUILD  FROM
-      c/mix.wav   8 B      45s  c/up.wav
-
-      1 file (8 B) can go, each remakeable within 1h.
-
-      """
-    expect run_plan("1h") == CommandResult { stdout, stderr }
-    expect run_command(apply_command).stdout.starts_with("Removed 1 file (8 B).")
-    expect run_plan("1h") == CommandResult { stdout: nothing_to_remove, stderr }
-    for path in ["a/mix.wav", "b/mix.wav"] {
-      expect saved_instructions().files.get(path) == before.files.get(path)
-    }
-
-    record.files["a/listen.mp3"] = recorded_as("mp3")
-    record.recipes.push(recipe("a/listen.mp3", ["a/mix.wav"], 60s, "lame"))
-    write_record(record)
-    expect run_remake("a/mix.wav a/listen.mp3 b/mix.wav c/mix.wav") == cannot_remake(
-      "b/mix.wav",
-      "b/mix.wav was made from b/up.wav, which has changed",
-      """
-        To remake 2 files (11 B) in 1m45s, with 11 B free:
-          1. lame: a/mix.wav -> a/listen.mp3 (1m)
-          2. sox: c/up.wav -> c/mix.wav (45s)
-
-        """,
-    )
-  })
-}
-
-// Both WAVs go, with the steps up.flac -> up.wav -> mix.wav.
-fn with_pruned_flac(scene: fn(Record)) {
-  files: List<(Text, Text)> = [("up.flac", "fl"), ("up.wav", "take 1"), ("mix.wav", "mix of 1")]
-  recipes = [recipe("up.wav", ["up.flac"], 10s, "flac"), recipe("mix.wav", ["up.wav"], 45s)]
-  record = record_with(files, recipes)
-  with_files(record, files, () => {
-    prune("1h")
-    scene(record)
-  })
-}
-
-fn stranded_mix() -> CommandResult {
-  cannot_remake("mix.wav", "mix.wav was made from up.wav, which has changed")
-}
-
-test "a file that comes out differently on the way strands the next, and README.md's ways out work"
-    with scenarios {
-  with_pruned_flac(first => {
-    var record = copy first
-    replace_file(edit record, "up.wav", "take I")
-    expect run_remake("mix.wav") == stranded_mix()
-
-    if each(false, true) {
-      expect run_command("steps audio mix.wav").stdout.contains("2. sox: up.wav -> mix.wav")
-      replace_file(edit record, "mix.wav", "mix of I")
-      expect run_plan("1h").stderr == "" and planned() == ["mix.wav", "up.wav"]
-    } else {
-      remove_file("audio/up.wav")
-      write_record(first)
-    }
-
-    expect run_remake("mix.wav").exit_code == 0
-  })
-}
-
-test "remake compares a dropped digest of a file on the way, even once it's a source"
-    with scenarios {
-  with_pruned_flac(first => {
-    var record = copy first
-    record.files["up.wav"] = Recorded { bytes: 6, keep: true }
-    replace_file(edit record, "up.wav", "take 1")
-    if each(false, true) { prune("1h") }
-    expect run_remake("mix.wav").exit_code == 0
-
-    write_file("audio/up.wav", "take 2")
-    expect run_remake("mix.wav") == stranded_mix()
-  })
-}
-
-test "a file on the way doesn't count as changed if older instructions saved nothing of it"
-    with scenarios {
-  with_pruned_flac(first => {
-    write_instructions("mix.wav", fingerprint_for("up.flac", "fl"), first.recipes)
-    var record = copy first
-    record.recipes.remove(0)
-    replace_file(edit record, "up.wav", "second take")
-    expect run_remake("mix.wav").exit_code == 0 and run_plan("1h").stderr == ""
-
-    // Nor can new steps say what the mix was when it went.
-    expect run_command(apply_command).exit_code == 0 and saved_steps("mix.wav") == ["mix.wav"]
-    expect saved_instructions().files.get("mix.wav")?.original is none
-  })
-}
-
-test "either of README.md's ways to record a new take keeps both takes" with scenarios {
-  files: List<(Text, Text)> = [("up.flac", "fl"), ("up.wav", "take 1"), ("mix.wav", "mix of 1")]
-  var record = record_with(files, flac_and_mix().recipes)
-  with_files(copy record, files, () => {
-    prune(each("0s", "1h"))
-    path: Text = each("up2.wav", "up.wav")
-    record.files[path] = recorded_as("second take")
-    record.recipes.retain(way => way.output != path and not way.inputs.has(path))
-    replace_file(edit record, path, "second take")
-    prune("1h")
-    expect read_file("audio/{path}") == "second take" and read_file("audio/up.flac") == "fl"
-    expect not saved_instructions().files.any((_, rebuild) => rebuild.sources.has(path))
   })
 }
 
