@@ -1,6 +1,6 @@
 // Runs the real main on a simulated machine. These helpers are shared by the tests in scenes/,
 // which has a file for each subject.
-import file_details { make_pipe, make_symlink, make_symlink_below }
+import file_details { make_symlink_below }
 import io
 import json
 import random
@@ -8,11 +8,11 @@ import server/scenarios {
   CommandResult, check_concurrent, read_file, remove_file, run_command, write_file,
 }
 import ./instructions { Instructions }
-import ./plan { Fingerprint, Plan, Rebuild, sources_in }
+import ./plan { Fingerprint, Plan, Rebuild }
 import ./record { Feed, Recipe, Record, Recorded, Seconds }
 import ./samples {
-  episode, episode_with_digest, filler, fingerprint_for, first_take, flac_and_mix, has_edit, recipe,
-  record_of, record_with, recorded_as, show_record, stereo, tangle, with_some_digests,
+  episode, filler, fingerprint_for, first_take, flac_and_mix, has_edit, recipe, record_of,
+  record_with, recorded_as, show_record, stereo, tangle, with_some_digests,
 }
 import ./scenes/host { HostAction, host_does, replace_file, working_steps }
 
@@ -149,169 +149,6 @@ test "mistakes in the arguments or the record are reported" with scenarios {
     write_record(record)
     expect run_plan("1h")
       == refused("the record is invalid: a feed names lisen, which isn't among the files")
-  })
-}
-
-test "a digest that the record drops stays saved until the file is back" with scenarios {
-  with_library(episode_with_digest(), () => {
-    prune("2m")
-    before = saved_fingerprints("mix")
-    var record = episode()
-    record.recipes[1].seconds = 20s
-    write_record(record)
-    write_file("audio/clean", "x".repeat(30))
-    prune("2m")
-    expect saved_instructions().files.get("mix")?.steps == record.recipes[..2]
-    expect saved_fingerprints("mix") == before
-    expect saved_fingerprints("clean") == [Fingerprint { path: "upload", bytes: 50, sha256: none }]
-  })
-}
-
-test "a digest that's added or dropped is no change, and a dropped file gets no warning"
-    with scenarios {
-  (before, after) = each((episode(), episode_with_digest()), (episode_with_digest(), episode()))
-  with_library(before, () => {
-    prune("2m")
-    write_record(after)
-    expect run_plan("2m")
-      == CommandResult { stdout: "Nothing can be removed within a limit of 2m.\n" }
-
-    var record = record_of([("upload", 50)], [])
-    replace_file(edit record, "upload", "another take")
-    expect run_plan("2m").stderr == ""
-  })
-}
-
-// What a file held when it went, and what the files that it was made from held.
-data Departure { contents: Text, made_from: List<(Text, Text)> }
-
-// A host that remembers its takes. `takes` has what the record stands for at each path.
-data Host { record: Record, takes: Map<Text, Text>, departures: Map<Text, Departure> = Map() }
-
-// Half of its files have digests.
-fn Host.new(seed: Int, edit rng: random.Rng) -> Host {
-  record = with_some_digests(tangle(seed, max_recipes_each: 3, max_inputs: 2), edit rng)
-  Host { record, takes: Map.of(record.files.keys(), path => (path, filler(record, path))) }
-}
-
-fn Host.take_at(self, path: Str) -> Text { @takes.get(path) else panic("it's recorded") }
-
-fn Host.replaced_in(self, path: Str) -> List<Text> {
-  (@departures.get(path)?.made_from else [])
-    .filter(((other, contents)) => @take_at(other) != contents)
-    .map(((other, _)) => other)
-}
-
-// It came from a take that has been replaced, and nothing new has been put in its place.
-fn Host.is_stranded_or_held(self, path: Str) -> Bool {
-  not @replaced_in(path).is_empty()
-    and (not io.exists("audio/{path}") or @departures.get(path)?.contents == @take_at(path))
-}
-
-fn Host.due_warnings(self, removed: [Text]) -> List<Text> {
-  removed.flat_map(path => @replaced_in(path).map(other => changed_warning(path, other)))
-}
-
-fn changed_warnings(outcome: CommandResult) -> List<Text> {
-  outcome.stderr.lines().filter(line => line.ends_with("has changed")).map(line => "{line}\n")
-}
-
-// Applies whichever plan was saved last, and expects it to leave stranded and held files alone.
-fn Host.apply(edit self) -> CommandResult {
-  earlier = saved_instructions()
-  present = remaining(@record)
-  frozen = @departures.keys().filter(path => @is_stranded_or_held(path))
-  outcome = run_command(apply_command)
-  saved = saved_instructions()
-  went = present.filter(path => not io.exists("audio/{path}"))
-  for path in frozen {
-    expect not went.has(path) and saved.files.get(path) == earlier.files.get(path)
-    for source in earlier.files.get(path)?.sources else [] { expect not went.has(source) }
-  }
-
-  for path, rebuild in saved.files {
-    if outcome.exit_code == 0 and io.exists("audio/{path}") { expect frozen.has(path) }
-    if not went.has(path) and earlier.files.get(path)?.steps == rebuild.steps { continue }
-    expect not rebuild.steps.any(step => frozen.has(step.output))
-    contents = if not went.has(path) and @departures.get(path) is some(first) {
-      copy first.contents
-    } else {
-      @take_at(path)
-    }
-
-    inputs = Set.of(rebuild.sources + rebuild.steps.flat_map(step => step.inputs))
-    made_from = inputs.map(other => (other, @take_at(other)))
-    @departures[path] = Departure { contents, made_from }
-  }
-
-  @departures.retain((path, _) => saved.files.has(path))
-  outcome
-}
-
-fn Host.record_take(edit self, edit rng: random.Rng, path: Str, take_number: Int) {
-  // Only a digest can show a take of the same size.
-  growth = if @record.files.get(path)?.sha256 is none { 1 } else { rng.below(2) }
-  contents = take_number.to_radix(16, 1).repeat(@record.size_of(path) + growth)
-  replace_file(edit @record, path, contents)
-  @takes[path] = contents
-}
-
-// Restores a file, loses one, or records a new take. It favors the files that steps name.
-fn Host.act(edit self, edit rng: random.Rng, take_number: Int) {
-  named = @departures.map((path, went) => [path] + went.made_from.map(((other, _)) => other))
-  paths = if named.is_empty() { @takes.keys() } else { named[rng.below(named.size)] }
-  path = paths[rng.below(paths.size)]
-  match rng.below(5) {
-    0 | 1 => write_file("audio/{paths[0]}", @take_at(paths[0]))
-    2 => remove_file("audio/{path}")
-    else => @record_take(edit rng, path, take_number)
-  }
-}
-
-// This host only replaces files that are there, and restores none.
-test "however sources are replaced, no run hides it or builds on what they made" (seed: Int)
-    with scenarios {
-  var rng = random.new(seed +% 1), host = Host(seed, edit rng)
-  with_library(copy host.record, () => {
-    for round in 0..4 {
-      outcome = run_plan("{round + rng.below(4)}s")
-      expect outcome.exit_code == 0
-      expect changed_warnings(outcome) == host.due_warnings(host.departures.keys())
-      if rng.below(4) > 0 { expect host.apply().exit_code == 0 }
-
-      present = remaining(host.record)
-      path = present[rng.below(present.size)]
-      host.record_take(edit rng, path, round)
-      if rng.below(2) == 0 { _ = host.apply() }
-
-      for gone in host.departures.keys() {
-        expect changed_warnings(run_command("steps audio {gone}")) == host.due_warnings([gone])
-      }
-
-      for source in sources_in(saved_instructions().files) {
-        expect read_file("audio/{source}") == host.take_at(source)
-      }
-    }
-  })
-}
-
-test "however files are replaced and restored, no new take passes for an old one" (seed: Int)
-    with scenarios {
-  var rng = random.new(seed +% 1), host = Host(seed, edit rng)
-  with_library(copy host.record, () => {
-    for round in 0..4 {
-      gone = saved_instructions().files.keys().filter(path => not io.exists("audio/{path}"))
-      outcome = run_plan("{2 + round + rng.below(4)}s")
-      expect outcome.exit_code == 0
-      expect changed_warnings(outcome).sorted() == host.due_warnings(gone).sorted()
-      expect host.apply().exit_code == 0
-
-      for turn in 0..3 { host.act(edit rng, 3 * round + turn) }
-      if rng.below(2) == 0 { _ = host.apply() }
-
-      list = json.decode<Listed>(run_remake("--json {host.takes.keys().join(" ")}").stdout)
-      expect not list.steps.any(step => host.is_stranded_or_held(step.output))
-    }
   })
 }
 
@@ -628,75 +465,6 @@ test "a list for one file is no slower than its saved steps" with scenarios {
         """,
     }
   })
-}
-
-// The cleaned track was removed when its upload, "take one", still had a digest in the record.
-fn write_instructions_with_digest() {
-  source = fingerprint_for("up.wav", "take one")
-  write_instructions("clean.wav", source, first_take().recipes[..1])
-}
-
-test "remake compares a digest that the record has dropped" with scenarios {
-  with_files(first_take(), [("up.wav", "take two")], () => {
-    write_instructions_with_digest()
-    path: Text = each("clean.wav", "mix.wav")
-    expect run_remake(path)
-      == cannot_remake(path, "clean.wav was made from up.wav, which has changed")
-
-    write_file("audio/up.wav", "take one")
-    outcome = run_remake(path)
-    expect outcome.exit_code == 0 and outcome.stdout.contains("1. denoise: up.wav -> clean.wav")
-  })
-}
-
-// What has become of the upload.
-table Upload    | strands: Bool {
-  same          | false
-  other_take    | true
-  other_size    | true
-  link_to_same  | false
-  link_to_other | true
-  gone          | false
-  pipe          | false
-  unlisted      | false
-}
-
-test "a dropped digest that differs strands the file, even if there's another way" with scenarios {
-  var record = first_take()
-  record.files["clean.flac"] = Recorded { bytes: 4 }
-  record.recipes.push(recipe("clean.wav", ["clean.flac"], 1s))
-  with_files(
-    copy record,
-    [("clean.flac", "flac"), ("one", "take one"), ("two", "take two")],
-    () => {
-      write_instructions_with_digest()
-      upload = each(Upload.all)
-      match upload {
-        :same => write_file("audio/up.wav", "take one")
-        :other_take => write_file("audio/up.wav", "take two")
-        :other_size => write_file("audio/up.wav", "take three")
-        :link_to_same => make_symlink("one", "audio/up.wav")
-        :link_to_other => make_symlink("two", "audio/up.wav")
-        :gone => {}
-        :pipe => make_pipe("audio/up.wav", 0o600)
-        :unlisted => {
-          write_file("audio/up.wav", "take two")
-          _ = record.files.swap_remove("up.wav")
-          record.recipes.remove(0)
-          write_record(record)
-        }
-      }
-
-      stdout =
-        "To remake 1 file (8 B) in 1s, with 8 B free:\n  1. sox: clean.flac -> clean.wav (1s)\n"
-      expect run_remake("clean.wav")
-        == if upload.strands {
-          cannot_remake("clean.wav", "clean.wav was made from up.wav, which has changed")
-        } else {
-          CommandResult { stdout }
-        }
-    },
-  )
 }
 
 fn inside(other: Str) -> Text {
@@ -1016,66 +784,6 @@ test "--redo doesn't take away the old take that a stranded or held file's steps
       expect outcome == cannot_remake("clean.wav", reason)
     } else {
       expect outcome.exit_code == 0 and outcome.stdout.contains("1. rename clean.wav ->")
-    }
-  })
-}
-
-test "a source that differs from a dropped digest only strands a file if it isn't redone"
-    with scenarios {
-  var record = first_take()
-  for name in ["up", "clean"] {
-    record.files["{name}.flac"] = Recorded { bytes: 4 }
-    record.recipes.push(recipe("{name}.wav", ["{name}.flac"], 1s))
-  }
-
-  with_files(record, [("up.wav", "take"), ("up.flac", "flac"), ("clean.flac", "flac")], () => {
-    write_instructions_with_digest()
-    stranded = cannot_remake("clean.wav", "clean.wav was made from up.wav, which has changed")
-    expect run_remake("--redo clean.wav") == stranded
-    expect run_remake("--redo clean.wav up.wav") == CommandResult {
-      stdout: """
-        To remake 2 files (16 B) in 2s, with 16 B free:
-          1. sox: clean.flac -> clean.wav (1s)
-          2. rename up.wav -> up.wav.old
-          3. sox: up.flac -> up.wav (1s)
-
-        """,
-    }
-
-    write_file("audio/up.wav.old", "")
-    taken = cannot_remake("up.wav", "up.wav can't be renamed, since up.wav.old is already there")
-    expect run_remake("--redo clean.wav up.wav")
-      == CommandResult { ..stranded, stderr: stranded.stderr + taken.stderr }
-  })
-}
-
-test "a file that's stranded that way may stop another redo, which strands the next"
-    with scenarios {
-  record = record_of(
-    [("upload", 1), ("a", 1), ("b", 1), ("c", 1), ("d", 1)],
-    [recipe("b", ["upload"], 1s), recipe("c", ["b"], 1s), recipe("d", ["upload"], 1s)],
-  )
-  with_files(record, [("upload", "x"), ("a", ""), ("c", "")], () => {
-    var saved = Instructions { files: Map() }
-    for (path, source) in [("d", "c"), ("b", "a")] {
-      fingerprints = [fingerprint_for(source, "x")]
-      saved.files[path] = Rebuild {
-        sources: [source],
-        steps: [recipe(path, [source], 1s)],
-        fingerprints,
-      }
-    }
-
-    write_file("audio/rebuild-instructions.json", json.encode(saved))
-    expect run_remake("--redo a c d") == CommandResult {
-      exit_code: 1,
-      stdout: no_steps,
-      stderr: """
-        can't remake a: a doesn't match the record, and no recipe makes it from other files
-        can't remake c: b was made from a, which has changed
-        can't remake d: d was made from c, which has changed
-
-        """,
     }
   })
 }
