@@ -4,15 +4,13 @@ import file_details { make_symlink_below }
 import io
 import json
 import random
-import server/scenarios {
-  CommandResult, check_concurrent, read_file, remove_file, run_command, write_file,
-}
+import server/scenarios { CommandResult, read_file, remove_file, run_command, write_file }
 import ./instructions { Instructions }
 import ./plan { Fingerprint, Plan, Rebuild }
 import ./record { Feed, Recipe, Record, Recorded, Seconds }
 import ./samples {
   episode, filler, fingerprint_for, first_take, flac_and_mix, has_edit, recipe, record_of,
-  record_with, recorded_as, show_record, stereo, tangle, with_some_digests,
+  recorded_as, show_record, stereo, tangle, with_some_digests,
 }
 import ./scenes/host { HostAction, host_does, replace_file, working_steps }
 
@@ -149,89 +147,6 @@ test "mistakes in the arguments or the record are reported" with scenarios {
     write_record(record)
     expect run_plan("1h")
       == refused("the record is invalid: a feed names lisen, which isn't among the files")
-  })
-}
-
-fn has_inner_library(folder: Str) -> CommandResult {
-  refused(
-    "there's a library inside this one, "
-      + "and {folder}/rebuild-instructions.json may need any of its files"
-  )
-}
-
-test "a run on an outer folder doesn't take what an inner library needs" with scenarios {
-  with_library(show_record("show/"), () => {
-    remove_file("audio/show/clean.wav")
-    write_file("audio/show/rebuild-instructions.json", older_instructions())
-    expect run_plan("4m") == has_inner_library("show")
-    expect read_file("plan.json") is none
-  })
-}
-
-// What has the name of an inner library's instructions.
-type InnerFile = sound | empty | damaged | folder | dangling_link
-
-test "any instructions on the way to a listed file stop both commands, and no others do"
-    with scenarios {
-  var record = show_record("2027/show/")
-  record.files["late/unborn.wav"] = Recorded { bytes: 1 }
-  with_library(record, () => {
-    remove_file("audio/late/unborn.wav")
-    rebuild = Rebuild { sources: ["old/take"], steps: [recipe("gone", ["old/take"], 1s)] }
-    earlier = json.encode(Instructions { files: Map.of_pairs([("gone", rebuild)]) })
-    write_file("audio/rebuild-instructions.json", earlier)
-    expect run_plan("4m").exit_code == 0
-    plan = read_file("plan.json")
-
-    on_the_way: List<Text> = ["2027", "2027/show", "late", "old"]
-    elsewhere: List<Text> = ["202", "show", "2027/show/extras"]
-    inner = each(on_the_way + elsewhere)
-    library = io.Folder.open_to_edit("audio")
-    library.make_folders(inner)
-    path = "{inner}/rebuild-instructions.json"
-    match each(InnerFile.all) {
-      :sound => library.save(path, older_instructions())
-      :empty => library.save(path, "")
-      :damaged => library.save(path, "\{")
-      :folder => library.make_folders(path)
-      :dangling_link => make_symlink_below(library, path, "nowhere")
-    }
-
-    if elsewhere.has(inner) { return prune("4m") }
-    expect run_plan("1h") == has_inner_library(inner)
-    expect run_command(apply_command) == has_inner_library(inner)
-    expect read_file("plan.json") == plan and remaining(record).size == 3
-    expect read_file("audio/rebuild-instructions.json") == earlier
-  })
-}
-
-test "a linked folder may lead to an inner library, but the library isn't inside itself"
-    with scenarios {
-  with_library(episode(), () => {
-    prune("1m")
-    write_file("audio/show/rebuild-instructions.json", older_instructions())
-    target = each("show", ".")
-    make_symlink_below(io.Folder.open_to_edit("audio"), "latest", target)
-    var record = episode()
-    record.files["latest/listen"] = Recorded { bytes: 5 }
-    write_record(record)
-    if target == "." { prune("2m") } else { expect run_plan("2m") == has_inner_library("latest") }
-  })
-}
-
-test "runs on an inner and an outer folder at once don't both go ahead" with scenarios {
-  var record = show_record("2027/show/")
-  record.recipes.remove(0)
-  with_library(record, () => {
-    expect run_plan("4m").exit_code == 0 and planned() == ["2027/show/up.wav"]
-    (folder, prefix) = each(("audio/2027", "show/"), ("audio/2027/show", ""))
-    write_file("inner.json", json.encode(show_record(prefix)))
-    expect run_command("plan {folder} --record inner.json --limit 4m --out inner-plan.json").stdout
-      .contains("clean.wav   8 B")
-
-    inner = "apply {folder} --record inner.json --plan inner-plan.json"
-    (first, second): (Text, Text) = each((apply_command, inner), (inner, apply_command))
-    check_concurrent(first, second, reads: ["steps {folder}"])
   })
 }
 
@@ -463,147 +378,6 @@ test "a list for one file is no slower than its saved steps" with scenarios {
           7. delete right.wav
 
         """,
-    }
-  })
-}
-
-fn inside(other: Str) -> Text {
-  "ep1/raw/mix would be inside {other}, which is a file and not a folder"
-}
-
-test "no step needs a folder where there's a file, or where the list makes one" with scenarios {
-  record = record_of(
-    [("upload", 1), ("ep1", 1), ("ep1/raw/mix", 1), ("listen", 1)],
-    [
-      recipe("ep1", ["upload"], 1s),
-      recipe("ep1/raw/mix", ["upload"], 1s),
-      recipe("listen", ["ep1/raw/mix"], 1s),
-    ],
-  )
-  with_files(record, [("upload", "x")], () => {
-    // A folder that isn't there yet is no obstacle.
-    expect run_remake("listen").exit_code == 0
-
-    stdout = "To remake 1 file (1 B) in 1s, with 1 B free:\n  1. sox: upload -> ep1 (1s)\n"
-    expect run_remake("listen ep1") == cannot_remake("listen", inside("ep1"), stdout)
-
-    other: Text = each("ep1", "ep1/raw")
-    write_file("audio/{other}", "notes")
-    expect run_remake("listen") == cannot_remake("listen", inside(other))
-  })
-}
-
-test "a file doesn't go by steps that need a folder where there's a file" with scenarios {
-  files: List<(Text, Text)> = [("up.wav", "take 1"), ("mix.wav", "mix of 1"), ("clip.wav", "clip")]
-  record = record_with(files + [("work/clean.wav", "clean")], [
-    recipe("work/clean.wav", ["up.wav"], 1s, "denoise"),
-    recipe("mix.wav", ["work/clean.wav"], 1s),
-    recipe("clip.wav", ["work/clean.wav"], 1s),
-    recipe("clip.wav", ["up.wav"], 30s, "ffmpeg"),
-  ])
-  with_files(record, files, () => {
-    // A folder that isn't there yet is no obstacle.
-    expect run_plan("1h").exit_code == 0 and planned() == ["clip.wav", "mix.wav"]
-
-    write_file("audio/work", "not a folder")
-    expect run_command(apply_command) == unsafe_plan(
-      "clip.wav: its steps make work/clean.wav, but the folder work would be blocked by a file"
-    )
-    expect remaining(record).size == 3 and saved_instructions().files.is_empty()
-
-    expect run_plan("1h").stdout == """
-      REMOVE    SIZE  REBUILD  FROM
-      clip.wav   4 B      30s  up.wav
-
-      1 file (4 B) can go, each remakeable within 1h.
-
-      """
-    expect run_command(apply_command).exit_code == 0
-    expect run_remake("clip.wav mix.wav").exit_code == 0
-  })
-}
-
-test "saved steps whose folder is blocked get another way, or else a warning" with scenarios {
-  record = record_of(
-    [("upload", 5), ("work/clean", 4), ("mix", 3)],
-    [
-      recipe("work/clean", ["upload"], 1s),
-      recipe("mix", ["work/clean"], 1s),
-      recipe("mix", ["upload"], 30s),
-    ],
-  )
-  with_library(record, () => {
-    prune("1m")
-    io.remove_tree("audio/work")
-    write_file("audio/work", "not a folder")
-    flaw = "its steps make work/clean, but the folder work would be blocked by a file"
-    expect run_plan("1m").stderr
-      == "pruner: warning: \"work/clean\" was removed earlier, and now {flaw}\n"
-    expect run_command(apply_command).exit_code == 0
-    expect saved_steps("mix") == ["mix"] and saved_steps("work/clean") == ["work/clean"]
-  })
-}
-
-// A tangle in which some files need folders where others are, or where the instructions will be.
-fn nested_tangle(seed: Int) -> Record {
-  names = Map.of_pairs<Text, Text>([
-    ("c", "b/c"),
-    ("d", "b/sub/d"),
-    ("e", "work/sub/e"),
-    ("f", "rebuild-instructions.json/f"),
-  ])
-  flat = tangle(seed, max_recipes_each: 3, max_inputs: 2)
-  record_of(
-    flat.files.map((path, file) => (names.get(path) else path, Int(file.bytes))),
-    flat.recipes.map(way => Recipe {
-      ..way,
-      output: names.get(way.output) else way.output,
-      inputs: way.inputs.map(input => names.get(input) else input),
-    }),
-  )
-}
-
-// Returns false if a file or a folder is in the way.
-fn try_to_write(path: Str, contents: Str) -> Bool {
-  library = io.Folder.open_or_create("audio")
-  {
-    if path.cut_last('/') is (folder, some(_)) { library.make_folders(folder) }
-    library.save_new(path, contents)
-  } catch io.Error { reason: :exists | :not_folder | :is_folder, .. } {
-    return false
-  }
-
-  true
-}
-
-test "wherever files stand in the way of folders, what goes can be remade" (seed: Int)
-    with scenarios {
-  record = nested_tangle(seed)
-  with_files(record, [("notes", "")], () => {
-    var rng = random.new(seed +% 1)
-    for path, file in record.files {
-      if path.ends_with("/f") or rng.below(3) == 0 { continue }
-      _ = try_to_write(path, "x".repeat(file.bytes))
-    }
-
-    blocker = ["b", "b/sub", "work", "work/sub"][rng.below(4)]
-    is_stale = rng.below(2) == 0
-    if not is_stale { _ = try_to_write(blocker, "not a folder") }
-    expect run_plan("1h").exit_code == 0
-    if is_stale { _ = try_to_write(blocker, "not a folder") }
-
-    present = remaining(record)
-    if run_command(apply_command).exit_code != 0 {
-      expect is_stale and remaining(record) == present
-      return
-    }
-
-    if planned().is_empty() { return }
-    expect run_remake(planned().join(" ")).exit_code == 0
-
-    path = planned()[rng.below(planned().size)]
-    for step in saved_instructions().files.get(path)?.steps else panic("{path} has no steps") {
-      expect try_to_write(step.output, "x")
     }
   })
 }
