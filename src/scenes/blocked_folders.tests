@@ -1,11 +1,13 @@
 // A file stands where a step needs a folder.
 import io
+import json
 import random
-import server/scenarios { run_command, write_file }
+import server/scenarios { CommandResult, run_command, write_file }
 import ../main {
-  apply_command, cannot_remake, denoise, planned, prune, remaining, run_plan, run_remake,
-  saved_instructions, saved_steps, unsafe_plan, with_files, with_library,
+  apply_command, cannot_remake, denoise, nothing_to_remove, planned, prune, remaining, run_plan,
+  run_remake, saved_instructions, saved_steps, unsafe_plan, with_files, with_library,
 }
+import ../plan { Plan, Rebuild }
 import ../record { Recipe, Record }
 import ../samples { recipe, record_of, record_with, tangle }
 
@@ -62,6 +64,39 @@ test "a file doesn't go by steps that need a folder where there's a file" with s
       """
     expect run_command(apply_command).exit_code == 0
     expect run_remake("clip.wav mix.wav").exit_code == 0
+  })
+}
+
+test "a missing file with a folder's name blocks every plan, but not a list that leaves it missing"
+    with scenarios {
+  files: List<(Text, Text)> = [("up.wav", "take 1"), ("mix.wav", "mix of 1")]
+  record = record_with(files + [("work", "w"), ("work/clean.wav", "clean")], [
+    recipe("work", ["up.wav"], 2s),
+    recipe("work/clean.wav", ["up.wav"], 240s, "denoise"),
+    recipe("mix.wav", ["work/clean.wav"], 45s),
+  ])
+  with_files(record, files, () => {
+    stderr = """
+      pruner: warning: "work" is missing
+      pruner: warning: "work/clean.wav" is missing
+
+      """
+    expect run_plan("1h") == CommandResult { stdout: nothing_to_remove, stderr }
+
+    stdout = """
+      To remake 1 file (5 B) in 4m, with 5 B free:
+        1. denoise: up.wav -> work/clean.wav (4m)
+
+      """
+    expect run_remake("work/clean.wav") == CommandResult { stdout }
+
+    rebuild = Rebuild { sources: ["up.wav"], steps: copy record.recipes[1..] }
+    plan = Plan { limit: 1h, remove: Map.of_pairs([("mix.wav", rebuild)]) }
+    write_file("plan.json", json.encode(plan))
+    expect run_command(apply_command) == unsafe_plan(
+      "mix.wav: its steps make work/clean.wav, but the folder work would be blocked by a file"
+    )
+    expect io.list_names("audio") == ["mix.wav", "up.wav"]
   })
 }
 

@@ -8,7 +8,7 @@ import ../main {
 }
 import ../plan { Plan, Rebuild }
 import ../record { Recipe, Recorded }
-import ../samples { episode, fingerprint_for, recipe, record_with, recorded_as }
+import ../samples { episode, first_take, fingerprint_for, recipe, record_with, recorded_as }
 import ./host { replace_file }
 
 test "a file that's restored after its source was replaced stays, until it's made from the new take"
@@ -73,6 +73,35 @@ test "a plan can't take a held file's source" with scenarios {
     write_file("plan.json", json.encode(plan))
     expect run_command(apply_command)
       == unsafe_plan("clean: the instructions for mix, which was removed earlier, need it")
+  })
+}
+
+test "--redo only renames a held file's source once that file is made anew" with scenarios {
+  var record = record_with(
+    [("up.wav", "take 2"), ("clean.wav", "clean two"), ("mix.wav", "mix of 1")],
+    first_take().recipes,
+  )
+  files: List<(Text, Text)> = [
+    ("up.wav", "take 2"),
+    ("clean.wav", "clean 1"),
+    ("mix.wav", "mix of 1"),
+  ]
+  with_files(copy record, files, () => {
+    source = fingerprint_for("clean.wav", "clean 1")
+    original = fingerprint_for("mix.wav", "mix of 1")
+    write_instructions("mix.wav", source, record.recipes[1..], original)
+    reason = "clean.wav can't be renamed, since the steps for mix.wav need it as it is"
+    expect run_remake("--redo clean.wav") == cannot_remake("clean.wav", reason)
+
+    replace_file(edit record, "mix.wav", "mix of 2")
+    expect run_remake("--redo clean.wav") == CommandResult {
+      stdout: """
+        To remake 1 file (9 B) in 4m, with 9 B free:
+          1. rename clean.wav -> clean.wav.old
+          2. denoise: up.wav -> clean.wav (4m)
+
+        """,
+    }
   })
 }
 

@@ -4,8 +4,8 @@ import json
 import server/scenarios { CommandResult, read_file, remove_file, run_command, write_file }
 import ../main {
   apply_command, cannot_remake, changed_warning, denoise, mix_down, older_instructions, planned,
-  prune, remaining, run_plan, run_remake, saved_fingerprints, saved_instructions, saved_steps,
-  unsafe_plan, with_files, with_library, write_instructions, write_plan, write_record,
+  prune, refused, remaining, run_plan, run_remake, saved_fingerprints, saved_instructions,
+  saved_steps, unsafe_plan, with_files, with_library, write_instructions, write_plan, write_record,
 }
 import ../plan { Fingerprint }
 import ../record { Record, Recorded }
@@ -146,6 +146,32 @@ test "remake compares a dropped digest of a file on the way, even once it's a so
 
     write_file("audio/up.wav", "take 2")
     expect run_remake("mix.wav") == stranded_mix()
+  })
+}
+
+test "steps doesn't compare a file on the way, but says that it would be overwritten"
+    with scenarios {
+  with_pruned_flac(first => {
+    var record = copy first
+    record.files["up.wav"] = Recorded { bytes: 6 }
+    replace_file(edit record, "up.wav", "take 2")
+    expect run_remake("mix.wav") == stranded_mix()
+    expect run_command("steps audio mix.wav") == CommandResult {
+      stdout: """
+        To remake mix.wav (55s):
+          1. flac: up.flac -> up.wav (10s)
+          2. sox: up.wav -> mix.wav (45s)
+
+        """,
+      stderr: "pruner: warning: the steps for mix.wav would overwrite up.wav\n",
+    }
+
+    before = saved_instructions()
+    outcome = run_plan("1h", out: "audio/mix.wav")
+    refusal = refused("--out names one of the library's own files, so the plan wasn't saved")
+    expect outcome.exit_code == 1 and outcome.stdout == ""
+    expect outcome.stderr.ends_with(refusal.stderr) and saved_instructions() == before
+    expect io.list_names("audio") == ["rebuild-instructions.json", "up.flac", "up.wav"]
   })
 }
 
