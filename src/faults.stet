@@ -1,23 +1,17 @@
 // Says why a file can't come back.
-import ./instructions { Instructions }
+import ./bars { Bar, Barred, Unmovable }
 import ./library { Survey }
 import ./record { Recipe, Record }
 
 pub type Cause =
   | changed
   | linked
-  | edited
-  | stranded(source: Text)
-  | inside_file(Text)
+  | barred(Bar)
   | no_tool(Text)
   | no_recipe
   | in_loop
   | spoiled_with_no_recipe
   | spoiled_in_loop
-  | name_taken(Text)
-  | name_in_use(Text)
-  | name_too_long(Text)
-  | needed_by(Text)
 
 // `path` is the wanted file itself, or one that it would be made from.
 pub data Fault { path: Text, cause: Cause }
@@ -27,35 +21,28 @@ pub Fault is Shown {
     match @cause {
       :changed => "{@path} doesn't match the record"
       :linked => "{@path} is or has a link"
-      :edited => "{@path} was edited in place, and steps would leave out the edit"
-      :stranded(source) => "{@path} was made from {source}, which has changed"
-      :inside_file(other) => "{@path} would be inside {other}, which is a file and not a folder"
+      :barred(:edited) => "{@path} was edited in place, and steps would leave out the edit"
+      :barred(:stranded(replaced)) => "{@path} was made from {replaced}, which has changed"
+      :barred(:blocked(folder)) =>
+        "{@path} would be inside {folder}, which is a file and not a folder"
+      :barred(:unmovable(why)) => "{@path} can't be renamed, since {unmovable_text(why)}"
       :no_tool(tool) => "a recipe for {@path} needs {tool}, which isn't available"
       :no_recipe => "{@path} is missing, and no recipe makes it from other files"
       :in_loop => "{@path} is missing, and every way to it ends in a loop of missing files"
       :spoiled_with_no_recipe =>
         "{@path} doesn't match the record, and no recipe makes it from other files"
       :spoiled_in_loop => "{@path} doesn't match the record, and every way to it ends in a loop"
-      :name_taken(name) => "{@path} can't be renamed, since {name} is already there"
-      :name_in_use(name) =>
-        "{@path} can't be renamed, since the record or the instructions use the name {name}"
-      :name_too_long(name) => "{@path} can't be renamed, since the name {name} is too long"
-      :needed_by(other) => "{@path} can't be renamed, since the steps for {other} need it as it is"
     }
   }
 }
 
-// The missing or spoiled files that no step may make, each with its reason.
-pub type Barred = Map<Text, Cause>
-
-pub fn edited_or_stranded(record: Record, survey: Survey, earlier: Instructions) -> Barred {
-  var barred = Barred()
-  for path in record.edited_files() { barred[path] = :edited }
-  for path, rebuild in earlier.files {
-    if rebuild.replaced_inputs(record).first() is some(source) { barred[path] = :stranded(source) }
+fn unmovable_text(why: Unmovable) -> Text {
+  match why {
+    :name_taken(name) => "{name} is already there"
+    :name_in_use(name) => "the record or the instructions use the name {name}"
+    :name_too_long(name) => "the name {name} is too long"
+    :needed_by(other) => "the steps for {other} need it as it is"
   }
-
-  barred.filter((path, _) => survey.has_room_for(path))
 }
 
 // Finds a fault for each of the `lost` files, which are neither intact nor can be made. `recipes`
@@ -83,8 +70,8 @@ pub fn trace(
       :changed
     } else if survey.states.get(path) == :linked {
       :linked
-    } else if barred.get(path) is some(reason) {
-      reason
+    } else if barred.get(path) is some(bar) {
+      :barred(bar)
     } else if needs.has(path) {
       continue
     } else if tools.get(path) is some(tool) {

@@ -1,6 +1,6 @@
 // What `remake` has to find out from the disk. Digests are slow, so it reads as little as it can.
 import io
-import ./faults { Barred }
+import ./bars { Barred }
 import ./folders { blocked_files }
 import ./instructions { Instructions }
 import ./library { Disturbed, Survey, was_seen_as }
@@ -37,8 +37,10 @@ pub fn inspect(
   }
 
   // Where a file is barred twice, the reason that a missing one would have comes first.
-  var barred = redo.unmovable(root, folder, record, survey, earlier, wanted)
-  for path, cause in faults.edited_or_stranded(record, survey, earlier) { barred[path] = cause }
+  var barred = bars.edited_or_stranded(record, survey, earlier)
+  for path, why in redo.unmovable(root, folder, record, survey, earlier, wanted) {
+    if not barred.has(path) { barred[path] = :unmovable(why) }
+  }
 
   // What's found from here on can only rule ways out, so no other file comes to matter.
   involved = ways.files_involved(record, survey, barred, wanted)
@@ -50,7 +52,7 @@ pub fn inspect(
     survey.read_digest(folder, record, path)
   }
 
-  for path, other in blocked_files(folder, to_make) { barred[path] = :inside_file(other) }
+  bars.add_blocked(edit barred, blocked_files(folder, to_make))
   var digests = Map<Text, Text>(), spoiled_sources = List<(Text, Text)>()
   for path in to_make {
     if barred.has(path) { continue }

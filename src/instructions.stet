@@ -17,14 +17,14 @@ pub spec fn Instructions.is_stranded(self, record: Record, survey: Survey, path:
     and any print in rebuild.fingerprints { print.is_replaced(record) }
 }
 
-pub fn Instructions.stranded_files(self, record: Record, survey: Survey) -> Set<Text> {
+// Each comes with the first of the replaced files that strand it.
+pub fn Instructions.stranded_files(self, record: Record, survey: Survey) -> Map<Text, Text> {
   claim every path: Text { result.has(path) == @is_stranded(record, survey, path) }
 
-  var stranded = Set<Text>()
+  var stranded = Map<Text, Text>()
   for path, rebuild in @files {
-    if not survey.is_intact(path) and not rebuild.replaced_inputs(record).is_empty() {
-      stranded.add(path)
-    }
+    if survey.is_intact(path) { continue }
+    if rebuild.replaced_inputs(record).first() is some(replaced) { stranded[path] = replaced }
   }
 
   stranded

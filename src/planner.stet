@@ -1,4 +1,5 @@
 // Chooses the files to remove. Nothing here is proved, since `safety.check` has the last word.
+import ./bars
 import ./instructions { Instructions }
 import ./library { Survey }
 import ./plan { Plan, Rebuild }
@@ -7,13 +8,13 @@ import ./routes { Routes, Rule }
 
 // Tries each file once, the largest first, and removes it if everything can still be remade.
 pub fn propose(record: Record, survey: Survey, earlier: Instructions, limit: Seconds) -> Plan {
-  var never_made = record.edited_files().union(earlier.stranded_files(record, survey))
-  never_made.extend(survey.blocked.keys())
+  var barred = bars.edited_or_stranded(record, survey, earlier)
+  bars.add_blocked(edit barred, survey.blocked)
 
   // A plan's steps rename nothing, so they'd write over a spoiled file.
   recipes = record.runnable_recipes()
     .keys()
-    .filter(recipe => not never_made.has(recipe.output) and not survey.is_spoiled(recipe.output))
+    .filter(recipe => not barred.has(recipe.output) and not survey.is_spoiled(recipe.output))
   var planner = Planner.new(record, survey, recipes, limit)
   held = earlier.held_files(record, survey)
   var protected = record.live_files().union(held)

@@ -1,6 +1,6 @@
 // What stands in the way of redoing a spoiled file, and what follows if it has to stay.
 import io
-import ./faults { Barred, Cause }
+import ./bars { Barred, Unmovable }
 import ./folders { folders_above }
 import ./instructions { Instructions, paths_in_use }
 import ./library { Survey }
@@ -16,13 +16,13 @@ pub fn unmovable(
   survey: Survey,
   earlier: Instructions,
   wanted: [Text],
-) -> Barred {
+) -> Map<Text, Unmovable> {
   spoiled = wanted.filter(path => survey.is_spoiled(path))
-  if spoiled.is_empty() { return Barred() }
+  if spoiled.is_empty() { return Map() }
 
-  var barred = without_free_names(folder, record, earlier, spoiled)
-  for path, cause in still_needed(root, record, survey, earlier, spoiled) { barred[path] = cause }
-  barred
+  var reasons = without_free_names(folder, record, earlier, spoiled)
+  for path, why in still_needed(root, record, survey, earlier, spoiled) { reasons[path] = why }
+  reasons
 }
 
 // The `spoiled` files whose old names can't be used.
@@ -31,20 +31,20 @@ fn without_free_names(
   record: Record,
   earlier: Instructions,
   spoiled: [Text],
-) -> Barred {
+) -> Map<Text, Unmovable> {
   // Even where nothing is there yet, the spoiled file could pass for another, or block its steps.
   var in_use = paths_in_use(record, earlier)
   in_use.extend(folders_above(in_use.keys()))
 
-  var barred = Barred()
+  var reasons = Map<Text, Unmovable>()
   for path in spoiled {
-    if name_obstacle(folder, in_use, old_name(path)) is some(cause) { barred[path] = cause }
+    if name_obstacle(folder, in_use, old_name(path)) is some(why) { reasons[path] = why }
   }
 
-  barred
+  reasons
 }
 
-fn name_obstacle(folder: io.Folder, in_use: Set<Text>, name: Text) -> Cause? {
+fn name_obstacle(folder: io.Folder, in_use: Set<Text>, name: Text) -> Unmovable? {
   // The file's own path was valid, so this one can only be too long.
   found = folder.stat(name) catch io.Error { reason: :invalid, .. } { return :name_too_long(name) }
   if found is not none { return :name_taken(name) }
@@ -59,8 +59,8 @@ fn still_needed(
   survey: Survey,
   earlier: Instructions,
   spoiled: [Text],
-) -> Barred {
-  var barred = Barred(), digests = Map<Text, Text>()
+) -> Map<Text, Unmovable> {
+  var reasons = Map<Text, Unmovable>(), digests = Map<Text, Text>()
   candidates = Set.of(spoiled)
   for path, rebuild in earlier.files {
     for source in rebuild.replaced_inputs(record) {
@@ -72,11 +72,11 @@ fn still_needed(
       is_remade = survey.is_intact(path)
         and not rebuild.is_old_take(record)
         and has_digest(root, path, record.files.get(path)?.sha256, edit digests)
-      if not is_remade { barred[source] = :needed_by(path) }
+      if not is_remade { reasons[source] = :needed_by(path) }
     }
   }
 
-  barred
+  reasons
 }
 
 // Any file will do if no digest is `expected`. `digests` has those that were read before.

@@ -12,7 +12,7 @@ fn disk_with_spoiled_mix() -> FakeDisk {
 
 with Fs, Disk, FileInfo, FileControl = disk_with_spoiled_mix()
 
-fn obstacle_for_mix(record: Record, saved: [(Text, Rebuild)] = []) -> Cause? {
+fn obstacle_for_mix(record: Record, saved: [(Text, Rebuild)] = []) -> Unmovable? {
   earlier = Instructions { files: Map.of_pairs(saved) }
   without_free_names(io.Folder.open_to_read("audio"), record, earlier, ["mix"]).get("mix")
 }
@@ -30,7 +30,7 @@ test "anything at the old name is in the way" {
 }
 
 test "so is a missing file that has that name, or needs it for a folder" {
-  (path, cause): (Text, Cause?) = each(
+  (path, cause): (Text, Unmovable?) = each(
     ("mix.old", :name_in_use("mix.old")),
     ("mix.old/raw/take", :name_in_use("mix.old")),
     ("mix.older", none),

@@ -1,5 +1,6 @@
 // Says what makes a plan safe, and checks plans against that. The planner only proposes, and a
 // saved plan may be stale or edited, so nothing is removed on the word of either.
+import ./bars { Bar }
 import ./instructions { Instructions }
 import ./library { Survey }
 import ./plan { Plan, Rebuild }
@@ -148,10 +149,8 @@ pub type Flaw =
   | never_made
   | source_not_kept(Text)
   | cannot_run(Recipe)
-  | loses_edit(Text)
-  | makes_stranded(Text)
+  | makes_barred(path: Text, bar: Bar)
   | overwrites(Text)
-  | blocked(path: Text, folder: Text)
   | out_of_order
   | too_slow
   | needed_by(Text)
@@ -169,11 +168,14 @@ pub Flaw is Shown {
         "it needs {path}, which is missing, changed, linked or being removed"
       :cannot_run(step) =>
         "the record has no available recipe like its {step.tool} step for {step.output}"
-      :loses_edit(path) => "its steps would leave out the edit that was made to {path} in place"
-      :makes_stranded(path) => "its steps make {path}, whose source has changed since it went"
-      :overwrites(path) => "its steps would overwrite {path}, which has to stay"
-      :blocked(path, folder) =>
+      :makes_barred(path, :edited) =>
+        "its steps would leave out the edit that was made to {path} in place"
+      :makes_barred(path, :stranded(_)) =>
+        "its steps make {path}, whose source has changed since it went"
+      :makes_barred(path, :blocked(folder)) =>
         "its steps make {path}, but the folder {folder} would be blocked by a file"
+      :overwrites(path) | :makes_barred(path, :unmovable(_)) =>
+        "its steps would overwrite {path}, which has to stay"
       :out_of_order => "one of its steps needs a file that hasn't been made yet"
       :too_slow => "remaking it would take longer than the limit"
       :needed_by(path) => "the instructions for {path}, which was removed earlier, need it"
@@ -245,7 +247,9 @@ fn check_stranded(
   stranded = earlier.stranded_files(record, survey)
   for path, rebuild in files {
     for step in rebuild.steps {
-      if stranded.has(step.output) { fail Unsafe { path, flaw: :makes_stranded(step.output) } }
+      if stranded.get(step.output) is some(replaced) {
+        fail Unsafe { path, flaw: :makes_barred(step.output, :stranded(replaced)) }
+      }
     }
   }
 }
@@ -282,13 +286,15 @@ pub fn find_flaw(
 
   for step in rebuild.steps {
     if not runnable.has(step) { return :cannot_run(step) }
-    if edited.has(step.output) { return :loses_edit(step.output) }
+    if edited.has(step.output) { return :makes_barred(step.output, :edited) }
     is_removed = survey.is_intact(step.output) and plan.remove.has(step.output)
     if not is_removed and not survey.is_missing(step.output) {
       return if step.output == path { :not_as_recorded } else { :overwrites(step.output) }
     }
 
-    if survey.blocked.get(step.output) is some(other) { return :blocked(step.output, other) }
+    if survey.blocked.get(step.output) is some(folder) {
+      return :makes_barred(step.output, :blocked(folder))
+    }
   }
 
   if not can_follow(rebuild) { return :out_of_order }

@@ -61,8 +61,11 @@ test "a step needs its tool, and has to be just as recorded" {
 }
 
 test "a file that was edited in place can't be made, by any tool, but can be a source" {
-  (path, flaw): (Text, Flaw?) =
-    each(("mix", :loses_edit("mix")), ("clean", :loses_edit("clean")), ("upload", none))
+  (path, flaw): (Text, Flaw?) = each(
+    ("mix", :makes_barred("mix", :edited)),
+    ("clean", :makes_barred("clean", :edited)),
+    ("upload", none),
+  )
   var record = episode()
   record.recipes.push(recipe(path, ["listen", path], 1s, each("sox", "retired")))
   expect flaw_in(record, deep_plan()) == flaw

@@ -1,5 +1,6 @@
 // The ways back to the wanted files, from what's in the library now.
-import ./faults { Barred, Fault }
+import ./bars { Barred }
+import ./faults { Fault }
 import ./instructions { Instructions }
 import ./library { Survey }
 import ./planner { Planner }

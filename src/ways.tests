@@ -19,7 +19,7 @@ fn choice_for(
 ) -> Choice {
   survey = survey_of(record, present)
   earlier = Instructions { files: Map.of_pairs(saved) }
-  choose(record, survey, earlier, faults.edited_or_stranded(record, survey, earlier), wanted)
+  choose(record, survey, earlier, bars.edited_or_stranded(record, survey, earlier), wanted)
 }
 
 fn Choice.reasons(self) -> List<Text> { @lost.map((path, fault) => "{path}: {fault}") }
