@@ -2,10 +2,11 @@
 import file_details
 import io
 import json
+import ./bars
 import ./folders
 import ./inspection { Findings, inspect, look_again }
 import ./instructions { paths_in_use }
-import ./library { Survey }
+import ./library
 import ./list_safety
 import ./pipes { came_from, is_text_of, read_if_piped, read_unless_piped }
 import ./plan { Plan, Rebuild, is_source_in, sources_in }
@@ -32,14 +33,14 @@ pub fn make_plan(root: Path, record_path: Path, limit: Seconds, out: Path?) -> T
   earlier = instructions.load(folder)
   old_sources = sources_in(earlier.files)
   folders.refuse_inner_libraries(root, folder, host_record.files.keys() + old_sources.keys())
-  var survey = library.take_survey(root, folder, host_record, old_sources)
-  survey.find_blocked(folder)
-  proposed = planner.propose(host_record, survey, earlier, limit)
-  safety.check(host_record, survey, earlier, proposed) catch e {
+  survey = library.take_survey(root, folder, host_record, old_sources)
+  blocked = bars.blocked_for_plans(folder, survey)
+  proposed = planner.propose(host_record, survey, blocked, earlier, limit)
+  safety.check(host_record, survey, blocked, earlier, proposed) catch e {
     panic("the planner's plan is unsafe: {e}")
   }
 
-  warnings = report.warnings(host_record, survey, earlier, proposed)
+  warnings = report.warnings(host_record, survey, blocked, earlier, proposed)
   if out is some(file) {
     save_plan(file, proposed, root, paths_in_use(host_record, earlier)) catch e {
       unlock_and_warn(lock, warnings)
@@ -60,7 +61,7 @@ fn unlock_and_warn(take lock: io.Lock, warnings: [LogLine]) {
 // The plan is judged by the record and the library as they are now, and not as they were.
 pub fn apply_plan(root: Path, record_path: Path, plan_file: Path) -> Text {
   // It carries out the plan in the file, by the record and the instructions that it has just read.
-  claim before removal.carry_out(_, folder, _, host_record, _, earlier, proposed) {
+  claim before removal.carry_out(_, folder, _, host_record, _, _, earlier, proposed) {
     (any io.Folder.open_to_edit(top) returned opened { top == root and opened.name == folder.name })
       and (last read_plan(plan_file, _) returned saved and identical(saved, proposed))
       and (last read_record(record_path, none) returned current and identical(current, host_record))
@@ -73,10 +74,12 @@ pub fn apply_plan(root: Path, record_path: Path, plan_file: Path) -> Text {
   claim before read_plan(file, piped) { came_from(file, piped) }
 
   // The survey is the one that it has just taken, of that record and those instructions' sources.
-  claim before removal.carry_out(library_root, folder, _, host_record, survey, earlier, _) {
+  claim before removal.carry_out(
+    library_root, folder, _, host_record, survey, blocked, earlier, _,
+  ) {
     last library.take_survey(top, surveyed, listed, old_sources) returned taken
-      and identical(Survey { ..taken, blocked: survey.blocked }, survey)
-      and survey.knows_blocked(folder)
+      and identical(taken, survey)
+      and bars.has_all_blocked(blocked, folder, survey)
       and top == root
       and library_root == root
       and surveyed.name == folder.name
@@ -93,7 +96,7 @@ pub fn apply_plan(root: Path, record_path: Path, plan_file: Path) -> Text {
 
   // The record's time is noted before it's read, so that a change in between isn't missed.
   claim before read_record(_, _) { io.stat(record_path) returned _ }
-  claim before removal.carry_out(_, _, record_file, _, _, _, _) {
+  claim before removal.carry_out(_, _, record_file, _, _, _, _, _) {
     record_file.path == record_path
       and any io.stat(path) returned found { path == record_path and found == record_file.stat }
   }
@@ -111,10 +114,10 @@ pub fn apply_plan(root: Path, record_path: Path, plan_file: Path) -> Text {
   earlier = instructions.load(folder)
   old_sources = sources_in(earlier.files)
   folders.refuse_inner_libraries(root, folder, host_record.files.keys() + old_sources.keys())
-  var survey = library.take_survey(root, folder, host_record, old_sources)
-  survey.find_blocked(folder)
+  survey = library.take_survey(root, folder, host_record, old_sources)
+  blocked = bars.blocked_for_plans(folder, survey)
   removed = removal.carry_out(
-    root, folder, record_file, host_record, survey, earlier, proposed,
+    root, folder, record_file, host_record, survey, blocked, earlier, proposed,
   ) catch safety.Unsafe(e) {
     fail Refusal { message: "{e}. Nothing was removed, so make a new plan" }
   }

@@ -84,15 +84,17 @@ spec fn was_seen_free(folder: io.Folder, inner: Text) -> Bool {
   }
 }
 
-// The files that can't be made, because they need a folder where another file stands, or where one
-// of these is to be made. Each comes with the first such path.
-pub fn blocked_files(folder: io.Folder, to_make: [Text]) -> Map<Text, Text> {
+// Files that can't be made, each with the first of its folders that a file is in the way of.
+pub type Blocked = Map<Text, Text>
+
+// A folder is blocked where another file stands, or where one of these is to be made.
+pub fn blocked_files(folder: io.Folder, to_make: [Text]) -> Blocked {
   claim if succeeds {
     every path in to_make { result.has(path) or was_seen_unblocked(folder, path) }
   }
 
   in_the_way = files_in_the_way(folder, to_make)
-  var blocked = Map<Text, Text>()
+  var blocked = Blocked()
   for path in to_make {
     if first_above(in_the_way, path) is some(other) { blocked[path] = other }
   }

@@ -3,7 +3,7 @@ import codec
 import io
 import sha256
 import ./folders { blocked_files, was_seen_unblocked }
-import ./record { Record, Recorded, instructions_name }
+import ./record { Record, Recorded }
 
 pub type State =
   | intact   // It's there, and matches the record.
@@ -16,7 +16,6 @@ pub data Survey {
   states: Map<Text, State>,  // of each recorded file
   stats: Map<Text, io.Stat> = Map(),  // of those that were found, taken before they were read
   unread: Set<Text> = Set(),  // those that only count as intact by their size, and have a digest
-  blocked: Map<Text, Text> = Map(),  // missing ones that a plan can't make, with what's in the way
 }
 
 pub fn Survey.is_intact(self, path: Str) -> Bool { @states.get(path) == :intact }
@@ -174,23 +173,6 @@ pub fn take_survey(
   }
 
   Survey { states, stats }
-}
-
-// A missing file that isn't blocked can have its folders.
-pub spec fn Survey.knows_blocked(self, folder: io.Folder) -> Bool {
-  every path, state in @states {
-    if state == :missing and not @blocked.has(path) { was_seen_unblocked(folder, path) }
-  }
-}
-
-// A plan's steps may be followed in any list, which may make any missing file. By then `apply` has
-// left the instructions too.
-pub fn Survey.find_blocked(edit self, folder: io.Folder) {
-  claim identical(self, Survey { ..old self, blocked: @blocked })
-  claim if succeeds { @knows_blocked(folder) }
-
-  missing = @states.keys().filter(path => @is_missing(path))
-  @blocked = blocked_files(folder, missing + [instructions_name])
 }
 
 // Each intact file has its recorded size, and its recorded digest too unless it's unread.

@@ -1,5 +1,6 @@
 // Chooses the files to remove. Nothing here is proved, since `safety.check` has the last word.
 import ./bars
+import ./folders { Blocked }
 import ./instructions { Instructions }
 import ./library { Survey }
 import ./plan { Plan, Rebuild }
@@ -7,9 +8,15 @@ import ./record { Recipe, Record, Seconds }
 import ./routes { Routes, Rule }
 
 // Tries each file once, the largest first, and removes it if everything can still be remade.
-pub fn propose(record: Record, survey: Survey, earlier: Instructions, limit: Seconds) -> Plan {
+pub fn propose(
+  record: Record,
+  survey: Survey,
+  blocked: Blocked,
+  earlier: Instructions,
+  limit: Seconds,
+) -> Plan {
   var barred = bars.edited_or_stranded(record, survey, earlier)
-  bars.add_blocked(edit barred, survey.blocked)
+  bars.add_blocked(edit barred, blocked)
 
   // A plan's steps rename nothing, so they'd write over a spoiled file.
   recipes = record.runnable_recipes()

@@ -6,8 +6,8 @@ fn checked_plan(record: Record, limit: Seconds, changes: [(Text, State)] = []) -
   var survey = all_intact(record)
   for (path, state) in changes { survey.states[path] = state }
   earlier = Instructions { files: Map() }
-  plan = propose(record, survey, earlier, limit)
-  safety.check(record, survey, earlier, plan)
+  plan = propose(record, survey, Blocked(), earlier, limit)
+  safety.check(record, survey, Blocked(), earlier, plan)
   plan
 }
 
@@ -154,8 +154,8 @@ test "after any number of runs, every removed file can be remade in time" (
   record = tangle(seed, max_recipes_each: 3, max_inputs: 3)
   var survey = all_intact(record), saved = Instructions { files: Map() }, longest = 0
   for limit in limits {
-    plan = propose(record, survey, saved, 1s * limit)
-    safety.check(record, survey, saved, plan)
+    plan = propose(record, survey, Blocked(), saved, 1s * limit)
+    safety.check(record, survey, Blocked(), saved, plan)
     saved = saved.after(record, survey, plan)
     for path, _ in plan.remove { survey.states[path] = :missing }
 

@@ -1,6 +1,6 @@
 // The only code that removes files.
 import io
-import ./folders { folders_above, has_folders_above, was_seen_unnested }
+import ./folders { Blocked, folders_above, has_folders_above, was_seen_unnested }
 import ./instructions { Instructions, is_saved_as }
 import ./library { Survey, was_seen_as }
 import ./plan { Plan, Rebuild, is_output_in, is_source_in, outputs_in, sources_in }
@@ -16,12 +16,13 @@ pub fn carry_out(
   record_file: RecordFile,
   record: Record,
   survey: Survey,
+  blocked: Blocked,
   earlier: Instructions,
   plan: Plan,
 ) -> List<Text> {
   // Only a safe plan's files are removed.
   claim before io.Folder.remove(_, path, _) {
-    safety.is_safe(record, survey, earlier, plan) and plan.remove.has(path)
+    safety.is_safe(record, survey, blocked, earlier, plan) and plan.remove.has(path)
   }
 
   // No file that was edited in place goes.
@@ -35,15 +36,16 @@ pub fn carry_out(
 
   // The instructions of earlier runs are saved again, unless a safe plan has new ones.
   claim before instructions.save(_, saved) {
-    safety.is_safe(record, survey, earlier, plan) and every path, rebuild in earlier.files {
-      if plan.remove.has(path) {
-        has_new_steps(saved, record, plan.remove, path)
-      } else if plan.revise.has(path) {
-        has_new_steps(saved, record, plan.revise, path)
-      } else {
-        survey.states.get(path) == :intact or saved.files.get(path) == rebuild
+    safety.is_safe(record, survey, blocked, earlier, plan)
+      and every path, rebuild in earlier.files {
+        if plan.remove.has(path) {
+          has_new_steps(saved, record, plan.remove, path)
+        } else if plan.revise.has(path) {
+          has_new_steps(saved, record, plan.revise, path)
+        } else {
+          survey.states.get(path) == :intact or saved.files.get(path) == rebuild
+        }
       }
-    }
   }
 
   // A file that's back doesn't go again while the record shows that it's from an old take.
@@ -115,7 +117,7 @@ pub fn carry_out(
   }
 
   // It does its job: a plan is only called unsafe if it is, and success leaves none of its files.
-  claim (fails safety.Unsafe) == not safety.is_safe(record, survey, earlier, plan)
+  claim (fails safety.Unsafe) == not safety.is_safe(record, survey, blocked, earlier, plan)
   claim if succeeds {
     every path, _ in plan.remove {
       survey.states.get(path) == :missing or io.Folder.remove(path: path) returned _
@@ -130,7 +132,7 @@ pub fn carry_out(
     io.Folder.remove,
   ]
 
-  safety.check(record, survey, earlier, plan)
+  safety.check(record, survey, blocked, earlier, plan)
 
   // A held file is there and stays, so the plan can't have new steps for it.
   prove every path, _ in plan.revise { safety.is_vacant(survey, plan, path) }

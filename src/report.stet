@@ -4,6 +4,7 @@ import json { Json }
 import printf
 import unicode
 import ./faults { Fault }
+import ./folders { Blocked }
 import ./instructions { Instructions }
 import ./library { Survey }
 import ./plan { Plan, Rebuild }
@@ -113,6 +114,7 @@ fn numbered(heading: Str, items: [Text]) -> Text {
 pub fn warnings(
   record: Record,
   survey: Survey,
+  blocked: Blocked,
   earlier: Instructions,
   plan: Plan,
 ) -> List<LogLine> {
@@ -139,7 +141,7 @@ pub fn warnings(
     }
 
     if not survey.is_missing(path) or plan.revise.has(path) { continue }
-    if safety.find_flaw(runnable, edited, survey, plan, path, rebuild) is some(flaw) {
+    if safety.find_flaw(runnable, edited, blocked, survey, plan, path, rebuild) is some(flaw) {
       lines.push("{path} was removed earlier, and now {flaw}")
     }
   }

@@ -1,6 +1,7 @@
 // Says what makes a plan safe, and checks plans against that. The planner only proposes, and a
 // saved plan may be stale or edited, so nothing is removed on the word of either.
 import ./bars { Bar }
+import ./folders { Blocked }
 import ./instructions { Instructions }
 import ./library { Survey }
 import ./plan { Plan, Rebuild }
@@ -10,12 +11,10 @@ pub spec fn is_kept(survey: Survey, plan: Plan, path: Text) -> Bool {
   survey.states.get(path) == :intact and not plan.remove.has(path)
 }
 
-// Nothing will be at this path once the plan is applied, or in the way of its folders, so a step
-// may write there.
+// Nothing will be at this path once the plan is applied, so a step may write there.
 pub spec fn is_vacant(survey: Survey, plan: Plan, path: Text) -> Bool {
-  (survey.states.get(path) == :missing
-      or (survey.states.get(path) == :intact and plan.remove.has(path)))
-    and not survey.blocked.has(path)
+  survey.states.get(path) == :missing
+    or (survey.states.get(path) == :intact and plan.remove.has(path))
 }
 
 // Each step needs only the sources and what earlier steps made.
@@ -41,12 +40,14 @@ pub spec fn leads_to(survey: Survey, plan: Plan, path: Text, rebuild: Rebuild) -
 pub spec fn all_remade(
   record: Record,
   survey: Survey,
+  blocked: Blocked,
   plan: Plan,
   files: Map<Text, Rebuild>,
 ) -> Bool {
   every path, rebuild in files {
-    leads_to(survey, plan, path, rebuild)
-      and every step in rebuild.steps { record.can_run(step) and not record.is_edited(step.output) }
+    leads_to(survey, plan, path, rebuild) and every step in rebuild.steps {
+      record.can_run(step) and not record.is_edited(step.output) and not blocked.has(step.output)
+    }
   }
 }
 
@@ -88,10 +89,16 @@ pub spec fn spares_held(record: Record, survey: Survey, earlier: Instructions, p
   }
 }
 
-pub spec fn is_safe(record: Record, survey: Survey, earlier: Instructions, plan: Plan) -> Bool {
+pub spec fn is_safe(
+  record: Record,
+  survey: Survey,
+  blocked: Blocked,
+  earlier: Instructions,
+  plan: Plan,
+) -> Bool {
   all_may_go(record, plan)
-    and all_remade(record, survey, plan, plan.remove)
-    and all_remade(record, survey, plan, plan.revise)
+    and all_remade(record, survey, blocked, plan, plan.remove)
+    and all_remade(record, survey, blocked, plan, plan.revise)
     and avoids_stranded(record, survey, earlier, plan.remove)
     and avoids_stranded(record, survey, earlier, plan.revise)
     and spares(earlier, survey, plan)
@@ -104,12 +111,15 @@ pub spec fn is_safe(record: Record, survey: Survey, earlier: Instructions, plan:
 pub proof fn one_of_a_loop_survives(
   record: Record,
   survey: Survey,
+  blocked: Blocked,
   earlier: Instructions,
   plan: Plan,
   group: [Text],
   removed: Text,
 ) {
-  require is_safe(record, survey, earlier, plan), group.has(removed), plan.remove.has(removed)
+  require is_safe(record, survey, blocked, earlier, plan),
+    group.has(removed),
+    plan.remove.has(removed)
   require every recipe in record.recipes {
     if group.has(recipe.output) and record.can_run(recipe) {
       any input in recipe.inputs { group.has(input) }
@@ -189,12 +199,12 @@ pub Unsafe is Shown {
   fn text(self) -> LogLine { "the plan isn't safe for {@path}: {@flaw}" }
 }
 
-pub fn check(record: Record, survey: Survey, earlier: Instructions, plan: Plan) {
-  claim succeeds == is_safe(record, survey, earlier, plan)
+pub fn check(record: Record, survey: Survey, blocked: Blocked, earlier: Instructions, plan: Plan) {
+  claim succeeds == is_safe(record, survey, blocked, earlier, plan)
 
   check_removals(record, plan)
-  check_rebuilds(record, survey, plan, plan.remove)
-  check_rebuilds(record, survey, plan, plan.revise)
+  check_rebuilds(record, survey, blocked, plan, plan.remove)
+  check_rebuilds(record, survey, blocked, plan, plan.revise)
   check_stranded(record, survey, earlier, plan.remove)
   check_stranded(record, survey, earlier, plan.revise)
   check_earlier(earlier, survey, plan)
@@ -254,13 +264,19 @@ fn check_stranded(
   }
 }
 
-fn check_rebuilds(record: Record, survey: Survey, plan: Plan, files: Map<Text, Rebuild>) {
-  claim succeeds == all_remade(record, survey, plan, files)
+fn check_rebuilds(
+  record: Record,
+  survey: Survey,
+  blocked: Blocked,
+  plan: Plan,
+  files: Map<Text, Rebuild>,
+) {
+  claim succeeds == all_remade(record, survey, blocked, plan, files)
 
   runnable = record.runnable_recipes()
   edited = record.edited_files()
   for path, rebuild in files {
-    if find_flaw(runnable, edited, survey, plan, path, rebuild) is some(flaw) {
+    if find_flaw(runnable, edited, blocked, survey, plan, path, rebuild) is some(flaw) {
       fail Unsafe { path, flaw }
     }
   }
@@ -270,6 +286,7 @@ fn check_rebuilds(record: Record, survey: Survey, plan: Plan, files: Map<Text, R
 pub fn find_flaw(
   runnable: Set<Recipe>,
   edited: Set<Text>,
+  blocked: Blocked,
   survey: Survey,
   plan: Plan,
   path: Text,
@@ -277,7 +294,9 @@ pub fn find_flaw(
 ) -> Flaw? {
   claim (result is none)
     == (leads_to(survey, plan, path, rebuild)
-      and rebuild.steps.all(step => runnable.has(step) and not edited.has(step.output)))
+      and rebuild.steps.all(
+        step => runnable.has(step) and not edited.has(step.output) and not blocked.has(step.output)
+      ))
 
   if rebuild.steps.last()?.output != path { return :never_made }
   for source in rebuild.sources {
@@ -292,7 +311,7 @@ pub fn find_flaw(
       return if step.output == path { :not_as_recorded } else { :overwrites(step.output) }
     }
 
-    if survey.blocked.get(step.output) is some(folder) {
+    if blocked.get(step.output) is some(folder) {
       return :makes_barred(step.output, :blocked(folder))
     }
   }

@@ -16,7 +16,7 @@ fn deep_plan(limit: Duration = 90s) -> Plan {
 fn flaw_in(record: Record, plan: Plan, changes: [(Text, State)] = []) -> Flaw? {
   var survey = all_intact(record)
   for (path, state) in changes { survey.states[path] = state }
-  check(record, survey, Instructions { files: Map() }, plan) catch e { return e.flaw }
+  check(record, survey, Blocked(), Instructions { files: Map() }, plan) catch e { return e.flaw }
   none
 }
 
