@@ -17,12 +17,8 @@ pub fn propose(
 ) -> Plan {
   var barred = bars.edited_or_stranded(record, survey, earlier)
   bars.add_blocked(edit barred, blocked)
-
-  // A plan's steps rename nothing, so they'd write over a spoiled file.
-  recipes = record.runnable_recipes()
-    .keys()
-    .filter(recipe => not barred.has(recipe.output) and not survey.is_spoiled(recipe.output))
-  var planner = Planner.new(record, survey, recipes, limit)
+  recipes = record.runnable_recipes().keys().filter(recipe => not barred.has(recipe.output))
+  var planner = Planner.new(record, survey, recipes, limit, path => survey.is_missing(path))
   held = earlier.held_files(record, survey)
   var protected = record.live_files().union(held)
   var owed = List<Text>()
@@ -57,19 +53,20 @@ pub fn propose(
 // Translates between the record's paths and recipes, and the numbers that Routes knows them by.
 pub type Planner { numbers: Map<Text, Size>, recipes: List<Recipe>, routes: Routes }
 
-// Finds a way to each missing or spoiled file by these recipes. Of two that are as quick, the first
-// is used.
+// Finds a way by these recipes to each file that a step has room to make. Of two ways that are as
+// quick, the first is used.
 pub fn Planner.new(
   record: Record,
   survey: Survey,
   take recipes: List<Recipe>,
   limit: Duration?,
+  has_room: fn(Str) -> Bool,
 ) -> Planner {
   paths = record.files.keys()
-  var numbers = Map<Text, Size>(), missing = List<Size>()
+  var numbers = Map<Text, Size>(), to_make = List<Size>()
   for number, path in paths {
     numbers[path] = number
-    if survey.has_room_for(path) { missing.push(number) }
+    if has_room(path) { to_make.push(number) }
   }
 
   rules = recipes.map(recipe => Rule {
@@ -78,10 +75,9 @@ pub fn Planner.new(
     time: recipe.seconds,
   })
 
-  // A changed or linked file is neither kept nor given a route, so nothing is made from it or over
-  // it.
+  // Any other file that isn't intact gets no route, so nothing is made from it or over it.
   var routes = Routes.new(paths.map(path => survey.is_intact(path)), rules, limit)
-  routes.find_routes(missing)
+  routes.find_routes(to_make)
   Planner { numbers, recipes, routes }
 }
 

@@ -86,7 +86,7 @@ fn unlimited_planner(record: Record) -> Planner {
     if path != "upload" { state = :missing }
   }
 
-  Planner.new(record, survey, record.recipes, limit: none)
+  Planner.new(record, survey, record.recipes, none, path => survey.is_missing(path))
 }
 
 test "the steps for several files make each file once, after its inputs" {

@@ -18,7 +18,7 @@ pub fn choose(
   wanted: [Text],
 ) -> Choice {
   recipes = usable_recipes(record, survey, barred, wanted)
-  planner = Planner.new(record, survey, recipes, limit: none)
+  planner = planner_for(record, survey, recipes)
   goals = wanted.filter(path => planner.can_make(path))
   var steps = planner.steps_to(goals)
 
@@ -26,7 +26,7 @@ pub fn choose(
   // saved such a way when there were other files to start from.
   if goals is [only] and earlier.files.get(only) is some(rebuild) {
     saved = Set.of(rebuild.steps)
-    by_saved = Planner.new(record, survey, recipes.filter(recipe => saved.has(recipe)), limit: none)
+    by_saved = planner_for(record, survey, recipes.filter(recipe => saved.has(recipe)))
     if by_saved.can_make(only) { steps = quicker(steps, by_saved.steps_to(goals)) }
   }
 
@@ -44,9 +44,14 @@ pub fn files_involved(
   wanted: [Text],
 ) -> List<Text> {
   recipes = usable_recipes(record, survey, barred, wanted)
-  planner = Planner.new(record, survey, recipes, limit: none)
+  planner = planner_for(record, survey, recipes)
   possible = recipes.filter(recipe => recipe.inputs.all(path => is_at_hand(survey, planner, path)))
   files_behind(possible, wanted).keys()
+}
+
+// Unlike a plan, a list has no limit, and can rename a spoiled file to make room.
+fn planner_for(record: Record, survey: Survey, take recipes: List<Recipe>) -> Planner {
+  Planner.new(record, survey, recipes, none, path => survey.has_room_for(path))
 }
 
 // A tie goes to the first.
