@@ -8,11 +8,11 @@ import ./inspection { Findings, inspect, look_again }
 import ./instructions { paths_in_use }
 import ./library
 import ./list_safety
-import ./pipes { came_from, is_text_of, read_if_piped, read_unless_piped }
 import ./plan { Plan, Rebuild, is_source_in, sources_in }
 import ./planner
+import ./reading { came_from, read_if_piped, read_plan, read_record, watch_record }
 import ./record { Record, Seconds }
-import ./record_file { watch_record }
+import ./refusal { Refusal }
 import ./removal
 import ./report
 import ./safety
@@ -285,37 +285,6 @@ fn source_obstacle(
   has_changed = found?.size != saved.bytes
     or (saved.sha256 is not none and saved.has_other_digest(digest_of(source)))
   if has_changed { "need {source}, which has changed" } else { none }
-}
-
-pub data Refusal { message: LogLine }
-
-pub Refusal is Shown {
-  fn text(self) -> LogLine { @message }
-}
-
-fn read_record(file: Path, take piped: Text?) -> Record {
-  claim if succeeds {
-    any record.parse(text) returned parsed {
-      is_text_of(file, old piped, text) and identical(parsed, result)
-    }
-  }
-
-  text = read_unless_piped(file, piped)
-  record.parse(text) catch e { fail Refusal { message: "the record is invalid: {e}" } }
-}
-
-fn read_plan(file: Path, take piped: Text?) -> Plan {
-  claim if succeeds {
-    any read_unless_piped(_, _) returned text {
-      is_text_of(file, old piped, text)
-        and any json.decode_strict<Plan>(given, _, _) returned decoded {
-          given == text.bytes and identical(decoded, result)
-        }
-    }
-  }
-
-  text = read_unless_piped(file, piped)
-  json.decode_strict<Plan>(text) catch e { fail Refusal { message: "the plan is invalid: {e}" } }
 }
 
 // Only a plan may be replaced, so that a slip in --out can't destroy the record or a recording.
