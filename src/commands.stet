@@ -1,14 +1,14 @@
 // Each command reads its files, does its work, and returns what to print.
-import file_details
 import io
-import json
 import ./bars
 import ./folders
 import ./inspection { Findings, inspect, look_again }
 import ./instructions { paths_in_use }
 import ./library
 import ./list_safety
-import ./plan { Plan, Rebuild, is_source_in, sources_in }
+import ./obstacles
+import ./out_file { save_plan }
+import ./plan { is_source_in, sources_in }
 import ./planner
 import ./reading { came_from, read_if_piped, read_plan, read_record, watch_record }
 import ./record { Record, Seconds }
@@ -229,7 +229,7 @@ pub fn show_steps(root: Path, files: [Text]) -> Text {
     rebuild = saved.files.get(path) else fail Refusal { message: "there are no steps for {path}" }
 
     // The steps are printed whatever is amiss, since they may be the only way to get the file.
-    warnings = obstacles(root, folder, rebuild, source => {
+    warnings = obstacles.warnings(root, folder, rebuild, source => {
       // Reading every source of a large library would take hours.
       if files.is_empty() { return none }
       digests.get_or_insert_by(source, () => library.digest_through_links(root, source))
@@ -240,79 +240,4 @@ pub fn show_steps(root: Path, files: [Text]) -> Text {
   }
 
   sections.join("\n")
-}
-
-// Says what has come in the way of these steps since they were saved. A path that can't be checked
-// hides nothing about the others.
-fn obstacles(
-  root: Path,
-  folder: io.Folder,
-  rebuild: Rebuild,
-  digest_of: fn(Str) -> Text? fails io.Error,
-) -> List<LogLine> {
-  var lines = List<LogLine>()
-  for source in rebuild.sources {
-    line = source_obstacle(root, folder, rebuild, source, digest_of) catch e {
-      "can't be checked: {e}"
-    }
-
-    lines.push(line else continue)
-  }
-
-  for step in rebuild.steps {
-    found = library.stat_through_links(root, folder, step.output) catch e {
-      lines.push("can't be checked: {e}")
-      continue
-    }
-
-    if found is not none { lines.push("would overwrite {step.output}") }
-  }
-
-  lines
-}
-
-fn source_obstacle(
-  root: Path,
-  folder: io.Folder,
-  rebuild: Rebuild,
-  source: Str,
-  digest_of: fn(Str) -> Text? fails io.Error,
-) -> LogLine? {
-  found = library.stat_through_links(root, folder, source)
-  if found?.kind != :file { return "need {source}, which is missing" }
-
-  saved = try rebuild.fingerprint_of(source)
-  has_changed = found?.size != saved.bytes
-    or (saved.sha256 is not none and saved.has_other_digest(digest_of(source)))
-  if has_changed { "need {source}, which has changed" } else { none }
-}
-
-// Only a plan may be replaced, so that a slip in --out can't destroy the record or a recording.
-fn save_plan(file: Path, proposed: Plan, root: Path, in_use: Set<Text>) {
-  claim never uses files except [files.read, io.save]
-
-  if not may_replace(file) {
-    fail Refusal { message: "--out names a file that isn't a plan, so it wasn't replaced" }
-  }
-
-  // The library's files may be empty or not there yet, and a save writes through a link even so.
-  target = file_details.resolve_link(file)
-  if io.is_within(target, root) and in_use.any(path => leads_to(target, root, path)) {
-    fail Refusal { message: "--out names one of the library's own files, so the plan wasn't saved" }
-  }
-
-  io.save(file, json.pretty(json.encode(proposed)) + "\n")
-}
-
-// Unlike `io.is_same_file`, this works where there's no file yet.
-fn leads_to(file: Path, root: Path, path: Str) -> Bool {
-  root.inside(path) is some(other) and io.is_within(file, other) and io.is_within(other, file)
-}
-
-fn may_replace(file: Path) -> Bool {
-  stat = io.stat(file) else return true
-  if stat.kind is not :file { return false }
-  if stat.size == 0 { return true }  // as mktemp leaves it
-  text = io.read_text(file) catch io.Error { reason: :not_utf8, .. } { return false }
-  json.try_decode<Plan>(text) is not none
 }

@@ -2,6 +2,7 @@
 import cli
 import io
 import ./commands { Output }
+import ./out_file
 import ./removal
 import ./wanted { Request }
 
@@ -10,7 +11,7 @@ claim never uses files except [
   files.read,
   io.Folder.open_to_edit,
   io.Folder.lock,
-  commands.save_plan,
+  out_file.save_plan,
   removal.carry_out,
 ]
 
