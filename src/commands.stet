@@ -3,7 +3,7 @@ import io
 import ./bars
 import ./folders
 import ./inspection { Findings, inspect, look_again }
-import ./instructions { paths_in_use }
+import ./instructions { Instructions, paths_in_use }
 import ./library
 import ./list_safety
 import ./obstacles
@@ -23,16 +23,25 @@ import ./worklist { WorkList }
 // The text is printed even if part of the work couldn't be done.
 pub data Output { text: Text, is_complete: Bool = true }
 
+// What `plan`, `apply` and `remake` go by. `old_sources` are the paths that `earlier` needs.
+data Basis { host_record: Record, earlier: Instructions, old_sources: Set<Text> }
+
+// Call this under the lock. It refuses a bad record, damaged instructions and an inner library.
+fn read_basis(root: Path, folder: io.Folder, record_path: Path, take piped: Text?) -> Basis {
+  host_record = read_record(record_path, piped)
+  earlier = instructions.load(folder)
+  old_sources = sources_in(earlier.files)
+  folders.refuse_inner_libraries(root, folder, host_record.files.keys() + old_sources.keys())
+  Basis { host_record, earlier, old_sources }
+}
+
 pub fn make_plan(root: Path, record_path: Path, limit: Seconds, out: Path?) -> Text {
   claim io.Folder.remove never called
 
   folder = io.Folder.open_to_read(root)
   piped = read_if_piped(record_path)
   lock = folder.lock(shared: true)
-  host_record = read_record(record_path, piped)
-  earlier = instructions.load(folder)
-  old_sources = sources_in(earlier.files)
-  folders.refuse_inner_libraries(root, folder, host_record.files.keys() + old_sources.keys())
+  Basis { host_record, earlier, old_sources } = read_basis(root, folder, record_path, piped)
   survey = library.take_survey(root, folder, host_record, old_sources)
   blocked = bars.blocked_for_plans(folder, survey)
   proposed = planner.propose(host_record, survey, blocked, earlier, limit)
@@ -110,10 +119,7 @@ pub fn apply_plan(root: Path, record_path: Path, plan_file: Path) -> Text {
   _lock = folder.lock()
   proposed = read_plan(plan_file, piped)
   record_file = watch_record(record_path)
-  host_record = read_record(record_path, piped: none)
-  earlier = instructions.load(folder)
-  old_sources = sources_in(earlier.files)
-  folders.refuse_inner_libraries(root, folder, host_record.files.keys() + old_sources.keys())
+  Basis { host_record, earlier, old_sources } = read_basis(root, folder, record_path, piped: none)
   survey = library.take_survey(root, folder, host_record, old_sources)
   blocked = bars.blocked_for_plans(folder, survey)
   removed = removal.carry_out(
@@ -163,10 +169,7 @@ pub fn make_list(
   folder = io.Folder.open_to_read(root)
   piped = read_if_piped(record_path)
   lock = folder.lock(shared: true)
-  host_record = read_record(record_path, piped)
-  earlier = instructions.load(folder)
-  old_sources = sources_in(earlier.files)
-  folders.refuse_inner_libraries(root, folder, host_record.files.keys() + old_sources.keys())
+  Basis { host_record, earlier, .. } = read_basis(root, folder, record_path, piped)
   wanted = request.files_in(host_record)
   Findings { survey, barred } = inspect(root, folder, host_record, earlier, wanted, may_redo)
   choice = ways.choose(host_record, survey, earlier, barred, wanted)
@@ -177,6 +180,8 @@ pub fn make_list(
     panic("the list of work is unsound")
   }
 
+  // These steps lead the prover to `renames_as_asked`. A sound list only renames spoiled files, and
+  // `inspect` only counts a file as spoiled if it's wanted and --redo was given.
   prove list_safety.all_allowed(host_record, survey, earlier, list.steps)
   prove every step in list.steps {
     if step.rename_to is not none { survey.is_spoiled(step.recipe.output) }
