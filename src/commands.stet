@@ -1,6 +1,7 @@
 // Each command reads its files, does its work, and returns what to print.
 import io
 import ./bars
+import ./digests { digest_through_links }
 import ./folders
 import ./inspection { Findings, inspect, look_again }
 import ./instructions { Instructions, paths_in_use }
@@ -237,7 +238,7 @@ pub fn show_steps(root: Path, files: [Text]) -> Text {
     warnings = obstacles.warnings(root, folder, rebuild, source => {
       // Reading every source of a large library would take hours.
       if files.is_empty() { return none }
-      digests.get_or_insert_by(source, () => library.digest_through_links(root, source))
+      digests.get_or_insert_by(source, () => digest_through_links(root, source))
     })
 
     for warning in warnings { Log.line("pruner: warning: the steps for {path} {warning}") }

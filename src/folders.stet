@@ -1,7 +1,7 @@
 // The folders on the way to the library's files. None of them may be a library of its own, since
 // its instructions may need any file below it. Nor may a file stand where a step needs one.
 import io
-import ./library
+import ./links
 import ./record { instructions_name }
 
 pub data InnerLibrary { instructions: Text }
@@ -54,9 +54,9 @@ fn is_inner_library(root: Path, folder: io.Folder, inner: Str) -> Bool {
   path = instructions_in(inner)
   folder.exists(path) catch io.Error { reason: :link, .. } {
     // A linked folder may lead back to the top, where the instructions are this library's own.
-    target = library.stat_through_links(root, folder, inner) else return false
+    target = links.stat_through_links(root, folder, inner) else return false
     is_top = folder.stat() is some(top) and top.is_same_file(target)
-    not is_top and library.stat_through_links(root, folder, path) is not none
+    not is_top and links.stat_through_links(root, folder, path) is not none
   }
 }
 

@@ -1,9 +1,11 @@
 // What `remake` has to find out from the disk. Digests are slow, so it reads as little as it can.
 import io
 import ./bars { Barred }
+import ./digests { digest_through_links }
 import ./folders { blocked_files }
 import ./instructions { Instructions }
-import ./library { Disturbed, Survey, was_seen_as }
+import ./library { Disturbed, Survey }
+import ./links { was_seen_as }
 import ./plan { Fingerprint, sources_in }
 import ./record { Record }
 import ./redo
@@ -86,7 +88,7 @@ fn differs_unrecorded(
 
   found.size != saved.bytes
     or saved.has_other_digest(
-      digests.get_or_insert_by(saved.path, () => library.digest_through_links(root, saved.path))
+      digests.get_or_insert_by(saved.path, () => digest_through_links(root, saved.path))
     )
 }
 

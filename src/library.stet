@@ -1,8 +1,8 @@
 // What the library folder really holds, set against the record.
-import codec
 import io
-import sha256
+import ./digests { digest_of }
 import ./folders { blocked_files, was_seen_unblocked }
+import ./links { look_at, was_seen_as }
 import ./record { Record, Recorded }
 
 pub type State =
@@ -24,13 +24,6 @@ pub fn Survey.is_spoiled(self, path: Str) -> Bool { @states.get(path) == :spoile
 
 // Nothing is at its path, or nothing will be once the spoiled file has been renamed.
 pub fn Survey.has_room_for(self, path: Str) -> Bool { @is_missing(path) or @is_spoiled(path) }
-
-// The disk gave this answer for the path. It fails to give one through a linked folder.
-pub spec fn was_seen_as(folder: io.Folder, path: Text, stat: io.Stat?) -> Bool {
-  any io.Folder.stat(looked_in, name) returned found {
-    looked_in.name == folder.name and name == path and found == stat
-  }
-}
 
 pub data Disturbed { path: Text }
 
@@ -324,28 +317,6 @@ spec fn are_first_names(
   }
 }
 
-// What a path leads to now, by any link too, or none if that's nothing.
-pub fn stat_through_links(root: Path, folder: io.Folder, path: Str) -> io.Stat? {
-  look_at(root, folder, path).stat
-}
-
-// Whether a path goes through a symbolic link, and what it leads to.
-data Sight { is_link: Bool, stat: io.Stat? }
-
-// `folder` follows no link, so only `root` can show where one leads.
-fn look_at(root: Path, folder: io.Folder, path: Str) -> Sight {
-  claim if succeeds {
-    if result.is_link {
-      any io.stat(link) returned found { root.inside(path) == link and found == result.stat }
-    } else {
-      was_seen_as(folder, path, result.stat) and result.stat?.kind != :link
-    }
-  }
-
-  stat = folder.stat(path) catch io.Error { reason: :link, .. } { return follow_link(root, path) }
-  if stat?.kind == :link { follow_link(root, path) } else { Sight { is_link: false, stat } }
-}
-
 fn state_of(folder: io.Folder, path: Str, found: io.Stat?, recorded: Recorded) -> State {
   claim if succeeds {
     result
@@ -364,34 +335,4 @@ fn state_of(folder: io.Folder, path: Str, found: io.Stat?, recorded: Recorded) -
   if stat.kind is not :file or stat.size != recorded.bytes { return :changed }
   if recorded.sha256 is some(digest) and digest_of(folder, path) != digest { return :changed }
   :intact
-}
-
-fn digest_of(folder: io.Folder, path: Str) -> Text { digest_of_file(folder.open(path)) }
-
-pub fn digest_through_links(root: Path, path: Str) -> Text {
-  digest_of_file(io.open(path_in(root, path)))
-}
-
-fn digest_of_file(file: io.File) -> Text {
-  var hash = sha256.Sha256.new()
-  file.read_with(chunk => hash.add(chunk))
-  codec.hex(hash.digest())
-}
-
-// A link that can't be followed might lead to any of the files, so none of them is safe to remove.
-pub data StrayLink { path: Text, cause: io.Error }
-
-pub StrayLink is Shown {
-  fn text(self) -> LogLine {
-    "the link {@path} can't be followed within the library: {@cause}"
-  }
-}
-
-fn follow_link(root: Path, path: Str) -> Sight {
-  stat = io.stat(path_in(root, path)) catch cause { fail StrayLink { path, cause } }
-  Sight { is_link: true, stat }
-}
-
-fn path_in(root: Path, path: Str) -> Path {
-  root.inside(path) else panic("a Folder refuses a path that isn't plain")
 }

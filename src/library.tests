@@ -1,5 +1,6 @@
 import file_details { make_hard_link, make_pipe, make_symlink }
 import system { FakeDisk }
+import ./links { StrayLink }
 import ./samples { record_of }
 
 fn disk_with_library() -> FakeDisk {

@@ -1,6 +1,6 @@
 // The checks that `steps` makes, by the saved instructions and the disk alone.
 import io
-import ./library
+import ./links
 import ./plan { Rebuild }
 
 // Says what has come in the way of these steps since they were saved. A path that can't be checked
@@ -21,7 +21,7 @@ pub fn warnings(
   }
 
   for step in rebuild.steps {
-    found = library.stat_through_links(root, folder, step.output) catch e {
+    found = links.stat_through_links(root, folder, step.output) catch e {
       lines.push("can't be checked: {e}")
       continue
     }
@@ -39,7 +39,7 @@ fn source_obstacle(
   source: Str,
   digest_of: fn(Str) -> Text? fails io.Error,
 ) -> LogLine? {
-  found = library.stat_through_links(root, folder, source)
+  found = links.stat_through_links(root, folder, source)
   if found?.kind != :file { return "need {source}, which is missing" }
 
   saved = try rebuild.fingerprint_of(source)

@@ -1,6 +1,7 @@
 // What stands in the way of redoing a spoiled file, and what follows if it has to stay.
 import io
 import ./bars { Barred, Unmovable }
+import ./digests { digest_through_links }
 import ./folders { folders_above }
 import ./instructions { Instructions, paths_in_use }
 import ./library { Survey }
@@ -82,7 +83,7 @@ fn still_needed(
 // Any file will do if no digest is `expected`. `digests` has those that were read before.
 fn has_digest(root: Path, path: Str, expected: Text?, edit digests: Map<Text, Text>) -> Bool {
   expected is none
-    or expected == digests.get_or_insert_by(path, () => library.digest_through_links(root, path))
+    or expected == digests.get_or_insert_by(path, () => digest_through_links(root, path))
 }
 
 // Each of `sources` is a removed file, and a spoiled source that differs from its dropped digest.

@@ -2,7 +2,8 @@
 import io
 import ./folders { Blocked, folders_above, has_folders_above, was_seen_unnested }
 import ./instructions { Instructions, is_saved_as }
-import ./library { Survey, was_seen_as }
+import ./library { Survey }
+import ./links { was_seen_as }
 import ./plan { Plan, Rebuild, is_output_in, is_source_in, outputs_in, sources_in }
 import ./reading { RecordFile }
 import ./record { Record }
