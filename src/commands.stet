@@ -1,7 +1,7 @@
 // Each command reads its files, does its work, and returns what to print.
 import io
 import ./bars
-import ./digests { digest_through_links }
+import ./digests { Comparer }
 import ./folders
 import ./inspection { Findings, inspect, look_again }
 import ./instructions { Instructions, paths_in_use }
@@ -230,17 +230,14 @@ pub fn show_steps(root: Path, files: [Text]) -> Text {
   saved = instructions.load(folder)
   if files.is_empty() and saved.files.is_empty() { return "There are no removed files.\n" }
 
-  var sections = List<Text>(), digests = Map<Text, Text>()
+  // Reading every source of a large library would take hours.
+  var comparer = Comparer(root, reads_files: not files.is_empty())
+  var sections = List<Text>()
   for path in if files.is_empty() { saved.files.keys() } else { copy files } {
     rebuild = saved.files.get(path) else fail Refusal { message: "there are no steps for {path}" }
 
     // The steps are printed whatever is amiss, since they may be the only way to get the file.
-    warnings = obstacles.warnings(root, folder, rebuild, source => {
-      // Reading every source of a large library would take hours.
-      if files.is_empty() { return none }
-      digests.get_or_insert_by(source, () => digest_through_links(root, source))
-    })
-
+    warnings = obstacles.warnings(root, folder, rebuild, edit comparer)
     for warning in warnings { Log.line("pruner: warning: the steps for {path} {warning}") }
     sections.push(report.steps(path, rebuild))
   }

@@ -1,7 +1,7 @@
 // What `remake` has to find out from the disk. Digests are slow, so it reads as little as it can.
 import io
 import ./bars { Barred }
-import ./digests { digest_through_links }
+import ./digests { Comparer }
 import ./folders { blocked_files }
 import ./instructions { Instructions }
 import ./library { Disturbed, Survey }
@@ -39,8 +39,9 @@ pub fn inspect(
   }
 
   // Where a file is barred twice, the reason that a missing one would have comes first.
+  var comparer = Comparer(root)
   var barred = bars.edited_or_stranded(record, survey, earlier)
-  for path, why in redo.unmovable(root, folder, record, survey, earlier, wanted) {
+  for path, why in redo.unmovable(folder, record, survey, earlier, wanted, edit comparer) {
     if not barred.has(path) { barred[path] = :unmovable(why) }
   }
 
@@ -55,11 +56,11 @@ pub fn inspect(
   }
 
   bars.add_blocked(edit barred, blocked_files(folder, to_make))
-  var digests = Map<Text, Text>(), spoiled_sources = List<(Text, Text)>()
+  var spoiled_sources = List<(Text, Text)>()
   for path in to_make {
     if barred.has(path) { continue }
     for saved in earlier.files.get(path)?.fingerprints else continue {
-      if not differs_unrecorded(root, record, survey, saved, edit digests) { continue }
+      if not differs_unrecorded(record, survey, saved, edit comparer) { continue }
       if survey.is_spoiled(saved.path) {
         spoiled_sources.push((path, saved.path))
       } else {
@@ -74,22 +75,17 @@ pub fn inspect(
 }
 
 // The record has dropped this file's digest, and what's at its path doesn't have the saved one.
-// `digests` has those that were read before, since many files may share a source.
 fn differs_unrecorded(
-  root: Path,
   record: Record,
   survey: Survey,
   saved: Fingerprint,
-  edit digests: Map<Text, Text>,
+  edit comparer: Comparer,
 ) -> Bool {
   recorded = record.files.get(saved.path) else return false
   found = survey.stats.get(saved.path) else return false
   if saved.sha256 is none or recorded.sha256 is not none or found.kind is not :file { return false }
 
-  found.size != saved.bytes
-    or saved.has_other_digest(
-      digests.get_or_insert_by(saved.path, () => digest_through_links(root, saved.path))
-    )
+  not comparer.matches(saved, found)
 }
 
 // Reading digests may take hours, in which a host that doesn't take the lock may write anywhere.

@@ -2,7 +2,7 @@
 import io
 import json { Json }
 import ./library { Survey }
-import ./plan { Fingerprint, Plan, Rebuild, outputs_in, sources_in }
+import ./plan { Fingerprint, Plan, Rebuild, fingerprint_in, outputs_in, sources_in }
 import ./record { Record, instructions_name }
 
 pub data Instructions { files: Map<Text, Rebuild> }
@@ -129,11 +129,6 @@ fn Instructions.fingerprinted(
 
   original = if gone is some(saved) { saved.original } else { fingerprint_in(record, path) }
   Rebuild { ..rebuild, fingerprints, original }
-}
-
-fn fingerprint_in(record: Record, path: Text) -> Fingerprint {
-  file = record.files.get(path) else panic("a checked plan only names recorded files")
-  Fingerprint { path, bytes: file.bytes, sha256: file.sha256 }
 }
 
 // The paths that the record or the instructions name, and that of the instructions themselves.

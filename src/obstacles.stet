@@ -1,19 +1,21 @@
 // The checks that `steps` makes, by the saved instructions and the disk alone.
 import io
+import ./digests { Comparer }
 import ./links
 import ./plan { Rebuild }
 
 // Says what has come in the way of these steps since they were saved. A path that can't be checked
-// hides nothing about the others.
+// hides nothing about the others. Only sources are compared, since anything at the path of a file
+// on the way gets a warning already.
 pub fn warnings(
   root: Path,
   folder: io.Folder,
   rebuild: Rebuild,
-  digest_of: fn(Str) -> Text? fails io.Error,
+  edit comparer: Comparer,
 ) -> List<LogLine> {
   var lines = List<LogLine>()
   for source in rebuild.sources {
-    line = source_obstacle(root, folder, rebuild, source, digest_of) catch e {
+    line = source_obstacle(root, folder, rebuild, source, edit comparer) catch e {
       "can't be checked: {e}"
     }
 
@@ -37,13 +39,11 @@ fn source_obstacle(
   folder: io.Folder,
   rebuild: Rebuild,
   source: Str,
-  digest_of: fn(Str) -> Text? fails io.Error,
+  edit comparer: Comparer,
 ) -> LogLine? {
   found = links.stat_through_links(root, folder, source)
   if found?.kind != :file { return "need {source}, which is missing" }
 
   saved = try rebuild.fingerprint_of(source)
-  has_changed = found?.size != saved.bytes
-    or (saved.sha256 is not none and saved.has_other_digest(digest_of(source)))
-  if has_changed { "need {source}, which has changed" } else { none }
+  if comparer.matches(saved, try found) { none } else { "need {source}, which has changed" }
 }

@@ -24,8 +24,13 @@ pub data Plan {
 pub Rebuild is Json { omits_defaults = true }
 pub Plan is Json { limit as "limit_seconds" }
 
+pub fn fingerprint_in(record: Record, path: Text) -> Fingerprint {
+  file = record.files.get(path) else panic("only a recorded file is fingerprinted")
+  Fingerprint { path, bytes: file.bytes, sha256: file.sha256 }
+}
+
 // Only two digests can differ, since neither the record nor the instructions have to give one.
-pub fn Fingerprint.has_other_digest(self, digest: Text?) -> Bool {
+fn Fingerprint.has_other_digest(self, digest: Text?) -> Bool {
   @sha256 is some(saved) and digest is some(now) and saved != now
 }
 

@@ -1,28 +1,32 @@
 // What stands in the way of redoing a spoiled file, and what follows if it has to stay.
 import io
 import ./bars { Barred, Unmovable }
-import ./digests { digest_through_links }
+import ./digests { Comparer }
 import ./folders { folders_above }
 import ./instructions { Instructions, paths_in_use }
 import ./library { Survey }
+import ./plan { Fingerprint, fingerprint_in }
 import ./record { Record }
 import ./ways
 import ./worklist { old_name }
 
 // The wanted files that are spoiled, and mustn't be renamed.
 pub fn unmovable(
-  root: Path,
   folder: io.Folder,
   record: Record,
   survey: Survey,
   earlier: Instructions,
   wanted: [Text],
+  edit comparer: Comparer,
 ) -> Map<Text, Unmovable> {
   spoiled = wanted.filter(path => survey.is_spoiled(path))
   if spoiled.is_empty() { return Map() }
 
   var reasons = without_free_names(folder, record, earlier, spoiled)
-  for path, why in still_needed(root, record, survey, earlier, spoiled) { reasons[path] = why }
+  for path, why in still_needed(record, survey, earlier, spoiled, edit comparer) {
+    reasons[path] = why
+  }
+
   reasons
 }
 
@@ -55,24 +59,24 @@ fn name_obstacle(folder: io.Folder, in_use: Set<Text>, name: Text) -> Unmovable?
 // The `spoiled` files that saved steps still need. The record has moved on to another take, so the
 // file that it would be replaced by couldn't bring back what was removed.
 fn still_needed(
-  root: Path,
   record: Record,
   survey: Survey,
   earlier: Instructions,
   spoiled: [Text],
+  edit comparer: Comparer,
 ) -> Map<Text, Unmovable> {
-  var reasons = Map<Text, Unmovable>(), digests = Map<Text, Text>()
+  var reasons = Map<Text, Unmovable>()
   candidates = Set.of(spoiled)
   for path, rebuild in earlier.files {
     for source in rebuild.replaced_inputs(record) {
       saved = rebuild.fingerprint_of(source) else panic("a replaced source has a fingerprint")
-      if not candidates.has(source) or survey.stats.get(source)?.size != saved.bytes { continue }
-      if not has_digest(root, source, saved.sha256, edit digests) { continue }
+      if not candidates.has(source) or not is_on_disk(survey, saved, edit comparer) { continue }
 
-      // A file that has been made from the new take needs its steps no longer.
+      // A file that has been made from the new take needs its steps no longer. The survey may only
+      // have compared its size.
       is_remade = survey.is_intact(path)
         and not rebuild.is_old_take(record)
-        and has_digest(root, path, record.files.get(path)?.sha256, edit digests)
+        and is_on_disk(survey, fingerprint_in(record, path), edit comparer)
       if not is_remade { reasons[source] = :needed_by(path) }
     }
   }
@@ -80,10 +84,9 @@ fn still_needed(
   reasons
 }
 
-// Any file will do if no digest is `expected`. `digests` has those that were read before.
-fn has_digest(root: Path, path: Str, expected: Text?, edit digests: Map<Text, Text>) -> Bool {
-  expected is none
-    or expected == digests.get_or_insert_by(path, () => digest_through_links(root, path))
+fn is_on_disk(survey: Survey, print: Fingerprint, edit comparer: Comparer) -> Bool {
+  found = survey.stats.get(print.path) else panic("a spoiled or intact file was found")
+  comparer.matches(print, found)
 }
 
 // Each of `sources` is a removed file, and a spoiled source that differs from its dropped digest.
