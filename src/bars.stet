@@ -17,7 +17,8 @@ pub type Unmovable = name_taken(Text) | name_in_use(Text) | name_too_long(Text) 
 
 pub type Barred = Map<Text, Bar>
 
-// The bars that the record and the instructions show, which are the same for every command.
+// The bars that the record and the instructions show, which are the same for every command. Only
+// `remake` finds more by reading files, in dropped_digests.stet and redo.stet.
 pub fn edited_or_stranded(record: Record, survey: Survey, earlier: Instructions) -> Barred {
   var barred = Barred()
   for path in record.edited_files() { barred[path] = :edited }

@@ -2,11 +2,12 @@
 import io
 import ./bars { Barred }
 import ./digests { Comparer }
+import ./dropped_digests
 import ./folders { blocked_files }
 import ./instructions { Instructions }
 import ./library { Disturbed, Survey }
 import ./links { was_seen_as }
-import ./plan { Fingerprint, sources_in }
+import ./plan { sources_in }
 import ./record { Record }
 import ./redo
 import ./ways
@@ -56,36 +57,8 @@ pub fn inspect(
   }
 
   bars.add_blocked(edit barred, blocked_files(folder, to_make))
-  var spoiled_sources = List<(Text, Text)>()
-  for path in to_make {
-    if barred.has(path) { continue }
-    for saved in earlier.files.get(path)?.fingerprints else continue {
-      if not differs_unrecorded(record, survey, saved, edit comparer) { continue }
-      if survey.is_spoiled(saved.path) {
-        spoiled_sources.push((path, saved.path))
-      } else {
-        barred[path] = :stranded(saved.path)
-        break
-      }
-    }
-  }
-
-  redo.strand_unless_redone(record, survey, earlier, wanted, spoiled_sources, edit barred)
+  dropped_digests.strand(record, survey, earlier, wanted, to_make, edit comparer, edit barred)
   Findings { survey, barred }
-}
-
-// The record has dropped this file's digest, and what's at its path doesn't have the saved one.
-fn differs_unrecorded(
-  record: Record,
-  survey: Survey,
-  saved: Fingerprint,
-  edit comparer: Comparer,
-) -> Bool {
-  recorded = record.files.get(saved.path) else return false
-  found = survey.stats.get(saved.path) else return false
-  if saved.sha256 is none or recorded.sha256 is not none or found.kind is not :file { return false }
-
-  not comparer.matches(saved, found)
 }
 
 // Reading digests may take hours, in which a host that doesn't take the lock may write anywhere.

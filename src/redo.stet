@@ -1,13 +1,12 @@
-// What stands in the way of redoing a spoiled file, and what follows if it has to stay.
+// What stands in the way of redoing a spoiled file.
 import io
-import ./bars { Barred, Unmovable }
+import ./bars { Unmovable }
 import ./digests { Comparer }
 import ./folders { folders_above }
 import ./instructions { Instructions, paths_in_use }
 import ./library { Survey }
 import ./plan { Fingerprint, fingerprint_in }
 import ./record { Record }
-import ./ways
 import ./worklist { old_name }
 
 // The wanted files that are spoiled, and mustn't be renamed.
@@ -87,26 +86,4 @@ fn still_needed(
 fn is_on_disk(survey: Survey, print: Fingerprint, edit comparer: Comparer) -> Bool {
   found = survey.stats.get(print.path) else panic("a spoiled or intact file was found")
   comparer.matches(print, found)
-}
-
-// Each of `sources` is a removed file, and a spoiled source that differs from its dropped digest.
-// That strands nothing if the source is redone. But stranding one file may stop another redo.
-pub fn strand_unless_redone(
-  record: Record,
-  survey: Survey,
-  earlier: Instructions,
-  wanted: [Text],
-  sources: [(Text, Text)],
-  edit barred: Barred,
-) {
-  var is_settled = sources.is_empty()
-  while not is_settled {
-    is_settled = true
-    lost = ways.choose(record, survey, earlier, barred, wanted).lost
-    for (path, source) in sources {
-      if barred.has(path) or not lost.has(source) { continue }
-      barred[path] = :stranded(source)
-      is_settled = false
-    }
-  }
 }
