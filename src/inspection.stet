@@ -5,7 +5,8 @@ import ./digests { Comparer }
 import ./dropped_digests
 import ./folders { blocked_files }
 import ./instructions { Instructions }
-import ./library { Disturbed, Survey }
+import ./last_looks { Disturbed, confirm_unchanged }
+import ./library { Survey }
 import ./links { was_seen_as }
 import ./plan { sources_in }
 import ./record { Record }
@@ -68,15 +69,15 @@ pub fn look_again(folder: io.Folder, survey: Survey, promised: [Text], list: Wor
   }
 
   for path in promised {
-    if survey.is_intact(path) { survey.confirm(folder, path) }
+    if survey.is_intact(path) { confirm_unchanged(survey, folder, path) }
   }
 
   for step in list.steps {
     for input in step.recipe.inputs {
-      if survey.is_intact(input) { survey.confirm(folder, input) }
+      if survey.is_intact(input) { confirm_unchanged(survey, folder, input) }
     }
 
-    if step.rename_to is not none { survey.confirm(folder, step.recipe.output) }
+    if step.rename_to is not none { confirm_unchanged(survey, folder, step.recipe.output) }
     vacant = step.rename_to else step.recipe.output
     if folder.stat(vacant) is not none { fail Disturbed { path: vacant } }
   }

@@ -1,7 +1,6 @@
 // What the library folder really holds, set against the record.
 import io
 import ./digests { digest_of }
-import ./folders { blocked_files, was_seen_unblocked }
 import ./links { look_at, was_seen_as }
 import ./record { Record, Recorded }
 
@@ -24,71 +23,6 @@ pub fn Survey.is_spoiled(self, path: Str) -> Bool { @states.get(path) == :spoile
 
 // Nothing is at its path, or nothing will be once the spoiled file has been renamed.
 pub fn Survey.has_room_for(self, path: Str) -> Bool { @is_missing(path) or @is_spoiled(path) }
-
-pub data Disturbed { path: Text }
-
-pub Disturbed is Shown {
-  fn text(self) -> LogLine { "stopped early, because {@path} changed during the run" }
-}
-
-// Reading a large library takes hours, so look again just before relying on a file.
-pub fn Survey.confirm(self, folder: io.Folder, path: Str) {
-  claim if succeeds { was_seen_as(folder, path, @stats.get(path)) }
-
-  if folder.stat(path) != @stats.get(path) { fail Disturbed { path } }
-}
-
-// If the survey found the file missing, nothing has come to be at its path or in its folders' way.
-pub spec fn Survey.was_seen_with_room(self, folder: io.Folder, path: Text) -> Bool {
-  if @states.get(path) == :missing {
-    was_seen_as(folder, path, none) and was_seen_unblocked(folder, path)
-  }
-}
-
-// Looks again at the places where steps would have to make these files.
-pub fn Survey.confirm_room(self, folder: io.Folder, outputs: [Text]) {
-  claim if succeeds {
-    every path in outputs { @was_seen_with_room(folder, path) }
-  }
-
-  missing = outputs.filter(path => @is_missing(path))
-  if missing.is_empty() { return }
-
-  blocked = blocked_files(folder, missing)
-  for path in missing {
-    if blocked.get(path) is some(other) { fail Disturbed { path: other } }
-    if folder.stat(path) is not none { fail Disturbed { path } }
-  }
-}
-
-// The path was looked at, and led to none of these files.
-pub spec fn Survey.was_seen_apart(self, path: Text, files: [Text]) -> Bool {
-  any look_at(_, _, name) returned seen {
-    name == path and every file in files { not are_one_file(seen.stat, @stats.get(file)) }
-  }
-}
-
-// Since the survey, a path that stays may have been linked to a file that's going.
-pub fn Survey.confirm_apart(self, root: Path, folder: io.Folder, staying: [Text], going: [Text]) {
-  claim if succeeds {
-    every path in staying { @was_seen_apart(path, going) }
-  }
-
-  var identities = Set<(Int, Int)>()
-  for path in going {
-    if @stats.get(path) is some(stat) { identities.add((stat.device, stat.inode)) }
-  }
-
-  for done, path in staying {
-    invariant every other in staying[..done] { @was_seen_apart(other, going) }
-    invariant every file in going {
-      if @stats.get(file) is some(stat) { identities.has((stat.device, stat.inode)) }
-    }
-
-    found = look_at(root, folder, path).stat else continue
-    if identities.has((found.device, found.inode)) { fail Disturbed { path } }
-  }
-}
 
 // `folder` is `root`, opened. `old_sources` are the paths that earlier runs' instructions need.
 pub fn take_survey(
@@ -291,7 +225,7 @@ spec fn differs(path: Text, found: io.Stat?, recorded: Recorded) -> Bool {
         and any digest_of(_, name) returned actual { name == path and actual != digest }))
 }
 
-spec fn are_one_file(a: io.Stat?, b: io.Stat?) -> Bool {
+pub spec fn are_one_file(a: io.Stat?, b: io.Stat?) -> Bool {
   a is some(one) and b is some(other) and one.device == other.device and one.inode == other.inode
 }
 

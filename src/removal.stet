@@ -2,6 +2,9 @@
 import io
 import ./folders { Blocked, folders_above, has_folders_above, was_seen_unnested }
 import ./instructions { Instructions, is_saved_as }
+import ./last_looks {
+  confirm_apart, confirm_room, confirm_unchanged, was_seen_apart, was_seen_with_room,
+}
 import ./library { Survey }
 import ./links { was_seen_as }
 import ./plan { Plan, Rebuild, is_output_in, is_source_in, outputs_in, sources_in }
@@ -97,14 +100,16 @@ pub fn carry_out(
   // Nothing has come in the way of their steps.
   claim before instructions.save(_, _) {
     every path: Text {
-      if is_made_in(plan, path) { survey.was_seen_with_room(folder, path) }
+      if is_made_in(plan, path) { was_seen_with_room(survey, folder, path) }
     }
   }
 
   // No path that stays has come to lead to one of the plan's files.
   claim before instructions.save(_, _) {
     every path: Text {
-      if is_staying(record, earlier, plan, path) { survey.was_seen_apart(path, plan.remove.keys()) }
+      if is_staying(record, earlier, plan, path) {
+        was_seen_apart(survey, path, plan.remove.keys())
+      }
     }
   }
 
@@ -144,17 +149,17 @@ pub fn carry_out(
   sync_with_folders(folder, needed)
   stays = staying(record, earlier, plan)
   folders.refuse_inner_libraries(root, folder, stays + plan.remove.keys())
-  survey.confirm_apart(root, folder, stays, plan.remove.keys())
+  confirm_apart(survey, root, folder, stays, plan.remove.keys())
 
   // Saving gives up earlier steps, so what takes their place has to be there still.
   for done, path in needed {
     // Stating this saves the prover a long search.
     invariant every other in needed[..done] { was_seen_as(folder, other, survey.stats.get(other)) }
 
-    survey.confirm(folder, path)
+    confirm_unchanged(survey, folder, path)
   }
 
-  survey.confirm_room(folder, made_in(plan))
+  confirm_room(survey, folder, made_in(plan))
   record_file.confirm()
   instructions.save(folder, earlier.after(record, survey, plan))
 
@@ -190,7 +195,7 @@ fn remove_file(
 
   // So are the places where its steps would make missing files.
   claim before io.Folder.remove(_, _, _) {
-    every step in rebuild.steps { survey.was_seen_with_room(folder, step.output) }
+    every step in rebuild.steps { was_seen_with_room(survey, folder, step.output) }
   }
 
   // So are the folders above it, where another run may have left instructions that need it.
@@ -198,10 +203,10 @@ fn remove_file(
 
   _locks = folders.lock_folders_above(folder, path)
   folders.refuse_inner_libraries(root, folder, [path])
-  survey.confirm_room(folder, rebuild.steps.map(step => step.output))
-  for source in rebuild.sources { survey.confirm(folder, source) }
+  confirm_room(survey, folder, rebuild.steps.map(step => step.output))
+  for source in rebuild.sources { confirm_unchanged(survey, folder, source) }
   record_file.confirm()
-  survey.confirm(folder, path)
+  confirm_unchanged(survey, folder, path)
   folder.remove(path, durable: false)
 }
 
