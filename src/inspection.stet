@@ -6,6 +6,9 @@ import ./dropped_digests
 import ./folders { blocked_files }
 import ./instructions { Instructions }
 import ./last_looks { Disturbed, confirm_unchanged }
+import ./lazy_survey {
+  is_fair, is_truthful, mark_if_spoiled, read_digest, spoils_only, take_lazy_survey,
+}
 import ./library { Survey }
 import ./links { was_seen_as }
 import ./plan { sources_in }
@@ -25,25 +28,27 @@ pub fn inspect(
   wanted: [Text],
   may_redo: Bool,
 ) -> Findings {
-  claim if succeeds { result.survey.is_truthful(record) }
-  claim if succeeds { result.survey.is_fair(record) }
+  claim if succeeds { is_truthful(result.survey, record) }
+  claim if succeeds { is_fair(result.survey, record) }
   claim if succeeds {
-    result.survey.spoils_only(wanted) and (may_redo or result.survey.spoils_only([]))
+    spoils_only(result.survey, wanted) and (may_redo or spoils_only(result.survey, []))
   }
 
-  var survey = library.take_quick_survey(root, folder, record, sources_in(earlier.files))
+  var survey = take_lazy_survey(root, folder, record, sources_in(earlier.files))
   if may_redo {
     for path in wanted {
-      invariant survey.is_truthful(record) and survey.is_fair(record) and survey.spoils_only(wanted)
+      invariant is_truthful(survey, record)
+        and is_fair(survey, record)
+        and spoils_only(survey, wanted)
 
-      survey.mark_if_spoiled(folder, record, path)
+      mark_if_spoiled(edit survey, folder, record, path)
     }
   }
 
-  // Where a file is barred twice, the reason that a missing one would have comes first.
   var comparer = Comparer(root)
   var barred = bars.edited_or_stranded(record, survey, earlier)
   for path, why in redo.unmovable(folder, record, survey, earlier, wanted, edit comparer) {
+    // Where a file is barred twice, the reason that a missing one would have comes first.
     if not barred.has(path) { barred[path] = :unmovable(why) }
   }
 
@@ -51,10 +56,10 @@ pub fn inspect(
   involved = ways.files_involved(record, survey, barred, wanted)
   to_make = involved.filter(path => survey.has_room_for(path))
   for path in involved {
-    invariant survey.is_truthful(record) and survey.is_fair(record)
-    invariant survey.spoils_only(wanted) and (may_redo or survey.spoils_only([]))
+    invariant is_truthful(survey, record) and is_fair(survey, record)
+    invariant spoils_only(survey, wanted) and (may_redo or spoils_only(survey, []))
 
-    survey.read_digest(folder, record, path)
+    read_digest(edit survey, folder, record, path)
   }
 
   bars.add_blocked(edit barred, blocked_files(folder, to_make))

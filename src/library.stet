@@ -1,4 +1,5 @@
-// What the library folder really holds, set against the record.
+// What the library folder really holds, set against the record. `plan` and `apply` take this full
+// survey, and `remake` builds on it in lazy_survey.stet.
 import io
 import ./digests { digest_of }
 import ./links { look_at, was_seen_as }
@@ -102,18 +103,6 @@ pub fn take_survey(
   Survey { states, stats }
 }
 
-// Each intact file has its recorded size, and its recorded digest too unless it's unread.
-pub spec fn Survey.is_truthful(self, record: Record) -> Bool {
-  every path, state in @states {
-    if state == :intact {
-      record.files.get(path) is some(recorded) and matches_record(path, @stats.get(path), Recorded {
-        ..recorded,
-        sha256: if @unread.has(path) { none } else { recorded.sha256 },
-      })
-    }
-  }
-}
-
 spec fn are_rightly_changed(
   states: Map<Text, State>,
   stats: Map<Text, io.Stat>,
@@ -125,95 +114,14 @@ spec fn are_rightly_changed(
   }
 }
 
-// No sound file is blamed: a changed or spoiled one differs from the record, and a spoiled one is a
-// regular file. Only an intact file with a digest is waiting to be read.
-pub spec fn Survey.is_fair(self, record: Record) -> Bool {
-  (every path, state in @states {
-    (if state is :changed | :spoiled { differs_from_record(record, path, @stats.get(path)) })
-      and if state == :spoiled { @stats.get(path)?.kind == :file }
-  })
-    and every path in @unread {
-      @is_intact(path) and @stats.has(path) and record.files.get(path)?.sha256 is not none
-    }
-}
-
-pub spec fn Survey.spoils_only(self, paths: [Text]) -> Bool {
-  every path, state in @states {
-    if state == :spoiled { paths.has(path) }
-  }
-}
-
-// Reads no file, so a file with a digest can't be relied on until `read_digest` has compared it.
-pub fn take_quick_survey(
-  root: Path,
-  folder: io.Folder,
-  record: Record,
-  old_sources: Set<Text>,
-) -> Survey {
-  claim if succeeds { result.is_truthful(record) }
-  claim if succeeds { result.is_fair(record) and result.spoils_only([]) }
-
-  sizes = Record {
-    files: without_digests(record.files),
-    recipes: [],
-    available_tools: [],
-    feeds: [],
-  }
-
-  survey = take_survey(root, folder, sizes, old_sources)
-  Survey { ..survey, unread: with_digests(record.files, survey) }
-}
-
-fn without_digests(files: Map<Text, Recorded>) -> Map<Text, Recorded> {
-  claim every path, file in result { files.get(path)?.bytes == file.bytes }
-  claim every _, file in result { file.sha256 is none }
-
-  var sizes = Map<Text, Recorded>()
-  for path, file in files { sizes[path] = Recorded { bytes: file.bytes } }
-  sizes
-}
-
-// The intact files that have a digest.
-fn with_digests(files: Map<Text, Recorded>, survey: Survey) -> Set<Text> {
-  claim every path, file in files {
-    if file.sha256 is not none and survey.is_intact(path) { result.has(path) }
-  }
-
-  claim every path in result {
-    survey.is_intact(path) and files.get(path)?.sha256 is not none
-  }
-
-  var paths = Set<Text>()
-  for path, file in files {
-    if file.sha256 is not none and survey.is_intact(path) { paths.add(path) }
-  }
-
-  paths
-}
-
-pub fn Survey.read_digest(edit self, folder: io.Folder, record: Record, path: Str) {
-  claim if (old self).is_truthful(record) { @is_truthful(record) }
-
-  if not @unread.has(path) { return }
-
-  if record.files.get(path)?.sha256 != digest_of(folder, path) { @states[path] = :changed }
-  _ = @unread.swap_remove(path)
-}
-
-// Counts a regular file as spoiled if it doesn't match the record, by its size or its digest.
-pub fn Survey.mark_if_spoiled(edit self, folder: io.Folder, record: Record, path: Str) {
-  @read_digest(folder, record, path)
-  if @states.get(path) == :changed and @stats.get(path)?.kind == :file { @states[path] = :spoiled }
-}
-
-spec fn matches_record(path: Text, found: io.Stat?, recorded: Recorded) -> Bool {
+pub spec fn matches_record(path: Text, found: io.Stat?, recorded: Recorded) -> Bool {
   (found is some(stat) and stat.kind == :file and stat.size == recorded.bytes)
     and if recorded.sha256 is some(digest) {
       any digest_of(_, name) returned actual { name == path and actual == digest }
     }
 }
 
-spec fn differs_from_record(record: Record, path: Text, found: io.Stat?) -> Bool {
+pub spec fn differs_from_record(record: Record, path: Text, found: io.Stat?) -> Bool {
   record.files.get(path) is some(recorded) and differs(path, found, recorded)
 }
 
