@@ -24,7 +24,7 @@ pub fn Instructions.stranded_files(self, record: Record, survey: Survey) -> Map<
   var stranded = Map<Text, Text>()
   for path, rebuild in @files {
     if survey.is_intact(path) { continue }
-    if rebuild.replaced_inputs(record).first() is some(replaced) { stranded[path] = replaced }
+    if rebuild.replaced_files(record).first() is some(replaced) { stranded[path] = replaced }
   }
 
   stranded
@@ -44,7 +44,7 @@ pub fn Instructions.held_files(self, record: Record, survey: Survey) -> Set<Text
 
   var held = Set<Text>()
   for path, rebuild in @files {
-    if survey.is_intact(path) and rebuild.is_old_take(record) { held.add(path) }
+    if survey.is_intact(path) and rebuild.is_held_if_back(record) { held.add(path) }
   }
 
   held

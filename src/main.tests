@@ -117,8 +117,8 @@ pub fn digest_warning(count: Int) -> Text {
     + "so a hand edit that keeps a file's size would be lost\n"
 }
 
-pub fn changed_warning(path: Str, source: Str) -> Text {
-  "pruner: warning: the steps for {path} need {source}, which has changed\n"
+pub fn changed_warning(path: Str, replaced: Str) -> Text {
+  "pruner: warning: the steps for {path} need {replaced}, which has changed\n"
 }
 
 pub const nothing_to_remove = "Nothing can be removed within a limit of 1h.\n"

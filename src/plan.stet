@@ -47,19 +47,20 @@ fn Fingerprint.differs_from(self, record: Record) -> Bool {
   record.files.get(@path) is some(file) and (file.bytes != @bytes or @has_other_digest(file.sha256))
 }
 
-pub fn Rebuild.replaced_inputs(self, record: Record) -> List<Text> {
+// The sources, and the files made on the way, for which the record now has another take.
+pub fn Rebuild.replaced_files(self, record: Record) -> List<Text> {
   claim result.is_empty() == not any print in @fingerprints { print.is_replaced(record) }
 
   @fingerprints.filter(print => print.differs_from(record)).map(print => print.path)
 }
 
 // What the file was made from has been replaced, and nothing shows that the file itself has.
-pub fn Rebuild.is_old_take(self, record: Record) -> Bool {
+pub fn Rebuild.is_held_if_back(self, record: Record) -> Bool {
   claim result
     == ((any print in @fingerprints { print.is_replaced(record) })
       and not (@original is some(own) and own.is_replaced(record)))
 
-  not @replaced_inputs(record).is_empty()
+  not @replaced_files(record).is_empty()
     and not (@original is some(own) and own.differs_from(record))
 }
 
@@ -74,8 +75,8 @@ pub fn Rebuild.files_on_way_to(self, path: Text) -> List<Text> {
   @sources + @steps.map(step => step.output).filter(output => output != path)
 }
 
-pub fn Rebuild.fingerprint_of(self, source: Str) -> read Fingerprint? {
-  @fingerprints.first_where(print => print.path == source)
+pub fn Rebuild.fingerprint_of(self, path: Str) -> read Fingerprint? {
+  @fingerprints.first_where(print => print.path == path)
 }
 
 pub fn Rebuild.has_same_steps(self, other: Rebuild) -> Bool {

@@ -67,16 +67,17 @@ fn still_needed(
   var reasons = Map<Text, Unmovable>()
   candidates = Set.of(spoiled)
   for path, rebuild in earlier.files {
-    for source in rebuild.replaced_inputs(record) {
-      saved = rebuild.fingerprint_of(source) else panic("a replaced source has a fingerprint")
-      if not candidates.has(source) or not is_on_disk(survey, saved, edit comparer) { continue }
+    for replaced in rebuild.replaced_files(record) {
+      saved = rebuild.fingerprint_of(replaced) else panic("a replaced file has a fingerprint")
+      is_old_take = candidates.has(replaced) and is_on_disk(survey, saved, edit comparer)
+      if not is_old_take { continue }
 
       // A file that has been made from the new take needs its steps no longer. The survey may only
       // have compared its size.
       is_remade = survey.is_intact(path)
-        and not rebuild.is_old_take(record)
+        and not rebuild.is_held_if_back(record)
         and is_on_disk(survey, fingerprint_in(record, path), edit comparer)
-      if not is_remade { reasons[source] = :needed_by(path) }
+      if not is_remade { reasons[replaced] = :needed_by(path) }
     }
   }
 

@@ -52,7 +52,7 @@ pub fn carry_out(
       }
   }
 
-  // A file that's back doesn't go again while the record shows that it's from an old take.
+  // A file that's back doesn't go again while it's held.
   claim before io.Folder.remove(_, path, _) { not earlier.is_held(record, survey, path) }
 
   // The instructions say what it was when it went, so that a later run can tell.

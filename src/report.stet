@@ -136,8 +136,8 @@ pub fn warnings(
   edited = record.edited_files()
   for path, rebuild in earlier.files {
     if survey.is_intact(path) or not record.files.has(path) { continue }
-    for source in rebuild.replaced_inputs(record) {
-      lines.push("the steps for {path} need {source}, which has changed")
+    for replaced in rebuild.replaced_files(record) {
+      lines.push("the steps for {path} need {replaced}, which has changed")
     }
 
     if not survey.is_missing(path) or plan.revise.has(path) { continue }

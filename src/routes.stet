@@ -35,9 +35,9 @@ pub fn Routes.has_route(self, file: Size) -> Bool { @nodes[file].route is not no
 
 // Finds routes for these files, which aren't kept. No other file's route may pass through them.
 //
-// This is Dijkstra's search, in which a rule is on offer once all its inputs are at hand. So a loop
-// can only be entered from a kept file. Each file takes its quickest offer, which may miss a route
-// that would be quicker overall by sharing steps. Finding that one is NP-hard.
+// This is Dijkstra's search, in which a rule is on offer once each input is kept or has a route. So
+// a loop can only be entered from a kept file. Each file takes its quickest offer, which may miss a
+// route that would be quicker overall by sharing steps. Finding that one is NP-hard.
 pub fn Routes.find_routes(edit self, files: [Size]) {
   for file in files {
     @nodes[file].route = none
@@ -67,7 +67,8 @@ fn Routes.add_offers(self, rules: [Size], edit offers: Heap<Route>) {
   }
 }
 
-// Returns none if an input isn't at hand, or if the route would take longer than the limit.
+// Returns none if an input isn't kept and has no route, or if this would take longer than the
+// limit.
 fn Routes.route_by(self, rule: Size) -> Route? {
   var needed = List<Route>()
   for input in @rules[rule].inputs {

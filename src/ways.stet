@@ -30,7 +30,7 @@ pub fn choose(
     if by_saved.can_make(only) { steps = quicker(steps, by_saved.steps_to(goals)) }
   }
 
-  lost = files_behind(recipes, wanted).filter(path => not is_at_hand(survey, planner, path))
+  lost = files_behind(recipes, wanted).filter(path => not is_obtainable(survey, planner, path))
   failing = recipes.filter(recipe => lost.has(recipe.output))
   found = faults.trace(record, survey, barred, failing, lost)
   Choice { steps, lost: Map.of_pairs(wanted.filter_map(path => (path, try found.get(path)))) }
@@ -45,7 +45,8 @@ pub fn files_involved(
 ) -> List<Text> {
   recipes = usable_recipes(record, survey, barred, wanted)
   planner = planner_for(record, survey, recipes)
-  possible = recipes.filter(recipe => recipe.inputs.all(path => is_at_hand(survey, planner, path)))
+  possible =
+    recipes.filter(recipe => recipe.inputs.all(path => is_obtainable(survey, planner, path)))
   files_behind(possible, wanted).keys()
 }
 
@@ -59,7 +60,7 @@ fn quicker(take first: List<Recipe>, take second: List<Recipe>) -> List<Recipe> 
   if second.sum(step => step.seconds) < first.sum(step => step.seconds) { second } else { first }
 }
 
-fn is_at_hand(survey: Survey, planner: Planner, path: Str) -> Bool {
+fn is_obtainable(survey: Survey, planner: Planner, path: Str) -> Bool {
   survey.is_intact(path) or planner.can_make(path)
 }
 

@@ -21,7 +21,7 @@ fn matching_files(record: Record) -> List<Text> {
   record.files.filter((path, file) => matches(path, file.bytes, file.sha256)).keys()
 }
 
-fn has_other_source(record: Record, path: Str) -> Bool {
+fn is_stranded(record: Record, path: Str) -> Bool {
   (saved_fingerprints(path) else []).any(saved => {
     now = record.files.get(saved.path) else panic("it's recorded")
     if now.bytes != saved.bytes { return true }
@@ -36,7 +36,7 @@ fn allowed_recipes(record: Record) -> List<Recipe> {
     way => way.tool == "sox"
       and not io.exists("audio/{way.output}")
       and not has_edit(record, way.output)
-      and not has_other_source(record, way.output)
+      and not is_stranded(record, way.output)
   )
 }
 
@@ -92,7 +92,7 @@ fn is_true_reason(record: Record, reason: Str) -> Bool {
     not obtainable.has(path)
       and ((reason == "{path} doesn't match the record" and is_there)
         or (reason.starts_with("{path} was edited") and has_edit(record, path))
-        or (reason.starts_with("{path} was made from") and has_other_source(record, path))
+        or (reason.starts_with("{path} was made from") and is_stranded(record, path))
         or (reason.starts_with("a recipe for {path} needs retired")
           and ways.any(way => way.tool == "retired"))
         or (reason.starts_with("{path} is missing, and no recipe")
@@ -180,12 +180,12 @@ fn has_other_take(record: Record, saved: Fingerprint) -> Bool {
 
 // A file that hasn't been made anew came from just what's at this path, and the record has another
 // take.
-fn is_old_take(record: Record, source: Str) -> Bool {
+fn is_old_take(record: Record, replaced: Str) -> Bool {
   saved_instructions().files.any((path, rebuild) => {
-    saved = rebuild.fingerprints.first_where(print => print.path == source) else return false
+    saved = rebuild.fingerprints.first_where(print => print.path == replaced) else return false
     is_new = rebuild.original is some(own) and has_other_take(record, own)
     not (is_new and matching_files(record).has(path))
-      and matches(source, saved.bytes, saved.sha256)
+      and matches(replaced, saved.bytes, saved.sha256)
       and has_other_take(record, saved)
   })
 }
