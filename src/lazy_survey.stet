@@ -87,6 +87,9 @@ fn with_digests(files: Map<Text, Recorded>, survey: Survey) -> Set<Text> {
 
 pub fn read_digest(edit survey: Survey, folder: io.Folder, record: Record, path: Str) {
   claim if is_truthful(old survey, record) { is_truthful(survey, record) }
+  claim if is_truthful(old survey, record) and is_fair(old survey, record) {
+    is_fair(survey, record)
+  }
 
   if not survey.unread.has(path) { return }
 
