@@ -181,13 +181,15 @@ pub fn make_list(
     panic("the list of work is unsound")
   }
 
-  // These steps lead the prover to `renames_as_asked`. A sound list only renames spoiled files, and
-  // `inspect` only counts a file as spoiled if it's wanted and --redo was given.
+  // These three steps lead the prover to `renames_as_asked`. First, the list is a sound one.
   prove list_safety.all_allowed(host_record, survey, earlier, list.steps)
+
+  // So it only renames spoiled files.
   prove every step in list.steps {
     if step.rename_to is not none { survey.is_spoiled(step.recipe.output) }
   }
 
+  // And `inspect` only counts a file as spoiled if it's wanted, and --redo was given.
   prove every step in list.steps {
     if step.rename_to is not none { may_redo and wanted.has(step.recipe.output) }
   }
