@@ -99,6 +99,14 @@ pub fn read_digest(edit survey: Survey, folder: io.Folder, record: Record, path:
 
 // Counts a regular file as spoiled if it doesn't match the record, by its size or its digest.
 pub fn mark_if_spoiled(edit survey: Survey, folder: io.Folder, record: Record, path: Str) {
+  claim if is_truthful(old survey, record) and is_fair(old survey, record) {
+    is_truthful(survey, record) and is_fair(survey, record)
+  }
+
+  claim every other, state in survey.states {
+    if state == :spoiled { other == path or (old survey).is_spoiled(other) }
+  }
+
   read_digest(edit survey, folder, record, path)
   if survey.states.get(path) == :changed and survey.stats.get(path)?.kind == :file {
     survey.states[path] = :spoiled
