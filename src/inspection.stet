@@ -37,9 +37,8 @@ pub fn inspect(
   var survey = take_lazy_survey(root, folder, record, sources_in(earlier.files))
   if may_redo {
     for path in wanted {
-      invariant is_truthful(survey, record)
-        and is_fair(survey, record)
-        and spoils_only(survey, wanted)
+      invariant is_truthful(survey, record) and is_fair(survey, record)
+      invariant spoils_only(survey, wanted)
 
       mark_if_spoiled(edit survey, folder, record, path)
     }
